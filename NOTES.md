@@ -1,0 +1,20 @@
+# Notes
+
+## Open questions about the spec
+- **Is "the rate wanted" only the beat rate?** A lost gear behind the dial has no effect on the
+  beats, and a repairer needs its count too. So the rate wanted may also be a hand's.
+- **Is a gear that has no effect a failure?** The spec says "refuses" only of a fractional count.
+  So a gear that has no effect gets the usual report and exit code 0, even if the rate that the
+  clock keeps isn't the one wanted. The report says whether it is.
+- **May meshes form a ring?** Here they may, if the ring can turn. If it can turn with only one
+  count of the lost gear, the rate has no say in that count, so the command refuses and names it.
+
+## Rules that must always hold
+1. No rate is ever rounded, however large the numbers get.
+2. Gears that mesh turn opposite ways and pass the same number of teeth in an hour, and the driven
+   arbor turns as I said. A train that can't do that gets no rates.
+3. The clock beats twice for each tooth of the escape wheel that passes.
+4. A count that I'm told to cut is a positive whole number, and gives exactly the rate I wanted.
+5. I'm refused a count only if no whole number fits, and I'm shown the fraction that would.
+6. I'm told that a gear has no effect exactly when every count gives the same rate, and then I'm
+   given no count for it.
