@@ -1,0 +1,3 @@
+# geartrain
+
+Works out a clock's exact beat rate and how its hands turn, from its gearing.
