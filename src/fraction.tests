@@ -1,0 +1,34 @@
+type Small = u64 where 1 <= it <= 1000
+
+fn ratio(top: u64, bottom: u64) -> Fraction { Fraction(Nat.from_u64(top), Nat.from_u64(bottom)) }
+
+fn plain_text(top: u64, bottom: u64) -> Text {
+  factor = Int(top).gcd(Int(bottom))
+  if Int(bottom) == factor { return "{Int(top) / factor}" }
+  "{Int(top) / factor}/{Int(bottom) / factor}"
+}
+
+test "products and quotients are in lowest terms" (a: Small, b: Small, c: Small, d: Small) {
+  expect "{ratio(a, b).times(ratio(c, d))}" == plain_text(a * c, b * d)
+  expect "{ratio(a, b).over(ratio(c, d))}" == plain_text(a * d, b * c)
+}
+
+test "numbers past 64 bits stay exact" {
+  large = ratio(10_000_000_000_000_000_001, 3)
+  square = large.times(large)
+  expect "{square}" == "100000000000000000020000000000000000001/9"
+  expect square.over(large).equals(large)
+  expect not large.equals(ratio(10_000_000_000_000_000_000, 3))
+}
+
+test "only a whole number converts to one" {
+  expect ratio(120, 2).to_whole() == Nat.from_u64(60)
+  expect ratio(121, 2).to_whole() is none
+  expect ratio(1, 2).to_whole() is none
+}
+
+test "a mixed number has both a whole part and a remainder" {
+  expect ratio(30, 4).mixed_text() == "7 1/2"
+  expect ratio(1, 2).mixed_text() is none
+  expect ratio(8, 2).mixed_text() is none
+}
