@@ -11,6 +11,15 @@ pub spec fn Fraction.is_ratio(self, top: Int, bottom: Int) -> Bool {
   @top.value() * bottom == top * @bottom.value()
 }
 
+// Two ways of writing a fraction agree on which whole number it is.
+pub proof fn Fraction.ratios_agree(self, top: Int, bottom: Int, number: Int) {
+  require bottom > 0, @is_ratio(top, bottom)
+  claim @is_ratio(number, 1) == (top == number * bottom)
+
+  scaling_keeps_order(@top.value(), number * @bottom.value(), bottom)
+  scaling_keeps_order(top, number * bottom, @bottom.value())
+}
+
 pub fn Fraction.new(top: Positive, bottom: Positive) -> Fraction {
   claim result.is_ratio(top.value(), bottom.value())
 
@@ -75,8 +84,10 @@ fn Fraction.divided_out(self) -> big.NatDivision {
 
 // Returns none if the fraction isn't a whole number.
 pub fn Fraction.to_whole(self) -> Positive? {
-  claim (result is none) == (@top.value() % @bottom.value() != 0)
   claim if result is some(number) { @is_ratio(number.value(), 1) }
+  claim every other: Int {
+    if @is_ratio(other, 1) { result is some(number) and number.value() == other }
+  }
 
   division = @divided_out()
   if division.remainder.is_zero() { division.quotient } else { none }
