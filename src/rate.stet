@@ -1,5 +1,5 @@
 // Rates that may depend on the lost gear's tooth count, and solving for that count.
-import ./fraction { Fraction, Positive }
+import ./fraction { Fraction, Positive, ratios_chain }
 
 pub type Teeth = known(Positive) | lost
 
@@ -24,11 +24,20 @@ pub spec fn Rate.gives(self, value: Fraction, count: Int) -> Bool {
   value.is_ratio(@top_at(count), @bottom_at(count))
 }
 
+pub spec fn Rate.equals_at(self, other: Rate, count: Int) -> Bool {
+  @top_at(count) * other.bottom_at(count) == other.top_at(count) * @bottom_at(count)
+}
+
 pub spec fn Teeth.number(self, count: Int) -> Int {
   match self {
     :known(number) => number.value()
     :lost => count
   }
+}
+
+// Whether the lost gear may have this many teeth. Until a count is found, it may have any number.
+pub spec fn is_possible(teeth: Int, found: Positive?) -> Bool {
+  if found is some(count) { teeth == count.value() } else { teeth > 0 }
 }
 
 // Turns an arbor's speed into the number of a gear's teeth that pass in the same time.
@@ -72,6 +81,54 @@ pub fn Rate.value(self, count: Positive?) -> Fraction? {
     :proportional => @scale.times(Fraction.whole(try count))
     :inverse => @scale.over(Fraction.whole(try count))
   }
+}
+
+// Whether two rates are equal at the lost gear's count or, if there's none, at every count.
+pub fn Rate.matches(self, other: Rate, count: Positive?) -> Bool {
+  claim every teeth: Int {
+    if result and is_possible(teeth, count) { @equals_at(other, teeth) }
+  }
+
+  if @dependence == other.dependence {
+    prove every teeth: Int {
+      if @scale.equals(other.scale) { @equals_at(other, teeth) }
+    } by {
+      cases @dependence
+    }
+
+    return @scale.equals(other.scale)
+  }
+
+  teeth = count else return false
+  (some(mine), some(theirs)) = (@value(count), other.value(count)) else panic("there's a count")
+  if not mine.equals(theirs) { return false }
+  proof @shares_value(other, mine, theirs, teeth.value())
+  true
+}
+
+proof fn Rate.shares_value(self, other: Rate, mine: Fraction, theirs: Fraction, count: Int) {
+  require @gives(mine, count),
+    other.gives(theirs, count),
+    mine.is_ratio(theirs.top.value(), theirs.bottom.value())
+  claim @equals_at(other, count)
+
+  (top, bottom) = (other.top_at(count), other.bottom_at(count))
+  ratios_chain(
+    mine.top.value(),
+    mine.bottom.value(),
+    theirs.top.value(),
+    theirs.bottom.value(),
+    top,
+    bottom,
+  )
+  ratios_chain(
+    @top_at(count),
+    @bottom_at(count),
+    mine.top.value(),
+    mine.bottom.value(),
+    top,
+    bottom,
+  )
 }
 
 pub type Solution = whole(Positive) | fractional(Fraction) | no_effect

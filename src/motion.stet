@@ -1,0 +1,132 @@
+// How each arbor of a train turns. A list of motions has one for each arbor, in the train's order.
+import ./fraction { Positive, ratios_chain }
+import ./rate { Rate, is_possible }
+import ./train { Direction, Gear, Mesh, Train }
+
+pub data Motion { direction: Direction, turns_per_hour: Rate }
+
+// No chain of meshes joins this arbor to the driven one.
+pub data Undriven { arbor: Text }
+
+// The mesh closes a ring whose gears work against each other.
+pub data Jam { mesh: Mesh }
+
+pub fn Motion.teeth_per_hour(self, gear: Gear) -> Rate { @turns_per_hour.times(gear.teeth) }
+
+// Returns the motion of the arbor that `driven` is on, given that of `driver`'s.
+fn Motion.across(self, driver: Gear, driven: Gear) -> Motion {
+  Motion {
+    direction: @direction.reversed(),
+    turns_per_hour: @teeth_per_hour(driver).over(driven.teeth),
+  }
+}
+
+// Passes the drive's motion outward from mesh to mesh. Where meshes form a ring it follows only one
+// way round, so `check_meshes` has the last word.
+pub fn spread(train: Train) -> List<Motion> {
+  claim if succeeds {
+    result.size == train.arbors.size and follows_drive(train, result)
+  }
+
+  var meshes_at = List.filled(train.arbors.size, List<(Gear, Gear)>())
+  for mesh in train.meshes {
+    meshes_at[mesh.first.arbor].push((mesh.first, mesh.second))
+    meshes_at[mesh.second.arbor].push((mesh.second, mesh.first))
+  }
+
+  drive = train.drive
+  start = Motion {
+    direction: drive.direction,
+    turns_per_hour: Rate { scale: drive.turns_per_hour },
+  }
+
+  spec given = start
+  var found = List<Motion?>.filled(train.arbors.size, none)
+  var waiting: List<(Size, Motion)> = [(drive.arbor, start)]
+  found[drive.arbor] = start
+  while waiting.pop() is some((arbor, motion)) {
+    invariant drive.arbor < found.size and found[drive.arbor] == given
+
+    for (driver, driven) in meshes_at[arbor] {
+      invariant drive.arbor < found.size and found[drive.arbor] == given
+
+      if found[driven.arbor] is not none { continue }
+      next = motion.across(driver, driven)
+      found[driven.arbor] = next
+      waiting.push((driven.arbor, next))
+    }
+  }
+
+  var motions = List<Motion>()
+  for arbor, name in train.arbors {
+    invariant motions.size == arbor and if drive.arbor < arbor { motions[drive.arbor] == given }
+
+    motions.push(found[arbor] else fail Undriven { arbor: name })
+  }
+
+  motions
+}
+
+// The driven arbor turns as the repairer said, whatever the lost gear's count.
+pub spec fn follows_drive(train: Train, motions: [Motion]) -> Bool {
+  motions.get(train.drive.arbor) is some(motion)
+    and motion.direction == train.drive.direction
+    and motion.turns_per_hour.dependence is :fixed
+    and motion.turns_per_hour.scale == train.drive.turns_per_hour
+}
+
+// The two gears turn opposite ways, and speed times teeth is the same for both, if the lost gear
+// has `count` teeth.
+pub spec fn turns_together(mesh: Mesh, motions: [Motion], count: Int) -> Bool {
+  first = motions.get(mesh.first.arbor) else return false
+  second = motions.get(mesh.second.arbor) else return false
+  (one, other) = (first.turns_per_hour, second.turns_per_hour)
+  first.direction != second.direction
+    and one.top_at(count) * mesh.first.teeth.number(count) * other.bottom_at(count)
+      == other.top_at(count) * mesh.second.teeth.number(count) * one.bottom_at(count)
+}
+
+fn can_turn(mesh: Mesh, motions: [Motion], count: Positive?) -> Bool {
+  claim every teeth: Int {
+    if result and is_possible(teeth, count) { turns_together(mesh, motions, teeth) }
+  }
+
+  first = motions[mesh.first.arbor]
+  second = motions[mesh.second.arbor]
+  one = first.teeth_per_hour(mesh.first)
+  other = second.teeth_per_hour(mesh.second)
+  if first.direction == second.direction or not one.matches(other, count) { return false }
+  prove every teeth: Int {
+    if is_possible(teeth, count) { turns_together(mesh, motions, teeth) }
+  } by {
+    if is_possible(teeth, count) {
+      (left, right) = (first.turns_per_hour, second.turns_per_hour)
+      (a, b) = (left.top_at(teeth) * mesh.first.teeth.number(teeth), left.bottom_at(teeth))
+      (c, d) = (right.top_at(teeth) * mesh.second.teeth.number(teeth), right.bottom_at(teeth))
+      ratios_chain(
+        a,
+        b,
+        one.top_at(teeth),
+        one.bottom_at(teeth),
+        other.top_at(teeth),
+        other.bottom_at(teeth),
+      )
+      ratios_chain(a, b, other.top_at(teeth), other.bottom_at(teeth), c, d)
+    }
+  }
+
+  true
+}
+
+// Fails unless every mesh can turn, at the lost gear's count or, if there's none, at any count.
+pub fn check_meshes(train: Train, motions: [Motion], count: Positive?) {
+  claim every mesh in train.meshes {
+    every teeth: Int {
+      if succeeds and is_possible(teeth, count) { turns_together(mesh, motions, teeth) }
+    }
+  }
+
+  for mesh in train.meshes {
+    if not can_turn(mesh, motions, count) { fail Jam { mesh } }
+  }
+}
