@@ -1,0 +1,144 @@
+// Reads the notation that README.md describes. Each line is one statement, which may only name
+// the arbors and gears above it.
+import unicode
+import ./quantity { misread, read_rate, read_whole }
+import ./rate { Teeth }
+import ./train { Direction, Drive, Gear, Hand, Mesh, Train }
+
+// `line` is none if the mistake is that a line is missing.
+pub data Mistake { line: Int?, message: Text }
+
+// What the lines so far have said. Each map's keys are names.
+type Draft {
+  arbors: Map<Text, Size> = Map(),
+  gears: Map<Text, Gear> = Map(),
+  hands: Map<Text, Hand> = Map(),
+  meshes: List<Mesh> = [],
+  drive: Drive? = none,
+  escape_wheel: Gear? = none,
+}
+
+pub fn read_train(text: Str) -> Train {
+  var draft = Draft {}
+  for index, line in text.trim_prefix("\u{feff}").lines() {
+    (statement, _comment) = line.cut('#')
+    draft.add_statement(statement) catch e { fail Mistake { line: index + 1, message: e.message } }
+  }
+
+  draft.finish() catch e { fail Mistake { line: none, message: e.message } }
+}
+
+table Keyword | example: Str {
+  arbor       | "arbor centre: pinion 8, wheel 60"
+  mesh        | "mesh centre.wheel third.pinion"
+  escape      | "escape scape.wheel"
+  hand        | "hand minute on centre"
+  drive       | "drive centre clockwise 1 turn per hour"
+}
+
+fn Keyword.misused(self) -> quantity.Misread { misread("expected a line like '{@example}'") }
+
+fn Draft.add_statement(edit self, statement: Str) {
+  words = unicode.words(statement)
+  first = words.first() else return
+  keyword = Keyword.from_name(first) else fail misread(
+    "a line begins with one of {Keyword.all.map(known => known.name).join(", ")}, but found '{first}'"
+  )
+
+  match (keyword, words[1..]) {
+    (:arbor, _) => @add_arbor(statement)
+    (:mesh, [one, other]) => @add_mesh(one, other)
+    (:escape, [gear]) => @set_escape_wheel(gear)
+    (:hand, [name, "on", arbor]) => @add_hand(name, arbor)
+    (:drive, [arbor, direction, ..]) => @set_drive(arbor, direction, words[3..])
+    else => fail keyword.misused()
+  }
+}
+
+fn Draft.add_arbor(edit self, statement: Str) {
+  (head, some(gears)) = statement.cut(':') else fail Keyword.arbor.misused()
+  [_, arbor_name] = unicode.words(head) else fail Keyword.arbor.misused()
+  check_name(arbor_name)
+  if @arbors.has(arbor_name) { fail misread("there's already an arbor named {arbor_name}") }
+  arbor = @arbors.size
+  @arbors[arbor_name] = arbor
+
+  for gear in gears.split(',') {
+    [gear_name, count] = unicode.words(gear) else fail Keyword.arbor.misused()
+    check_name(gear_name)
+    name = "{arbor_name}.{gear_name}"
+    if @gears.has(name) { fail misread("there's already a gear named {name}") }
+    @gears[name] = Gear { name, arbor, teeth: read_teeth(count) }
+  }
+}
+
+fn Draft.add_mesh(edit self, one: Str, other: Str) {
+  mesh = Mesh { first: @gear(one), second: @gear(other) }
+  if mesh.first.arbor == mesh.second.arbor {
+    fail misread("{one} and {other} are on one arbor, so they can't mesh")
+  }
+
+  @meshes.push(mesh)
+}
+
+fn Draft.set_escape_wheel(edit self, name: Str) {
+  if @escape_wheel is some(earlier) { fail misread("the escape wheel is already {earlier.name}") }
+  @escape_wheel = @gear(name)
+}
+
+fn Draft.add_hand(edit self, name: Str, arbor: Str) {
+  check_name(name)
+  if @hands.has(name) { fail misread("there's already a hand named {name}") }
+  @hands[name] = Hand { name, arbor: @arbor(arbor) }
+}
+
+fn Draft.set_drive(edit self, arbor: Str, direction: Str, speed: [Str]) {
+  if @drive is not none { fail misread("only one arbor's speed can be given") }
+  @drive = Drive {
+    arbor: @arbor(arbor),
+    direction: read_direction(direction),
+    turns_per_hour: read_rate(speed, "turn"),
+  }
+}
+
+fn Draft.arbor(self, name: Str) -> Size {
+  @arbors.get(name) else fail misread("there's no arbor named '{name}' above this line")
+}
+
+fn Draft.gear(self, name: Str) -> Gear {
+  if @gears.get(name) is some(gear) { return gear }
+  (arbor_name, some(gear_name)) = name.cut('.')
+    else fail misread("expected an arbor and its gear, such as centre.wheel, but found '{name}'")
+  _ = @arbor(arbor_name)
+  fail misread("the arbor {arbor_name} has no gear named '{gear_name}'")
+}
+
+fn Draft.finish(self) -> Train {
+  Train {
+    arbors: @arbors.keys(),
+    meshes: @meshes,
+    drive: @drive else fail misread("no speed is given; add a line like '{Keyword.drive.example}'"),
+    escape_wheel: @escape_wheel
+      else fail misread("no escape wheel is named; add a line like '{Keyword.escape.example}'"),
+    hands: @hands.values(),
+  }
+}
+
+fn check_name(name: Str) {
+  if not name.chars.all(c => unicode.is_letter(c) or c.is_digit() or c is '_' | '-') {
+    fail misread("a name has only letters, digits, _ and -, but found '{name}'")
+  }
+}
+
+fn read_teeth(word: Str) -> Teeth {
+  :known(
+    read_whole(word)
+      else fail misread("a tooth count is a whole number above zero, but found '{word}'")
+  )
+}
+
+fn read_direction(word: Str) -> Direction {
+  if word == "counterclockwise" { return :anticlockwise }
+  Direction.from_name(word)
+    else fail misread("expected clockwise or anticlockwise, but found '{word}'")
+}

@@ -1,0 +1,87 @@
+import big { Nat }
+import ./fraction { Fraction }
+
+const sample = """
+  # Two arbors.
+  arbor a: wheel 60
+  arbor b: pinion 8, wheel 30  # the last
+
+  mesh a.wheel b.pinion
+  escape b.wheel
+  hand minute on a
+  drive a anticlockwise 2 turns per hour
+  """
+
+fn gear(name: Str, arbor: Size, teeth: u64) -> Gear {
+  Gear { name, arbor, teeth: :known(Nat.from_u64(teeth)) }
+}
+
+test "every statement is read" {
+  expect read_train(sample) == Train {
+    arbors: ["a", "b"],
+    meshes: [Mesh { first: gear("a.wheel", 0, 60), second: gear("b.pinion", 1, 8) }],
+    drive: Drive { arbor: 0, direction: :anticlockwise, turns_per_hour: Fraction.of(2) },
+    escape_wheel: gear("b.wheel", 1, 30),
+    hands: [Hand { name: "minute", arbor: 0 }],
+  }
+}
+
+test "spacing, line endings and a byte-order mark make no difference" {
+  (from, to) = each(
+    (" ", " \t "),
+    ("\n", "\r\n"),
+    (", ", ","),
+    (": ", " :"),
+    ("# Two", "\u{feff}# Two"),
+    ("anti", "counter"),
+  )
+  expect read_train(sample.replace(from, to)) == read_train(sample)
+}
+
+test "a name may be in any language" {
+  expect read_train(sample + "\narbor 2e_renvoi: roue-d-échappement 9").arbors.last() == "2e_renvoi"
+}
+
+// What's said about a line that's added after the sample's arbors.
+fn complaint(line: Str) -> Text {
+  _ = read_train(sample.replace("\n\n", "\n{line}\n")) catch e {
+    return "{e.line else 0}: {e.message}"
+  }
+
+  "accepted"
+}
+
+test complaint {
+  "gear c"                            => "4: a line begins with one of arbor, mesh, escape, hand, drive, but found 'gear'"
+  "arbor c wheel 8"                   => "4: expected a line like 'arbor centre: pinion 8, wheel 60'"
+  "arbor c: wheel 8 pinion 6"         => "4: expected a line like 'arbor centre: pinion 8, wheel 60'"
+  "arbor c:"                          => "4: expected a line like 'arbor centre: pinion 8, wheel 60'"
+  "arbor a: wheel 8"                  => "4: there's already an arbor named a"
+  "arbor c: wheel 8, wheel 9"         => "4: there's already a gear named c.wheel"
+  "arbor c.d: wheel 8"                => "4: a name has only letters, digits, _ and -, but found 'c.d'"
+  "arbor c: wheel 0"                  => "4: a tooth count is a whole number above zero, but found '0'"
+  "arbor c: wheel -8"                 => "4: a tooth count is a whole number above zero, but found '-8'"
+  "arbor c: wheel 7.5"                => "4: a tooth count is a whole number above zero, but found '7.5'"
+  "mesh a.wheel"                      => "4: expected a line like 'mesh centre.wheel third.pinion'"
+  "mesh a b"                          => "4: expected an arbor and its gear, such as centre.wheel, but found 'a'"
+  "mesh a.wheel c.pinion"             => "4: there's no arbor named 'c' above this line"
+  "mesh a.pinion b.wheel"             => "4: the arbor a has no gear named 'pinion'"
+  "mesh b.pinion b.wheel"             => "4: b.pinion and b.wheel are on one arbor, so they can't mesh"
+  "escape a.wheel"                    => "6: the escape wheel is already a.wheel"
+  "hand hour a"                       => "4: expected a line like 'hand minute on centre'"
+  "hand minute on b"                  => "7: there's already a hand named minute"
+  "drive a left 1 turn per hour"      => "4: expected clockwise or anticlockwise, but found 'left'"
+  "drive b clockwise 1 turn per hour" => "8: only one arbor's speed can be given"
+}
+
+test "a train needs a drive and an escape wheel" {
+  expect read_train("") fails Mistake {
+    line: none,
+    message: "no speed is given; add a line like 'drive centre clockwise 1 turn per hour'",
+  }
+
+  expect read_train(sample.replace("escape", "#")) fails Mistake {
+    line: none,
+    message: "no escape wheel is named; add a line like 'escape scape.wheel'",
+  }
+}
