@@ -1,0 +1,79 @@
+// These tests run the real main on a simulated machine.
+import server/scenarios { CommandResult, run_command }
+
+const longcase_file: [u8] = embed "../examples/longcase.train"
+
+fn longcase() -> Text { longcase_file.utf8_lossy() }
+
+const longcase_report = """
+  Beats per hour: 3600
+
+  Hand    Direction  Turns per hour  One turn takes
+  hour    clockwise  1/12            12 hours
+  minute  clockwise  1               1 hour
+  second  clockwise  60              1 minute
+
+  """
+
+fn with_tool(scene: fn()) {
+  scenarios.run(main, autostart: false, files: [("clock", longcase())], scene)
+}
+
+fn run_on(input: Str) -> CommandResult { run_command("", input: input) }
+
+fn stopped(exit_code: u8, message: Str) -> CommandResult {
+  CommandResult { exit_code, stderr: "geartrain: {message}\n" }
+}
+
+test "a train comes from a file or from standard input" with scenarios {
+  with_tool(() => {
+    expect run_command("clock") == CommandResult { stdout: longcase_report }
+    expect run_command("-", input: longcase()) == CommandResult { stdout: longcase_report }
+    expect run_on(longcase()) == CommandResult { stdout: longcase_report }
+  })
+}
+
+test "rates that aren't whole are exact fractions" with scenarios {
+  expected = """
+    Beats per hour: 25200/13 (1938 6/13)
+
+    Hand    Direction      Turns per hour  One turn takes
+    hour    anticlockwise  1/12            12 hours
+    minute  anticlockwise  1               1 hour
+    second  anticlockwise  420/13          1 6/7 minutes
+
+    """
+  input = longcase().replace("pinion 7", "pinion 13").replace("clockwise", "anticlockwise")
+  with_tool(() => { expect run_on(input) == CommandResult { stdout: expected } })
+}
+
+test "a train needs no hands, and no meshes" with scenarios {
+  input = "arbor a: wheel 15\nescape a.wheel\ndrive a clockwise 10 turns per minute"
+  with_tool(() => {
+    expect run_on(input) == CommandResult { stdout: "Beats per hour: 18000\n" }
+  })
+}
+
+test "a train that can't turn is refused" with scenarios {
+  with_tool(() => {
+    expect run_on(longcase() + "arbor spare: wheel 20")
+      == stopped(1, "no meshes join the arbor spare to the driven one")
+    expect run_on(longcase() + "mesh centre.pinion pipe.wheel") == stopped(
+      1,
+      "the train jams: motion.pinion and pipe.wheel close a ring of gears that can't all turn",
+    )
+  })
+}
+
+test "input that can't be read" with scenarios {
+  with_tool(() => {
+    expect run_command("x") == stopped(2, `"x": no such file or folder`)
+    scenarios.write_file("binary", [u8(0xff)])
+    expect run_command("binary") == stopped(2, "the input isn't UTF-8 text")
+    expect run_on("\n\nescape a.b")
+      == stopped(2, "line 3: there's no arbor named 'a' above this line")
+    expect run_on("")
+      == stopped(2, "no speed is given; add a line like 'drive centre clockwise 1 turn per hour'")
+    expect not run_on("escape \u{1b}[2J").stderr.contains("\u{1b}")
+  })
+}
