@@ -3,9 +3,10 @@ import cli
 import io
 import system
 import ./motion { Jam, Undriven }
-import ./notation { Mistake, read_train }
-import ./reading { evaluate }
-import ./report { report }
+import ./notation { read_train }
+import ./reading { NotWhole, evaluate }
+import ./report { report, teeth_text }
+import ./train { Train }
 
 // Works out a clock's exact beat rate and how its hands turn. With no FILE, reads standard input.
 data Options { file: cli.FileOrDash? }
@@ -18,37 +19,46 @@ table Exit    | code: u8 {
   output_lost | 3
 }
 
-fn stop(exit: Exit, message: Str) -> u8 {
-  io.report(exit.code, "geartrain: {system.unquoted_line(message)}")
+// Why there's no report.
+data Stop { exit: Exit, message: Text }
+
+fn read_input(file: cli.FileOrDash?) -> Train {
+  input = io.reader_or_stdin(file?.path()).read_all() catch e {
+    fail Stop { exit: :bad_input, message: "{e}" }
+  }
+
+  text = input.utf8() else fail Stop { exit: :bad_input, message: "the input isn't UTF-8 text" }
+  read_train(text) catch mistake {
+    place = if mistake.line is some(line) { "line {line}: " } else { "" }
+    fail Stop { exit: :bad_input, message: place + mistake.message }
+  }
 }
 
-fn calculate(text: Str) -> Text {
-  train = read_train(text)
-  report(train, evaluate(train))
+fn run(options: Options) {
+  train = read_input(options.file)
+  reading = evaluate(train) catch refusal {
+    message = match refusal {
+      Undriven(undriven) => "no meshes join the arbor {undriven.arbor} to the driven one"
+      Jam(jam) => "the train jams: {jam.mesh.first.name} and {jam.mesh.second.name} close a ring of gears that can't all turn"
+      NotWhole(found) =>
+        "no whole number fits: {lost_name(train)} would need {teeth_text(found.teeth)}"
+    }
+
+    fail Stop { exit: :refused, message }
+  }
+
+  io.write_stdout(report(train, reading)) catch e {
+    fail Stop { exit: :output_lost, message: "the output is incomplete: {e}" }
+  }
 }
+
+fn lost_name(train: Train) -> Str { train.lost_gear else panic("only a lost gear is solved for") }
 
 fn main() -> u8 {
   options = cli.read<Options>("geartrain") catch e { return cli.report(e) }
-  input = io.reader_or_stdin(options.file?.path()).read_all() catch e {
-    return stop(:bad_input, "{e}")
+  run(options) catch stop {
+    return io.report(stop.exit.code, "geartrain: {system.unquoted_line(stop.message)}")
   }
 
-  text = input.utf8() else return stop(:bad_input, "the input isn't UTF-8 text")
-  output = calculate(text) catch e {
-    return match e {
-      Mistake(mistake) => stop(
-        :bad_input,
-        if mistake.line is some(line) { "line {line}: {mistake.message}" } else { mistake.message },
-      )
-      Undriven(undriven) =>
-        stop(:refused, "no meshes join the arbor {undriven.arbor} to the driven one")
-      Jam(jam) => stop(
-        :refused,
-        "the train jams: {jam.mesh.first.name} and {jam.mesh.second.name} close a ring of gears that can't all turn",
-      )
-    }
-  }
-
-  io.write_stdout(output) catch e { return stop(:output_lost, "the output is incomplete: {e}") }
   0
 }

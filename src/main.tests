@@ -77,3 +77,76 @@ test "input that can't be read" with scenarios {
     expect not run_on("escape \u{1b}[2J").stderr.contains("\u{1b}")
   })
 }
+
+// The longcase clock, with the count in `gear` marked unknown, and a rate wanted.
+fn losing(gear: Str, wanted: Str) -> Text {
+  (before, _count) = gear.cut_last(' ')
+  longcase().replace(gear, "{before} ?") + "want {wanted}\n"
+}
+
+test "a lost wheel, pinion or escape wheel is solved" with scenarios {
+  (gear, solved) = each(
+    ("wheel 56", "third.wheel needs 56"),
+    ("pinion 7", "scape.pinion needs 7"),
+    ("wheel 30", "scape.wheel needs 30"),
+  )
+  with_tool(() => {
+    expect run_on(losing(gear, "3600 beats per hour"))
+      == CommandResult { stdout: "Solved: {solved} teeth.\n\n{longcase_report}" }
+  })
+}
+
+test "a count that isn't whole is refused, however close it comes" with scenarios {
+  with_tool(() => {
+    expect run_on(losing("wheel 60", "3630 beats per hour"))
+      == stopped(1, "no whole number fits: centre.wheel would need 121/2 (60 1/2) teeth")
+    expect run_on(losing("wheel 60", "30 beats per hour"))
+      == stopped(1, "no whole number fits: centre.wheel would need 1/2 teeth")
+    expect run_on(losing("wheel 60", "3600.00000000000000000006 beats per hour")).exit_code == 1
+  })
+}
+
+test "a gear that has no effect is left unsolved, whatever rate is wanted" with scenarios {
+  unsolved = "Unsolved: barrel.wheel has no effect on the beat rate.\n"
+  with_tool(() => {
+    expect run_on(losing("wheel 96", "1 beat per second"))
+      == CommandResult { stdout: "{unsolved}The beat rate is the one wanted.\n\n{longcase_report}" }
+    expect run_on(losing("wheel 96", "2 beats per second")) == CommandResult {
+      stdout: "{unsolved}The beat rate is 3600 per hour, and not the 7200 wanted.\n\n{longcase_report}",
+    }
+  })
+}
+
+test "a lost idler has no effect, but a hand on it has no known speed" with scenarios {
+  input = """
+    arbor a: wheel 60
+    arbor idler: wheel ?
+    arbor b: pinion 6, wheel 30
+    mesh a.wheel idler.wheel
+    mesh idler.wheel b.pinion
+    escape b.wheel
+    hand spinner on idler
+    hand last on b
+    drive a clockwise 1 turn per hour
+    want 600 beats per hour
+    """
+  expected = """
+    Unsolved: idler.wheel has no effect on the beat rate.
+    The beat rate is the one wanted.
+
+    Beats per hour: 600
+
+    Hand     Direction      Turns per hour  One turn takes
+    spinner  anticlockwise  unknown         unknown
+    last     clockwise      10              6 minutes
+
+    """
+  with_tool(() => { expect run_on(input) == CommandResult { stdout: expected } })
+}
+
+test "with no gear lost, the rate wanted is only compared" with scenarios {
+  with_tool(() => {
+    expect run_on(longcase() + "want 60 beats per minute")
+      == CommandResult { stdout: "The beat rate is the one wanted.\n\n{longcase_report}" }
+  })
+}

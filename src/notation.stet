@@ -3,7 +3,7 @@
 import unicode
 import ./quantity { misread, read_rate, read_whole }
 import ./rate { Teeth }
-import ./train { Direction, Drive, Gear, Hand, Mesh, Train }
+import ./train { Direction, Drive, Gear, Hand, Mesh, Train, Wanted }
 
 // `line` is none if the mistake is that a line is missing.
 pub data Mistake { line: Int?, message: Text }
@@ -16,6 +16,8 @@ type Draft {
   meshes: List<Mesh> = [],
   drive: Drive? = none,
   escape_wheel: Gear? = none,
+  lost_gear: Text? = none,
+  wanted: Wanted? = none,
 }
 
 pub fn read_train(text: Str) -> Train {
@@ -34,6 +36,7 @@ table Keyword | example: Str {
   escape      | "escape scape.wheel"
   hand        | "hand minute on centre"
   drive       | "drive centre clockwise 1 turn per hour"
+  want        | "want 3600 beats per hour"
 }
 
 fn Keyword.misused(self) -> quantity.Misread { misread("expected a line like '{@example}'") }
@@ -51,6 +54,7 @@ fn Draft.add_statement(edit self, statement: Str) {
     (:escape, [gear]) => @set_escape_wheel(gear)
     (:hand, [name, "on", arbor]) => @add_hand(name, arbor)
     (:drive, [arbor, direction, ..]) => @set_drive(arbor, direction, words[3..])
+    (:want, _) => @set_wanted(words[1..])
     else => fail keyword.misused()
   }
 }
@@ -68,8 +72,18 @@ fn Draft.add_arbor(edit self, statement: Str) {
     check_name(gear_name)
     name = "{arbor_name}.{gear_name}"
     if @gears.has(name) { fail misread("there's already a gear named {name}") }
-    @gears[name] = Gear { name, arbor, teeth: read_teeth(count) }
+    teeth = read_teeth(count)
+    if teeth is :lost { @set_lost_gear(name) }
+    @gears[name] = Gear { name, arbor, teeth }
   }
+}
+
+fn Draft.set_lost_gear(edit self, name: Str) {
+  if @lost_gear is some(earlier) {
+    fail misread("only one count can be unknown, and {earlier}'s already is")
+  }
+
+  @lost_gear = name
 }
 
 fn Draft.add_mesh(edit self, one: Str, other: Str) {
@@ -101,6 +115,11 @@ fn Draft.set_drive(edit self, arbor: Str, direction: Str, speed: [Str]) {
   }
 }
 
+fn Draft.set_wanted(edit self, words: [Str]) {
+  if @wanted is not none { fail misread("only one rate can be wanted") }
+  @wanted = Wanted { per_hour: read_rate(words, "beat") }
+}
+
 fn Draft.arbor(self, name: Str) -> Size {
   @arbors.get(name) else fail misread("there's no arbor named '{name}' above this line")
 }
@@ -114,6 +133,10 @@ fn Draft.gear(self, name: Str) -> Gear {
 }
 
 fn Draft.finish(self) -> Train {
+  if @lost_gear is some(name) and @wanted is none {
+    fail misread("{name} can't be solved without a rate; add a line like '{Keyword.want.example}'")
+  }
+
   Train {
     arbors: @arbors.keys(),
     meshes: @meshes,
@@ -121,6 +144,8 @@ fn Draft.finish(self) -> Train {
     escape_wheel: @escape_wheel
       else fail misread("no escape wheel is named; add a line like '{Keyword.escape.example}'"),
     hands: @hands.values(),
+    lost_gear: @lost_gear,
+    wanted: @wanted,
   }
 }
 
@@ -131,9 +156,10 @@ fn check_name(name: Str) {
 }
 
 fn read_teeth(word: Str) -> Teeth {
+  if word == "?" { return :lost }
   :known(
     read_whole(word)
-      else fail misread("a tooth count is a whole number above zero, but found '{word}'")
+      else fail misread("a tooth count is a whole number above zero or ?, but found '{word}'")
   )
 }
 

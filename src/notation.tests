@@ -52,16 +52,16 @@ fn complaint(line: Str) -> Text {
 }
 
 test complaint {
-  "gear c"                            => "4: a line begins with one of arbor, mesh, escape, hand, drive, but found 'gear'"
+  "gear c"                            => "4: a line begins with one of arbor, mesh, escape, hand, drive, want, but found 'gear'"
   "arbor c wheel 8"                   => "4: expected a line like 'arbor centre: pinion 8, wheel 60'"
   "arbor c: wheel 8 pinion 6"         => "4: expected a line like 'arbor centre: pinion 8, wheel 60'"
   "arbor c:"                          => "4: expected a line like 'arbor centre: pinion 8, wheel 60'"
   "arbor a: wheel 8"                  => "4: there's already an arbor named a"
   "arbor c: wheel 8, wheel 9"         => "4: there's already a gear named c.wheel"
   "arbor c.d: wheel 8"                => "4: a name has only letters, digits, _ and -, but found 'c.d'"
-  "arbor c: wheel 0"                  => "4: a tooth count is a whole number above zero, but found '0'"
-  "arbor c: wheel -8"                 => "4: a tooth count is a whole number above zero, but found '-8'"
-  "arbor c: wheel 7.5"                => "4: a tooth count is a whole number above zero, but found '7.5'"
+  "arbor c: wheel 0"                  => "4: a tooth count is a whole number above zero or ?, but found '0'"
+  "arbor c: wheel -8"                 => "4: a tooth count is a whole number above zero or ?, but found '-8'"
+  "arbor c: wheel 7.5"                => "4: a tooth count is a whole number above zero or ?, but found '7.5'"
   "mesh a.wheel"                      => "4: expected a line like 'mesh centre.wheel third.pinion'"
   "mesh a b"                          => "4: expected an arbor and its gear, such as centre.wheel, but found 'a'"
   "mesh a.wheel c.pinion"             => "4: there's no arbor named 'c' above this line"
@@ -72,6 +72,10 @@ test complaint {
   "hand minute on b"                  => "7: there's already a hand named minute"
   "drive a left 1 turn per hour"      => "4: expected clockwise or anticlockwise, but found 'left'"
   "drive b clockwise 1 turn per hour" => "8: only one arbor's speed can be given"
+  "arbor c: wheel ?, pinion ?"        => "4: only one count can be unknown, and c.wheel's already is"
+  "arbor c: wheel ?"                  => "0: c.wheel can't be solved without a rate; add a line like 'want 3600 beats per hour'"
+  "want 1 beat per second\nwant 2 beats per second" => "5: only one rate can be wanted"
+  "want 3600"                         => "4: expected a rate, such as '60 beats per hour' or '1 beat per 2 seconds'"
 }
 
 test "a train needs a drive and an escape wheel" {

@@ -1,29 +1,66 @@
 // Evaluates a train. The claims of `evaluate` are the rules in NOTES.md.
-import ./fraction { Fraction, ratios_chain }
+import ./fraction { Fraction, Positive, ratios_chain }
 import ./motion { Motion, check_meshes, follows_drive, spread, turns_together }
-import ./rate { Rate }
+import ./rate { Rate, is_possible }
 import ./train { Gear, Train }
 
-pub data Reading { motions: List<Motion>, beats_per_hour: Rate }
+// `count` is the lost gear's, if one was found.
+pub data Reading { motions: List<Motion>, beats_per_hour: Rate, count: Positive? }
+
+// The lost gear would need this many teeth.
+pub data NotWhole { teeth: Fraction }
 
 pub fn evaluate(train: Train) -> Reading {
   claim if succeeds { follows_drive(train, result.motions) }
-  claim every count: Int {
-    if succeeds and count > 0 {
-      beats_twice_per_tooth(result.beats_per_hour, train.escape_wheel, result.motions, count)
+  claim every teeth: Int {
+    if succeeds and teeth > 0 {
+      beats_twice_per_tooth(result.beats_per_hour, train.escape_wheel, result.motions, teeth)
     }
   }
 
   claim every mesh in train.meshes {
-    every count: Int {
-      if succeeds and count > 0 { turns_together(mesh, result.motions, count) }
+    every teeth: Int {
+      if succeeds and is_possible(teeth, result.count) {
+        turns_together(mesh, result.motions, teeth)
+      }
+    }
+  }
+
+  // A count gives exactly the rate wanted. It's left unsolved only if it has no effect on that
+  // rate.
+  claim if succeeds {
+    match (train.wanted, result.count) {
+      (some(wanted), some(count)) => result.beats_per_hour.gives(wanted.per_hour, count.value())
+      (some(_), none) => result.beats_per_hour.dependence is :fixed
+      (none, count) => count is none
     }
   }
 
   motions = spread(train)
-  check_meshes(train, motions, none)
   beats_per_hour = beat_rate(train.escape_wheel, motions)
-  Reading { motions, beats_per_hour }
+  count = if train.wanted is some(wanted) {
+    find_count(beats_per_hour, wanted.per_hour)
+  } else {
+    none
+  }
+
+  check_meshes(train, motions, count)
+  Reading { motions, beats_per_hour, count }
+}
+
+// Returns none if the count has no effect on the rate, as when no gear is lost.
+fn find_count(rate: Rate, wanted: Fraction) -> Positive? {
+  claim if succeeds { (result is none) == (rate.dependence is :fixed) }
+  claim if succeeds and result is some(count) { rate.gives(wanted, count.value()) }
+  claim every teeth: Int {
+    if teeth > 0 and rate.gives(wanted, teeth) { succeeds }
+  }
+
+  match rate.solve(wanted) {
+    :whole(count) => count
+    :fractional(teeth) => fail NotWhole { teeth }
+    :no_effect => none
+  }
 }
 
 // The beat rate is 2 × the wheel's teeth × its arbor's speed, if the lost gear has `count` teeth.

@@ -3,21 +3,49 @@ import unicode
 import ./fraction { Fraction }
 import ./quantity { Unit }
 import ./reading { Reading }
-import ./train { Hand, Train }
+import ./train { Hand, Train, Wanted }
 
 pub fn report(train: Train, reading: Reading) -> Text {
-  beats = reading.beats_per_hour.value(none) else panic("no gear is lost")
-  var sections: List<Text> = ["Beats per hour: {with_mixed_form(beats)}\n"]
+  var sections = List<Text>()
+  if train.wanted is some(wanted) { sections.push(verdict(train.lost_gear, wanted, reading)) }
+  beats = reading.beats_per_hour.value(reading.count)
+    else panic("a gear that affects the beats is solved")
+  sections.push("Beats per hour: {with_mixed_form(beats)}\n")
   if not train.hands.is_empty() { sections.push(hands_table(train.hands, reading)) }
   sections.join("\n")
+}
+
+// Says what became of the lost gear, or else whether the clock keeps the rate wanted.
+fn verdict(lost_gear: Text?, wanted: Wanted, reading: Reading) -> Text {
+  if (lost_gear, reading.count) is (some(name), some(count)) {
+    return "Solved: {name} needs {teeth_text(Fraction.whole(count))}.\n"
+  }
+
+  actual = reading.beats_per_hour.value(none) else panic("a gear that affects the rate is solved")
+  comparison = if actual.equals(wanted.per_hour) {
+    "The beat rate is the one wanted.\n"
+  } else {
+    "The beat rate is {actual} per hour, and not the {wanted.per_hour} wanted.\n"
+  }
+
+  name = lost_gear else return comparison
+  "Unsolved: {name} has no effect on the beat rate.\n{comparison}"
+}
+
+pub fn teeth_text(teeth: Fraction) -> Text {
+  "{with_mixed_form(teeth)} {if teeth.equals(Fraction.of(1)) { "tooth" } else { "teeth" }}"
 }
 
 fn hands_table(hands: [Hand], reading: Reading) -> Text {
   var rows: List<List<Text>> = [["Hand", "Direction", "Turns per hour", "One turn takes"]]
   for hand in hands {
     motion = reading.motions[hand.arbor]
-    speed = motion.turns_per_hour.value(none) else panic("no gear is lost")
-    rows.push([hand.name, motion.direction.name, "{speed}", period_text(speed)])
+    rates: List<Text> = match motion.turns_per_hour.value(reading.count) {
+      some(speed) => ["{speed}", period_text(speed)]
+      none => ["unknown", "unknown"]
+    }
+
+    rows.push([hand.name, motion.direction.name] + rates)
   }
 
   unicode.format_table(rows, [])

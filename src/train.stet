@@ -16,6 +16,7 @@ pub data Gear { name: Text, arbor: Size, teeth: Teeth }
 pub data Mesh { first: Gear, second: Gear }
 pub data Hand { name: Text, arbor: Size }
 pub data Drive { arbor: Size, direction: Direction, turns_per_hour: Fraction }
+pub data Wanted { per_hour: Fraction }
 
 pub data Train {
   arbors: List<Text>,
@@ -23,4 +24,6 @@ pub data Train {
   drive: Drive,
   escape_wheel: Gear,
   hands: List<Hand>,
+  lost_gear: Text? = none,  // The name of the one gear whose teeth are :lost.
+  wanted: Wanted? = none,
 }
