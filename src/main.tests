@@ -150,3 +150,23 @@ test "with no gear lost, the rate wanted is only compared" with scenarios {
       == CommandResult { stdout: "The beat rate is the one wanted.\n\n{longcase_report}" }
   })
 }
+
+test "a gear behind the dial is solved from a hand's rate" with scenarios {
+  with_tool(() => {
+    expect run_on(losing("wheel 72", "hour hand 1 turn per 12 hours"))
+      == CommandResult { stdout: "Solved: pipe.wheel needs 72 teeth.\n\n{longcase_report}" }
+  })
+}
+
+test "a gear that has no effect on the hand leaves the beats unknown" with scenarios {
+  expected = """
+    Unsolved: scape.wheel has no effect on the hour hand's rate.
+    The hour hand's rate is 1/12 per hour, and not the 1/24 wanted.
+
+    {longcase_report.replace("3600", "unknown")}
+    """
+  with_tool(() => {
+    expect run_on(losing("wheel 30", "hour hand 1 turn per day"))
+      == CommandResult { stdout: expected }
+  })
+}

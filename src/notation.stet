@@ -1,5 +1,5 @@
 // Reads the notation that README.md describes. Each line is one statement, which may only name
-// the arbors and gears above it.
+// the arbors, gears and hands above it.
 import unicode
 import ./quantity { misread, read_rate, read_whole }
 import ./rate { Teeth }
@@ -117,11 +117,21 @@ fn Draft.set_drive(edit self, arbor: Str, direction: Str, speed: [Str]) {
 
 fn Draft.set_wanted(edit self, words: [Str]) {
   if @wanted is not none { fail misread("only one rate can be wanted") }
-  @wanted = Wanted { per_hour: read_rate(words, "beat") }
+  @wanted = match words {
+    [name, "hand", ..] => Wanted {
+      subject: :hand(@hand(name)),
+      per_hour: read_rate(words[2..], "turn"),
+    }
+    else => Wanted { subject: :beats, per_hour: read_rate(words, "beat") }
+  }
 }
 
 fn Draft.arbor(self, name: Str) -> Size {
   @arbors.get(name) else fail misread("there's no arbor named '{name}' above this line")
+}
+
+fn Draft.hand(self, name: Str) -> Hand {
+  @hands.get(name) else fail misread("there's no hand named '{name}' above this line")
 }
 
 fn Draft.gear(self, name: Str) -> Gear {

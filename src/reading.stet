@@ -2,10 +2,22 @@
 import ./fraction { Fraction, Positive, ratios_chain }
 import ./motion { Motion, check_meshes, follows_drive, spread, turns_together }
 import ./rate { Rate, is_possible }
-import ./train { Gear, Train }
+import ./train { Gear, Subject, Train }
 
 // `count` is the lost gear's, if one was found.
 pub data Reading { motions: List<Motion>, beats_per_hour: Rate, count: Positive? }
+
+pub fn Reading.rate_of(self, subject: Subject) -> Rate {
+  claim match subject {
+    :beats => result == @beats_per_hour
+    :hand(hand) => @motions.get(hand.arbor) is some(motion) and result == motion.turns_per_hour
+  }
+
+  match subject {
+    :beats => @beats_per_hour
+    :hand(hand) => @motions[hand.arbor].turns_per_hour
+  }
+}
 
 // The lost gear would need this many teeth.
 pub data NotWhole { teeth: Fraction }
@@ -30,22 +42,22 @@ pub fn evaluate(train: Train) -> Reading {
   // rate.
   claim if succeeds {
     match (train.wanted, result.count) {
-      (some(wanted), some(count)) => result.beats_per_hour.gives(wanted.per_hour, count.value())
-      (some(_), none) => result.beats_per_hour.dependence is :fixed
+      (some(wanted), some(count)) =>
+        result.rate_of(wanted.subject).gives(wanted.per_hour, count.value())
+      (some(wanted), none) => result.rate_of(wanted.subject).dependence is :fixed
       (none, count) => count is none
     }
   }
 
   motions = spread(train)
   beats_per_hour = beat_rate(train.escape_wheel, motions)
-  count = if train.wanted is some(wanted) {
-    find_count(beats_per_hour, wanted.per_hour)
-  } else {
-    none
+  var reading = Reading { motions, beats_per_hour, count: none }
+  if train.wanted is some(wanted) {
+    reading.count = find_count(reading.rate_of(wanted.subject), wanted.per_hour)
   }
 
-  check_meshes(train, motions, count)
-  Reading { motions, beats_per_hour, count }
+  check_meshes(train, reading.motions, reading.count)
+  reading
 }
 
 // Returns none if the count has no effect on the rate, as when no gear is lost.

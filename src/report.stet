@@ -8,9 +8,8 @@ import ./train { Hand, Train, Wanted }
 pub fn report(train: Train, reading: Reading) -> Text {
   var sections = List<Text>()
   if train.wanted is some(wanted) { sections.push(verdict(train.lost_gear, wanted, reading)) }
-  beats = reading.beats_per_hour.value(reading.count)
-    else panic("a gear that affects the beats is solved")
-  sections.push("Beats per hour: {with_mixed_form(beats)}\n")
+  beats = reading.beats_per_hour.value(reading.count).map(rate => with_mixed_form(rate))
+  sections.push("Beats per hour: {beats else "unknown"}\n")
   if not train.hands.is_empty() { sections.push(hands_table(train.hands, reading)) }
   sections.join("\n")
 }
@@ -21,15 +20,21 @@ fn verdict(lost_gear: Text?, wanted: Wanted, reading: Reading) -> Text {
     return "Solved: {name} needs {teeth_text(Fraction.whole(count))}.\n"
   }
 
-  actual = reading.beats_per_hour.value(none) else panic("a gear that affects the rate is solved")
+  subject: Text = match wanted.subject {
+    :beats => "beat rate"
+    :hand(hand) => "{hand.name} hand's rate"
+  }
+
+  actual =
+    reading.rate_of(wanted.subject).value(none) else panic("a gear that affects the rate is solved")
   comparison = if actual.equals(wanted.per_hour) {
-    "The beat rate is the one wanted.\n"
+    "The {subject} is the one wanted.\n"
   } else {
-    "The beat rate is {actual} per hour, and not the {wanted.per_hour} wanted.\n"
+    "The {subject} is {actual} per hour, and not the {wanted.per_hour} wanted.\n"
   }
 
   name = lost_gear else return comparison
-  "Unsolved: {name} has no effect on the beat rate.\n{comparison}"
+  "Unsolved: {name} has no effect on the {subject}.\n{comparison}"
 }
 
 pub fn teeth_text(teeth: Fraction) -> Text {

@@ -16,7 +16,10 @@ pub data Gear { name: Text, arbor: Size, teeth: Teeth }
 pub data Mesh { first: Gear, second: Gear }
 pub data Hand { name: Text, arbor: Size }
 pub data Drive { arbor: Size, direction: Direction, turns_per_hour: Fraction }
-pub data Wanted { per_hour: Fraction }
+
+// What a rate counts: the beats, or the turns of a hand.
+pub type Subject = beats | hand(Hand)
+pub data Wanted { subject: Subject, per_hour: Fraction }
 
 pub data Train {
   arbors: List<Text>,
