@@ -6,8 +6,8 @@
 - **Is a gear that has no effect a failure?** The spec says "refuses" only of a fractional count.
   So a gear that has no effect gets the usual report and exit code 0, even if the rate that the
   clock keeps isn't the one wanted. The report says whether it is.
-- **May meshes form a ring?** Here they may, if the ring can turn. If it can turn with only one
-  count of the lost gear, the rate has no say in that count, so the command refuses and names it.
+- **May meshes form a ring?** Here they may, if the ring can turn. If it turns with only one count
+  of the lost gear, that's the count: it's refused unless it's whole and gives the rate wanted.
 
 ## Rules that must always hold
 1. No rate is ever rounded, however large the numbers get.
@@ -15,6 +15,6 @@
    arbor turns as I said. A train that can't do that gets no rates.
 3. The clock beats twice for each tooth of the escape wheel that passes.
 4. A count that I'm told to cut is a positive whole number, and gives exactly the rate I wanted.
-5. I'm refused a count only if no whole number fits, and I'm shown the fraction that would.
+5. I'm refused a count only if no whole number fits, and I'm shown the fraction that was reached.
 6. I'm told that a gear has no effect exactly when every count gives the same rate, and then I'm
    given no count for it.

@@ -2,9 +2,10 @@
 import cli
 import io
 import system
+import ./fraction { Fraction }
 import ./motion { Jam, Undriven }
 import ./notation { read_train }
-import ./reading { NotWhole, evaluate }
+import ./reading { NotWhole, RingConflict, evaluate }
 import ./report { report, teeth_text }
 import ./train { Train }
 
@@ -42,6 +43,7 @@ fn run(options: Options) {
       Jam(jam) => "the train jams: {jam.mesh.first.name} and {jam.mesh.second.name} close a ring of gears that can't all turn"
       NotWhole(found) =>
         "no whole number fits: {lost_name(train)} would need {teeth_text(found.teeth)}"
+      RingConflict(ring) => "no whole number fits: {lost_name(train)} is in a ring that needs it to have {teeth_text(Fraction.whole(ring.count))}, which doesn't give the rate wanted"
     }
 
     fail Stop { exit: :refused, message }

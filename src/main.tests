@@ -170,3 +170,19 @@ test "a gear that has no effect on the hand leaves the beats unknown" with scena
       == CommandResult { stdout: expected }
   })
 }
+
+test "a lost gear in a ring has to suit both the ring and the rate" with scenarios {
+  // `bypass` joins the centre and scape arbors a second time, at the same ratio.
+  ring = "arbor bypass: pinion 8, wheel 56\nmesh centre.wheel bypass.pinion\nmesh bypass.wheel scape.pinion\n"
+  with_tool(() => {
+    expect run_on(longcase() + ring) == CommandResult { stdout: longcase_report }
+    expect run_on(losing("wheel 56", "3600 beats per hour") + ring)
+      == CommandResult { stdout: "Solved: third.wheel needs 56 teeth.\n\n{longcase_report}" }
+    expect run_on(losing("wheel 56", "7200 beats per hour") + ring) == stopped(
+      1,
+      "no whole number fits: third.wheel is in a ring that needs it to have 56 teeth, which doesn't give the rate wanted",
+    )
+    expect run_on(losing("wheel 56", "3600 beats per hour") + ring.replace("pinion 8", "pinion 9"))
+      == stopped(1, "no whole number fits: third.wheel would need 448/9 (49 7/9) teeth")
+  })
+}

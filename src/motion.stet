@@ -1,6 +1,6 @@
 // How each arbor of a train turns. A list of motions has one for each arbor, in the train's order.
 import ./fraction { Positive, ratios_chain }
-import ./rate { Rate, is_possible }
+import ./rate { Rate, Solution, is_possible }
 import ./train { Direction, Gear, Mesh, Train }
 
 pub data Motion { direction: Direction, turns_per_hour: Rate }
@@ -116,6 +116,21 @@ fn can_turn(mesh: Mesh, motions: [Motion], count: Positive?) -> Bool {
   }
 
   true
+}
+
+// A ring that runs through the lost gear may turn with only one count. Returns that count, or
+// :no_effect if no ring depends on it.
+pub fn count_for_rings(train: Train, motions: [Motion]) -> Solution {
+  for mesh in train.meshes {
+    one = motions[mesh.first.arbor].teeth_per_hour(mesh.first)
+    other = motions[mesh.second.arbor].teeth_per_hour(mesh.second)
+    if one.dependence == other.dependence { continue }
+    if one.dependence is :fixed { return other.solve(one.scale) }
+    if other.dependence is :fixed { return one.solve(other.scale) }
+    panic("a ring crosses the lost gear's arbor only once")
+  }
+
+  :no_effect
 }
 
 // Fails unless every mesh can turn, at the lost gear's count or, if there's none, at any count.

@@ -83,6 +83,18 @@ pub fn Rate.value(self, count: Positive?) -> Fraction? {
   }
 }
 
+// At one count, a rate has only one value, however it's written.
+pub proof fn Rate.has_one_value(self, value: Fraction, other: Fraction, count: Int) {
+  require count > 0, @gives(value, count)
+  claim @gives(other, count) == value.is_ratio(other.top.value(), other.bottom.value())
+
+  (a, b) = (value.top.value(), value.bottom.value())
+  (c, d) = (other.top.value(), other.bottom.value())
+  (e, f) = (@top_at(count), @bottom_at(count))
+  if @gives(other, count) { ratios_chain(a, b, e, f, c, d) }
+  if value.is_ratio(c, d) { ratios_chain(c, d, a, b, e, f) }
+}
+
 // Whether two rates are equal at the lost gear's count or, if there's none, at every count.
 pub fn Rate.matches(self, other: Rate, count: Positive?) -> Bool {
   claim every teeth: Int {

@@ -1,7 +1,7 @@
 // Evaluates a train. The claims of `evaluate` are the rules in NOTES.md.
 import ./fraction { Fraction, Positive, ratios_chain }
-import ./motion { Motion, check_meshes, follows_drive, spread, turns_together }
-import ./rate { Rate, is_possible }
+import ./motion { Motion, check_meshes, count_for_rings, follows_drive, spread, turns_together }
+import ./rate { Rate, Solution, is_possible }
 import ./train { Gear, Subject, Train }
 
 // `count` is the lost gear's, if one was found.
@@ -21,6 +21,9 @@ pub fn Reading.rate_of(self, subject: Subject) -> Rate {
 
 // The lost gear would need this many teeth.
 pub data NotWhole { teeth: Fraction }
+
+// A ring turns only if the lost gear has this many teeth, and they don't give the rate wanted.
+pub data RingConflict { count: Positive }
 
 pub fn evaluate(train: Train) -> Reading {
   claim if succeeds { follows_drive(train, result.motions) }
@@ -45,30 +48,46 @@ pub fn evaluate(train: Train) -> Reading {
       (some(wanted), some(count)) =>
         result.rate_of(wanted.subject).gives(wanted.per_hour, count.value())
       (some(wanted), none) => result.rate_of(wanted.subject).dependence is :fixed
-      (none, count) => count is none
+      (none, _) => true
     }
   }
 
   motions = spread(train)
+  forced = whole_count(count_for_rings(train, motions))
+  check_meshes(train, motions, forced)
   beats_per_hour = beat_rate(train.escape_wheel, motions)
-  var reading = Reading { motions, beats_per_hour, count: none }
+  var reading = Reading { motions, beats_per_hour, count: forced }
   if train.wanted is some(wanted) {
-    reading.count = find_count(reading.rate_of(wanted.subject), wanted.per_hour)
+    reading.count = find_count(reading.rate_of(wanted.subject), wanted.per_hour, forced)
   }
 
-  check_meshes(train, reading.motions, reading.count)
   reading
 }
 
-// Returns none if the count has no effect on the rate, as when no gear is lost.
-fn find_count(rate: Rate, wanted: Fraction) -> Positive? {
-  claim if succeeds { (result is none) == (rate.dependence is :fixed) }
-  claim if succeeds and result is some(count) { rate.gives(wanted, count.value()) }
-  claim every teeth: Int {
-    if teeth > 0 and rate.gives(wanted, teeth) { succeeds }
+// `forced` is the only count that a ring allows, if there is one. Returns none if the count has no
+// effect on the rate, as when no gear is lost.
+fn find_count(rate: Rate, wanted: Fraction, forced: Positive?) -> Positive? {
+  claim if succeeds {
+    (result is none) == (forced is none and rate.dependence is :fixed)
   }
 
-  match rate.solve(wanted) {
+  claim if succeeds and result is some(count) {
+    rate.gives(wanted, count.value()) and is_possible(count.value(), forced)
+  }
+
+  claim every teeth: Int {
+    if is_possible(teeth, forced) and rate.gives(wanted, teeth) { succeeds }
+  }
+
+  count = forced else return whole_count(rate.solve(wanted))
+  actual = rate.value(count) else panic("there's a count")
+  proof rate.has_one_value(actual, wanted, count.value())
+  if not actual.equals(wanted) { fail RingConflict { count } }
+  count
+}
+
+fn whole_count(solution: Solution) -> Positive? {
+  match solution {
     :whole(count) => count
     :fractional(teeth) => fail NotWhole { teeth }
     :no_effect => none
