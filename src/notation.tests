@@ -55,6 +55,7 @@ test complaint {
   "gear c"                            => "4: a line begins with one of arbor, mesh, escape, hand, drive, want, but found 'gear'"
   "arbor c wheel 8"                   => "4: expected a line like 'arbor centre: pinion 8, wheel 60'"
   "arbor c: wheel 8 pinion 6"         => "4: expected a line like 'arbor centre: pinion 8, wheel 60'"
+  "arbor c d: wheel 8"                => "4: expected a line like 'arbor centre: pinion 8, wheel 60'"
   "arbor c:"                          => "4: expected a line like 'arbor centre: pinion 8, wheel 60'"
   "arbor a: wheel 8"                  => "4: there's already an arbor named a"
   "arbor c: wheel 8, wheel 9"         => "4: there's already a gear named c.wheel"

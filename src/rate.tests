@@ -32,6 +32,7 @@ test "a count that isn't whole is kept as a fraction" {
 test "a gear that's driven and then drives cancels out" {
   rate = steady(5).over(:lost).times(:lost)
   expect rate.value(none) == Fraction.of(5)
+  expect steady(5).times(:lost).over(:lost) == rate
   expect rate.solve(Fraction.of(5)) == :no_effect
   expect rate.solve(Fraction.of(6)) == :no_effect
 }
