@@ -18,3 +18,12 @@
 5. I'm refused a count only if no whole number fits, and I'm shown the fraction that was reached.
 6. I'm told that a gear has no effect exactly when every count gives the same rate, and then I'm
    given no count for it.
+
+## Other rules
+- Speeds, periods, rates wanted and tooth counts are above zero, and have no upper limit.
+- Only the first mistake in the notation is reported. Names and keywords are case-sensitive.
+- `counterclockwise` is read as `anticlockwise`, and the units may be singular or plural.
+- The escape wheel may be the lost gear, and may mesh like any other.
+- Two gears on one arbor can't mesh. Writing a mesh twice changes nothing.
+- A hand's rate wanted has no direction, since no tooth count could change that.
+- The time for one turn is given in the longest unit that it fills, from seconds to days.
