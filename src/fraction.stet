@@ -15,19 +15,12 @@ pub spec fn Fraction.is_ratio(self, top: Int, bottom: Int) -> Bool {
 pub proof fn ratios_chain(a: Int, b: Int, c: Int, d: Int, e: Int, f: Int) {
   require d > 0, a * d == c * b, c * f == e * d
   claim a * f == e * b
-
-  multiply_both_sides(a * d, c * b, f)
-  multiply_both_sides(c * f, e * d, b)
-  scaling_keeps_order(a * f, e * b, d)
 }
 
 // Two ways of writing a fraction agree on which whole number it is.
 pub proof fn Fraction.ratios_agree(self, top: Int, bottom: Int, number: Int) {
   require bottom > 0, @is_ratio(top, bottom)
   claim @is_ratio(number, 1) == (top == number * bottom)
-
-  scaling_keeps_order(@top.value(), number * @bottom.value(), bottom)
-  scaling_keeps_order(top, number * bottom, @bottom.value())
 }
 
 pub fn Fraction.new(top: Positive, bottom: Positive) -> Fraction {

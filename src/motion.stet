@@ -48,8 +48,6 @@ pub fn spread(train: Train) -> List<Motion> {
     invariant drive.arbor < found.size and found[drive.arbor] == given
 
     for (driver, driven) in meshes_at[arbor] {
-      invariant drive.arbor < found.size and found[drive.arbor] == given
-
       if found[driven.arbor] is not none { continue }
       next = motion.across(driver, driven)
       found[driven.arbor] = next

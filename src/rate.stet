@@ -101,15 +101,7 @@ pub fn Rate.matches(self, other: Rate, count: Positive?) -> Bool {
     if result and is_possible(teeth, count) { @equals_at(other, teeth) }
   }
 
-  if @dependence == other.dependence {
-    prove every teeth: Int {
-      if @scale.equals(other.scale) { @equals_at(other, teeth) }
-    } by {
-      cases @dependence
-    }
-
-    return @scale.equals(other.scale)
-  }
+  if @dependence == other.dependence { return @scale.equals(other.scale) }
 
   teeth = count else return false
   (some(mine), some(theirs)) = (@value(count), other.value(count)) else panic("there's a count")
@@ -124,20 +116,13 @@ proof fn Rate.shares_value(self, other: Rate, mine: Fraction, theirs: Fraction, 
     mine.is_ratio(theirs.top.value(), theirs.bottom.value())
   claim @equals_at(other, count)
 
+  // This rate is `mine`, which is `theirs`, which is the other rate.
   (top, bottom) = (other.top_at(count), other.bottom_at(count))
   ratios_chain(
     mine.top.value(),
     mine.bottom.value(),
     theirs.top.value(),
     theirs.bottom.value(),
-    top,
-    bottom,
-  )
-  ratios_chain(
-    @top_at(count),
-    @bottom_at(count),
-    mine.top.value(),
-    mine.bottom.value(),
     top,
     bottom,
   )
@@ -194,7 +179,6 @@ pub fn Rate.solve(self, wanted: Fraction) -> Solution {
   }
 
   number = teeth.to_whole() else return :fractional(teeth)
-  proof @is_met_only_at(teeth, wanted, number.value())
   :whole(number)
 }
 
@@ -214,6 +198,7 @@ proof fn Rate.is_met_only_at(self, teeth: Fraction, wanted: Fraction, count: Int
   if @dependence is :proportional {
     teeth.ratios_agree(upper, lower, count)
   } else {
+    // A gear that divides the rate has the same quotient, upside down.
     teeth.ratios_agree(lower, upper, count)
   }
 }

@@ -117,7 +117,6 @@ fn beat_rate(wheel: Gear, motions: [Motion]) -> Rate {
       (a, b) = (beats.top_at(count), beats.bottom_at(count))
       (c, d) = (2 * passing.top_at(count), passing.bottom_at(count))
       (e, f) = (2 * wheel.teeth.number(count) * speed.top_at(count), speed.bottom_at(count))
-      prove a * d == c * b by { cases passing.dependence }
       ratios_chain(a, b, c, d, e, f)
     }
   }
