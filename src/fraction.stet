@@ -1,44 +1,30 @@
 // Exact positive fractions of any size. Directions are kept apart, so nothing here has a sign.
 import big { Nat }
+import ./ratio { Ratio }
 
 pub type Positive = Nat where not it.is_zero()
 
 // Always in lowest terms. The claims below don't rely on that.
 pub type Fraction { pub readonly top: Positive, pub readonly bottom: Positive }
 
-// Whether the fraction's value is top/bottom.
-pub spec fn Fraction.is_ratio(self, top: Int, bottom: Int) -> Bool {
-  @top.value() * bottom == top * @bottom.value()
-}
-
-// If a/b is c/d, and c/d is e/f, then a/b is e/f.
-pub proof fn ratios_chain(a: Int, b: Int, c: Int, d: Int, e: Int, f: Int) {
-  require d > 0, a * d == c * b, c * f == e * d
-  claim a * f == e * b
-}
-
-// Two ways of writing a fraction agree on which whole number it is.
-pub proof fn Fraction.ratios_agree(self, top: Int, bottom: Int, number: Int) {
-  require bottom > 0, @is_ratio(top, bottom)
-  claim @is_ratio(number, 1) == (top == number * bottom)
-}
+pub spec fn Fraction.exact(self) -> Ratio { Ratio { top: @top.value(), bottom: @bottom.value() } }
 
 pub fn Fraction.new(top: Positive, bottom: Positive) -> Fraction {
-  claim result.is_ratio(top.value(), bottom.value())
+  claim result.exact().equals(Ratio { top: top.value(), bottom: bottom.value() })
 
   factor = top.gcd(bottom)
   Fraction { top: divide_exactly(top, factor), bottom: divide_exactly(bottom, factor) }
 }
 
 pub fn Fraction.whole(take number: Positive) -> Fraction {
-  claim result.top.value() == (old number).value() and result.bottom.value() == 1
+  claim result.exact() == Ratio.whole((old number).value())
 
   Fraction { top: number, bottom: Nat.from_u64(1) }
 }
 
 pub fn Fraction.of(number: u64) -> Fraction {
   require number > 0
-  claim result.top.value() == number and result.bottom.value() == 1
+  claim result.exact() == Ratio.whole(number)
 
   Fraction.whole(Nat.from_u64(number))
 }
@@ -53,7 +39,7 @@ fn divide_exactly(number: Positive, factor: Nat) -> Positive {
 }
 
 pub fn Fraction.times(self, other: Fraction) -> Fraction {
-  claim result.is_ratio(@top.value() * other.top.value(), @bottom.value() * other.bottom.value())
+  claim result.exact().equals(@exact().times(other.exact()))
 
   // Cancelling crosswise first is quick when one side is small, as a tooth count is.
   left = Fraction(@top, other.bottom)
@@ -68,13 +54,13 @@ pub fn Fraction.inverse(self) -> Fraction {
 }
 
 pub fn Fraction.over(self, other: Fraction) -> Fraction {
-  claim result.is_ratio(@top.value() * other.bottom.value(), @bottom.value() * other.top.value())
+  claim result.exact().equals(@exact().over(other.exact()))
 
   @times(other.inverse())
 }
 
 pub fn Fraction.equals(self, other: Fraction) -> Bool {
-  claim result == @is_ratio(other.top.value(), other.bottom.value())
+  claim result == @exact().equals(other.exact())
 
   @top.mul(other.bottom).compare(other.top.mul(@bottom)) == 0
 }
@@ -87,10 +73,8 @@ fn Fraction.divided_out(self) -> big.NatDivision {
 
 // Returns none if the fraction isn't a whole number.
 pub fn Fraction.to_whole(self) -> Positive? {
-  claim if result is some(number) { @is_ratio(number.value(), 1) }
-  claim every other: Int {
-    if @is_ratio(other, 1) { result is some(number) and number.value() == other }
-  }
+  claim (result is not none) == @exact().is_whole()
+  claim if result is some(number) { @exact().equals(Ratio.whole(number.value())) }
 
   division = @divided_out()
   if division.remainder.is_zero() { division.quotient } else { none }

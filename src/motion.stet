@@ -1,6 +1,7 @@
 // How each arbor of a train turns. A list of motions has one for each arbor, in the train's order.
-import ./fraction { Positive, ratios_chain }
+import ./fraction { Positive }
 import ./rate { Rate, Solution, is_possible }
+import ./ratio { Ratio, substitute }
 import ./train { Direction, Gear, Mesh, Train }
 
 pub data Motion { direction: Direction, turns_per_hour: Rate }
@@ -73,19 +74,22 @@ pub spec fn follows_drive(train: Train, motions: [Motion]) -> Bool {
     and motion.turns_per_hour.scale == train.drive.turns_per_hour
 }
 
+// How many of the gear's teeth pass in an hour, if the lost gear has `count` teeth.
+pub spec fn Motion.passing(self, gear: Gear, count: Ratio) -> Ratio {
+  @turns_per_hour.at(count).times(gear.teeth.at(count))
+}
+
 // The two gears turn opposite ways, and speed times teeth is the same for both, if the lost gear
 // has `count` teeth.
-pub spec fn turns_together(mesh: Mesh, motions: [Motion], count: Int) -> Bool {
+pub spec fn turns_together(mesh: Mesh, motions: [Motion], count: Ratio) -> Bool {
   first = motions.get(mesh.first.arbor) else return false
   second = motions.get(mesh.second.arbor) else return false
-  (one, other) = (first.turns_per_hour, second.turns_per_hour)
   first.direction != second.direction
-    and one.top_at(count) * mesh.first.teeth.number(count) * other.bottom_at(count)
-      == other.top_at(count) * mesh.second.teeth.number(count) * one.bottom_at(count)
+    and first.passing(mesh.first, count).equals(second.passing(mesh.second, count))
 }
 
 fn can_turn(mesh: Mesh, motions: [Motion], count: Positive?) -> Bool {
-  claim every teeth: Int {
+  claim every teeth: Ratio {
     if result and is_possible(teeth, count) { turns_together(mesh, motions, teeth) }
   }
 
@@ -93,27 +97,19 @@ fn can_turn(mesh: Mesh, motions: [Motion], count: Positive?) -> Bool {
   second = motions[mesh.second.arbor]
   one = first.teeth_per_hour(mesh.first)
   other = second.teeth_per_hour(mesh.second)
-  if first.direction == second.direction or not one.matches(other, count) { return false }
-  prove every teeth: Int {
-    if is_possible(teeth, count) { turns_together(mesh, motions, teeth) }
+  prove every teeth: Ratio {
+    one.at(teeth).equals(other.at(teeth))
+      == first.passing(mesh.first, teeth).equals(second.passing(mesh.second, teeth))
   } by {
-    if is_possible(teeth, count) {
-      (left, right) = (first.turns_per_hour, second.turns_per_hour)
-      (a, b) = (left.top_at(teeth) * mesh.first.teeth.number(teeth), left.bottom_at(teeth))
-      (c, d) = (right.top_at(teeth) * mesh.second.teeth.number(teeth), right.bottom_at(teeth))
-      ratios_chain(
-        a,
-        b,
-        one.top_at(teeth),
-        one.bottom_at(teeth),
-        other.top_at(teeth),
-        other.bottom_at(teeth),
-      )
-      ratios_chain(a, b, other.top_at(teeth), other.bottom_at(teeth), c, d)
-    }
+    substitute(one.at(teeth), first.passing(mesh.first, teeth), other.at(teeth))
+    substitute(
+      other.at(teeth),
+      second.passing(mesh.second, teeth),
+      first.passing(mesh.first, teeth),
+    )
   }
 
-  true
+  first.direction != second.direction and one.matches(other, count)
 }
 
 // A ring that runs through the lost gear may turn with only one count. Returns that count, or
@@ -134,7 +130,7 @@ pub fn count_for_rings(train: Train, motions: [Motion]) -> Solution {
 // Fails unless every mesh can turn, at the lost gear's count or, if there's none, at any count.
 pub fn check_meshes(train: Train, motions: [Motion], count: Positive?) {
   claim every mesh in train.meshes {
-    every teeth: Int {
+    every teeth: Ratio {
       if succeeds and is_possible(teeth, count) { turns_together(mesh, motions, teeth) }
     }
   }

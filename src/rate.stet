@@ -1,5 +1,6 @@
 // Rates that may depend on the lost gear's tooth count, and solving for that count.
-import ./fraction { Fraction, Positive, ratios_chain }
+import ./fraction { Fraction, Positive }
+import ./ratio { Ratio, multiply_sides, substitute }
 
 pub type Teeth = known(Positive) | lost
 
@@ -10,42 +11,36 @@ pub type Dependence = fixed | proportional | inverse
 // `scale` is what the rate would be if the lost gear had one tooth.
 pub data Rate { scale: Fraction, dependence: Dependence = :fixed }
 
-// If the lost gear has `count` teeth, the rate's value is top_at(count) / bottom_at(count).
-pub spec fn Rate.top_at(self, count: Int) -> Int {
-  @scale.top.value() * if @dependence is :proportional { count } else { 1 }
+// The rate's value, if the lost gear has `count` teeth.
+pub spec fn Rate.at(self, count: Ratio) -> Ratio {
+  match @dependence {
+    :fixed => @scale.exact()
+    :proportional => @scale.exact().times(count)
+    :inverse => @scale.exact().over(count)
+  }
 }
 
-pub spec fn Rate.bottom_at(self, count: Int) -> Int {
-  @scale.bottom.value() * if @dependence is :inverse { count } else { 1 }
-}
-
-// Whether the rate is exactly `value` if the lost gear has `count` teeth.
-pub spec fn Rate.gives(self, value: Fraction, count: Int) -> Bool {
-  value.is_ratio(@top_at(count), @bottom_at(count))
-}
-
-pub spec fn Rate.equals_at(self, other: Rate, count: Int) -> Bool {
-  @top_at(count) * other.bottom_at(count) == other.top_at(count) * @bottom_at(count)
-}
-
-pub spec fn Teeth.number(self, count: Int) -> Int {
+pub spec fn Teeth.at(self, count: Ratio) -> Ratio {
   match self {
-    :known(number) => number.value()
+    :known(number) => Ratio.whole(number.value())
     :lost => count
   }
 }
 
 // Whether the lost gear may have this many teeth. Until a count is found, it may have any number.
-pub spec fn is_possible(teeth: Int, found: Positive?) -> Bool {
-  if found is some(count) { teeth == count.value() } else { teeth > 0 }
+pub spec fn is_possible(teeth: Ratio, found: Positive?) -> Bool {
+  if found is some(count) { teeth.equals(Ratio.whole(count.value())) } else { true }
+}
+
+// It doesn't matter how the count is written.
+pub proof fn Rate.same_at(self, count: Ratio, same: Ratio) {
+  require count.equals(same)
+  claim @at(count).equals(@at(same))
 }
 
 // Turns an arbor's speed into the number of a gear's teeth that pass in the same time.
 pub fn Rate.times(self, teeth: Teeth) -> Rate {
-  claim every count: Int {
-    result.top_at(count) * @bottom_at(count)
-      == @top_at(count) * teeth.number(count) * result.bottom_at(count)
-  }
+  claim every count: Ratio { result.at(count).equals(@at(count).times(teeth.at(count))) }
 
   match (teeth, @dependence) {
     (:known(number), _) => Rate { ..self, scale: @scale.times(Fraction.whole(number)) }
@@ -57,10 +52,7 @@ pub fn Rate.times(self, teeth: Teeth) -> Rate {
 
 // The opposite of `times`.
 pub fn Rate.over(self, teeth: Teeth) -> Rate {
-  claim every count: Int {
-    result.top_at(count) * teeth.number(count) * @bottom_at(count)
-      == @top_at(count) * result.bottom_at(count)
-  }
+  claim every count: Ratio { result.at(count).equals(@at(count).over(teeth.at(count))) }
 
   match (teeth, @dependence) {
     (:known(number), _) => Rate { ..self, scale: @scale.over(Fraction.whole(number)) }
@@ -73,98 +65,61 @@ pub fn Rate.over(self, teeth: Teeth) -> Rate {
 // Returns the rate's value, or none if that needs the lost gear's count and there isn't one.
 pub fn Rate.value(self, count: Positive?) -> Fraction? {
   claim (result is none) == (count is none and @dependence is not :fixed)
-  claim if (result, count) is (some(value), some(teeth)) { @gives(value, teeth.value()) }
   claim if @dependence is :fixed { result == @scale }
-
-  match @dependence {
-    :fixed => @scale
-    :proportional => @scale.times(Fraction.whole(try count))
-    :inverse => @scale.over(Fraction.whole(try count))
+  claim every teeth: Ratio {
+    if result is some(value) and is_possible(teeth, count) { value.exact().equals(@at(teeth)) }
   }
-}
 
-// At one count, a rate has only one value, however it's written.
-pub proof fn Rate.has_one_value(self, value: Fraction, other: Fraction, count: Int) {
-  require count > 0, @gives(value, count)
-  claim @gives(other, count) == value.is_ratio(other.top.value(), other.bottom.value())
+  if @dependence is :fixed { return @scale }
+  found = Fraction.whole(try count)
+  value = if @dependence is :proportional { @scale.times(found) } else { @scale.over(found) }
+  prove every teeth: Ratio {
+    if is_possible(teeth, count) { value.exact().equals(@at(teeth)) }
+  } by {
+    @same_at(teeth, found.exact())
+    substitute(value.exact(), @at(found.exact()), @at(teeth))
+  }
 
-  (a, b) = (value.top.value(), value.bottom.value())
-  (c, d) = (other.top.value(), other.bottom.value())
-  (e, f) = (@top_at(count), @bottom_at(count))
-  if @gives(other, count) { ratios_chain(a, b, e, f, c, d) }
-  if value.is_ratio(c, d) { ratios_chain(c, d, a, b, e, f) }
+  value
 }
 
 // Whether two rates are equal at the lost gear's count or, if there's none, at every count.
 pub fn Rate.matches(self, other: Rate, count: Positive?) -> Bool {
-  claim every teeth: Int {
-    if result and is_possible(teeth, count) { @equals_at(other, teeth) }
+  claim every teeth: Ratio {
+    if result and is_possible(teeth, count) { @at(teeth).equals(other.at(teeth)) }
   }
 
   if @dependence == other.dependence { return @scale.equals(other.scale) }
-
-  teeth = count else return false
+  if count is none { return false }
   (some(mine), some(theirs)) = (@value(count), other.value(count)) else panic("there's a count")
-  if not mine.equals(theirs) { return false }
-  proof @shares_value(other, mine, theirs, teeth.value())
-  true
-}
+  prove every teeth: Ratio {
+    if is_possible(teeth, count) {
+      mine.exact().equals(theirs.exact()) == @at(teeth).equals(other.at(teeth))
+    }
+  } by {
+    substitute(mine.exact(), @at(teeth), theirs.exact())
+    substitute(theirs.exact(), other.at(teeth), @at(teeth))
+  }
 
-proof fn Rate.shares_value(self, other: Rate, mine: Fraction, theirs: Fraction, count: Int) {
-  require @gives(mine, count),
-    other.gives(theirs, count),
-    mine.is_ratio(theirs.top.value(), theirs.bottom.value())
-  claim @equals_at(other, count)
-
-  // This rate is `mine`, which is `theirs`, which is the other rate.
-  (top, bottom) = (other.top_at(count), other.bottom_at(count))
-  ratios_chain(
-    mine.top.value(),
-    mine.bottom.value(),
-    theirs.top.value(),
-    theirs.bottom.value(),
-    top,
-    bottom,
-  )
+  mine.equals(theirs)
 }
 
 pub type Solution = whole(Positive) | fractional(Fraction) | no_effect
 
 // Finds the lost gear's count at which the rate is the one wanted.
 pub fn Rate.solve(self, wanted: Fraction) -> Solution {
-  // A count that's found is positive and exact, and no other count would do.
-  claim if result is :whole(teeth) { teeth.value() > 0 and @gives(wanted, teeth.value()) }
-  claim every count: Int {
-    if count > 0 and @gives(wanted, count) {
-      match result {
-        :whole(teeth) => teeth.value() == count
-        :fractional(_) => false
-        :no_effect => true
-      }
-    }
-  }
-
-  // A fraction that's refused would give the rate wanted, if a gear could have that many teeth.
+  // The number of teeth that's reached gives the rate wanted, and no other number does.
+  claim if result is :whole(teeth) { @is_met_only_at(Ratio.whole(teeth.value()), wanted) }
   claim if result is :fractional(teeth) {
-    if @dependence is :proportional {
-      wanted.is_ratio(
-        @scale.top.value() * teeth.top.value(),
-        @scale.bottom.value() * teeth.bottom.value(),
-      )
-    } else {
-      wanted.is_ratio(
-        @scale.top.value() * teeth.bottom.value(),
-        @scale.bottom.value() * teeth.top.value(),
-      )
-    }
+    @is_met_only_at(teeth.exact(), wanted) and not teeth.exact().is_whole()
   }
 
   // "No effect" means that any two counts give the same rate. Otherwise no two do.
-  claim every one: Int, other: Int {
-    if 0 < one < other {
-      (result is :no_effect)
-        == (@top_at(one) * @bottom_at(other) == @top_at(other) * @bottom_at(one))
-    }
+  claim (result is :no_effect) == (@dependence is :fixed)
+  claim every one: Ratio, other: Ratio {
+    if not one.equals(other) { (result is :no_effect) == @at(one).equals(@at(other)) }
+  } by {
+    @differs_at_each_count(one, other)
   }
 
   teeth = match @dependence {
@@ -173,43 +128,44 @@ pub fn Rate.solve(self, wanted: Fraction) -> Solution {
     :inverse => @scale.over(wanted)
   }
 
-  proof @differs_at_each_count()
-  prove every count: Int { @gives(wanted, count) == teeth.is_ratio(count, 1) } by {
-    @is_met_only_at(teeth, wanted, count)
+  prove @is_met_only_at(teeth.exact(), wanted) by { @is_met_by_quotient(teeth.exact(), wanted) }
+  number = teeth.to_whole() else return :fractional(teeth)
+  prove every count: Ratio {
+    count.equals(teeth.exact()) == count.equals(Ratio.whole(number.value()))
+  } by {
+    substitute(teeth.exact(), Ratio.whole(number.value()), count)
   }
 
-  number = teeth.to_whole() else return :fractional(teeth)
   :whole(number)
 }
 
-// The quotient that `solve` works out is the one count that gives the rate wanted.
-proof fn Rate.is_met_only_at(self, teeth: Fraction, wanted: Fraction, count: Int) {
-  spec upper = wanted.top.value() * @scale.bottom.value()
-  spec lower = wanted.bottom.value() * @scale.top.value()
+pub spec fn Rate.is_met_only_at(self, teeth: Ratio, wanted: Fraction) -> Bool {
+  every count: Ratio { @at(count).equals(wanted.exact()) == count.equals(teeth) }
+}
 
-  require match @dependence {
-    :fixed => false
-    :proportional => teeth.is_ratio(upper, lower)
-    :inverse => teeth.is_ratio(lower, upper)
+// The quotient that `solve` works out is the one count that gives the rate wanted.
+proof fn Rate.is_met_by_quotient(self, teeth: Ratio, wanted: Fraction) {
+  spec quotient = if @dependence is :proportional {
+    wanted.exact().over(@scale.exact())
+  } else {
+    @scale.exact().over(wanted.exact())
   }
 
-  claim @gives(wanted, count) == teeth.is_ratio(count, 1)
+  require @dependence is not :fixed, teeth.equals(quotient)
 
-  if @dependence is :proportional {
-    teeth.ratios_agree(upper, lower, count)
-  } else {
-    // A gear that divides the rate has the same quotient, upside down.
-    teeth.ratios_agree(lower, upper, count)
+  claim @is_met_only_at(teeth, wanted)
+
+  prove every count: Ratio { @at(count).equals(wanted.exact()) == count.equals(teeth) } by {
+    substitute(teeth, quotient, count)
   }
 }
 
-proof fn Rate.differs_at_each_count(self) {
-  require @dependence is not :fixed
-  claim every one: Int, other: Int {
-    if one < other {
-      @top_at(one) * @bottom_at(other) != @top_at(other) * @bottom_at(one)
-    }
-  } by {
-    cases @dependence
+pub proof fn Rate.differs_at_each_count(self, one: Ratio, other: Ratio) {
+  claim @at(one).equals(@at(other)) == (@dependence is :fixed or one.equals(other))
+
+  scale = @scale.exact()
+  if @dependence is :proportional { multiply_sides(one, other, scale, scale) }
+  if @dependence is :inverse {
+    multiply_sides(Ratio.whole(1).over(one), Ratio.whole(1).over(other), scale, scale)
   }
 }

@@ -1,7 +1,8 @@
 // Evaluates a train. The claims of `evaluate` are the rules in NOTES.md.
-import ./fraction { Fraction, Positive, ratios_chain }
+import ./fraction { Fraction, Positive }
 import ./motion { Motion, check_meshes, count_for_rings, follows_drive, spread, turns_together }
 import ./rate { Rate, Solution, is_possible }
+import ./ratio { Ratio, equally_whole, substitute }
 import ./train { Gear, Subject, Train }
 
 // `count` is the lost gear's, if one was found.
@@ -27,14 +28,14 @@ pub data RingConflict { count: Positive }
 
 pub fn evaluate(train: Train) -> Reading {
   claim if succeeds { follows_drive(train, result.motions) }
-  claim every teeth: Int {
-    if succeeds and teeth > 0 {
+  claim every teeth: Ratio {
+    if succeeds {
       beats_twice_per_tooth(result.beats_per_hour, train.escape_wheel, result.motions, teeth)
     }
   }
 
   claim every mesh in train.meshes {
-    every teeth: Int {
+    every teeth: Ratio {
       if succeeds and is_possible(teeth, result.count) {
         turns_together(mesh, result.motions, teeth)
       }
@@ -45,8 +46,9 @@ pub fn evaluate(train: Train) -> Reading {
   // rate.
   claim if succeeds {
     match (train.wanted, result.count) {
-      (some(wanted), some(count)) =>
-        result.rate_of(wanted.subject).gives(wanted.per_hour, count.value())
+      (some(wanted), some(count)) => result.rate_of(wanted.subject)
+        .at(Ratio.whole(count.value()))
+        .equals(wanted.per_hour.exact())
       (some(wanted), none) => result.rate_of(wanted.subject).dependence is :fixed
       (none, _) => true
     }
@@ -72,16 +74,36 @@ fn find_count(rate: Rate, wanted: Fraction, forced: Positive?) -> Positive? {
   }
 
   claim if succeeds and result is some(count) {
-    rate.gives(wanted, count.value()) and is_possible(count.value(), forced)
+    teeth = Ratio.whole(count.value())
+    rate.at(teeth).equals(wanted.exact()) and is_possible(teeth, forced)
   }
 
-  claim every teeth: Int {
-    if is_possible(teeth, forced) and rate.gives(wanted, teeth) { succeeds }
+  claim every teeth: Ratio {
+    if teeth.is_whole() and is_possible(teeth, forced) and rate.at(teeth).equals(wanted.exact()) {
+      succeeds
+    }
   }
 
-  count = forced else return whole_count(rate.solve(wanted))
+  count = forced else {
+    solution = rate.solve(wanted)
+    prove every teeth: Ratio {
+      if solution is :fractional(reached) and teeth.equals(reached.exact()) { not teeth.is_whole() }
+    } by {
+      if solution is :fractional(reached) { equally_whole(teeth, reached.exact()) }
+    }
+
+    return whole_count(solution)
+  }
+
   actual = rate.value(count) else panic("there's a count")
-  proof rate.has_one_value(actual, wanted, count.value())
+  prove every teeth: Ratio {
+    if is_possible(teeth, forced) {
+      actual.exact().equals(wanted.exact()) == rate.at(teeth).equals(wanted.exact())
+    }
+  } by {
+    substitute(actual.exact(), rate.at(teeth), wanted.exact())
+  }
+
   if not actual.equals(wanted) { fail RingConflict { count } }
   count
 }
@@ -95,30 +117,28 @@ fn whole_count(solution: Solution) -> Positive? {
 }
 
 // The beat rate is 2 × the wheel's teeth × its arbor's speed, if the lost gear has `count` teeth.
-pub spec fn beats_twice_per_tooth(beats: Rate, wheel: Gear, motions: [Motion], count: Int) -> Bool {
+pub spec fn beats_twice_per_tooth(
+  beats: Rate,
+  wheel: Gear,
+  motions: [Motion],
+  count: Ratio,
+) -> Bool {
   motion = motions.get(wheel.arbor) else return false
-  speed = motion.turns_per_hour
-  beats.top_at(count) * speed.bottom_at(count)
-    == 2 * wheel.teeth.number(count) * speed.top_at(count) * beats.bottom_at(count)
+  beats.at(count).equals(motion.passing(wheel, count).times(Ratio.whole(2)))
 }
 
 fn beat_rate(wheel: Gear, motions: [Motion]) -> Rate {
-  claim every count: Int {
-    if count > 0 { beats_twice_per_tooth(result, wheel, motions, count) }
-  }
+  claim every count: Ratio { beats_twice_per_tooth(result, wheel, motions, count) }
 
   passing = motions[wheel.arbor].teeth_per_hour(wheel)
   beats = Rate { scale: passing.scale.times(Fraction.of(2)), dependence: passing.dependence }
-  prove every count: Int {
-    if count > 0 { beats_twice_per_tooth(beats, wheel, motions, count) }
-  } by {
-    if count > 0 {
-      speed = motions[wheel.arbor].turns_per_hour
-      (a, b) = (beats.top_at(count), beats.bottom_at(count))
-      (c, d) = (2 * passing.top_at(count), passing.bottom_at(count))
-      (e, f) = (2 * wheel.teeth.number(count) * speed.top_at(count), speed.bottom_at(count))
-      ratios_chain(a, b, c, d, e, f)
-    }
+  prove every count: Ratio { beats_twice_per_tooth(beats, wheel, motions, count) } by {
+    two = Ratio.whole(2)
+    substitute(
+      beats.at(count),
+      passing.at(count).times(two),
+      motions[wheel.arbor].passing(wheel, count).times(two),
+    )
   }
 
   beats

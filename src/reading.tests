@@ -11,15 +11,15 @@ type GearIndex = Int where 0 <= it < 2 * arbor_count  // Gear g is on arbor g / 
 type Few = Int where 1 <= it <= 4
 type Pairs = List<(GearIndex, GearIndex)> where it.size <= 2
 
-data Ratio { top: Int, bottom: Int }
+data Signed { top: Int, bottom: Int }
 
-fn ratio(top: Int, bottom: Int) -> Ratio {
-  Ratio { top: top / top.gcd(bottom), bottom: bottom / top.gcd(bottom) }
+fn signed(top: Int, bottom: Int) -> Signed {
+  Signed { top: top / top.gcd(bottom), bottom: bottom / top.gcd(bottom) }
 }
 
-fn Ratio.by(self, top: Int, bottom: Int) -> Ratio { ratio(@top * top, @bottom * bottom) }
+fn Signed.by(self, top: Int, bottom: Int) -> Signed { signed(@top * top, @bottom * bottom) }
 
-fn Ratio.unsigned(self) -> Text {
+fn Signed.unsigned(self) -> Text {
   if @bottom == 1 { "{@top.abs()}" } else { "{@top.abs()}/{@bottom}" }
 }
 
@@ -66,15 +66,15 @@ fn Sketch.notation(self, lost: Int?) -> Text {
 }
 
 // Clockwise speeds are positive.
-data Running { speeds: List<Ratio>, beats: Ratio }
+data Running { speeds: List<Signed>, beats: Signed }
 type Outcome = runs(Running) | undriven | jams
 
 // `replaced` gives one gear another count, which may be a fraction.
-fn Sketch.model(self, replaced: (Int, Ratio)?) -> Outcome {
-  var teeth = @teeth.map(count => ratio(count, 1))
+fn Sketch.model(self, replaced: (Int, Signed)?) -> Outcome {
+  var teeth = @teeth.map(count => signed(count, 1))
   if replaced is some((gear, count)) { teeth[gear] = count }
-  var speeds = List<Ratio?>.filled(arbor_count, none), jams = false
-  speeds[@drive] = ratio(if @is_clockwise { @turns } else { -@turns }, @hours)
+  var speeds = List<Signed?>.filled(arbor_count, none), jams = false
+  speeds[@drive] = signed(if @is_clockwise { @turns } else { -@turns }, @hours)
   for _ in 0..=arbor_count {
     for (one, other) in @meshes() {
       for (from, to) in [(one, other), (other, one)] {
@@ -135,7 +135,7 @@ test "a whole train agrees with the model" (sketch: Sketch) {
 
 // The rate wanted is the one that the model gives for a count of top/bottom.
 test "a lost count is found again" (sketch: Sketch, top: Few, bottom: Few, hand: ArborIndex?) {
-  count = ratio(top, bottom)
+  count = signed(top, bottom)
   for lost in 0..sketch.teeth.size {
     :runs(running) = sketch.model((lost, count)) else continue
     counted = if hand is some(arbor) {
@@ -182,7 +182,7 @@ test "losing a gear never causes a panic, even in a train that jams" (sketch: Sk
     expect figures_in(report(train, reading)).size == 1 + arbor_count
     if reading.count is some(count) {
       teeth = count.to_integer().to_int() else panic("the counts here are small")
-      expect sketch.model((lost, ratio(teeth, 1))) is :runs(running)
+      expect sketch.model((lost, signed(teeth, 1))) is :runs(running)
         and running.rate(none) == "{beats}"
     }
   }
