@@ -25,5 +25,6 @@
 - `counterclockwise` is read as `anticlockwise`, and the units may be singular or plural.
 - The escape wheel may be the lost gear, and may mesh like any other.
 - Two gears on one arbor can't mesh. Writing a mesh twice changes nothing.
+- A train that can't turn with any count, even a fractional one, is refused as jammed.
 - A hand's rate wanted has no direction, since no tooth count could change that.
 - The time for one turn is given in the longest unit that it fills, from seconds to days.

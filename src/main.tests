@@ -186,3 +186,22 @@ test "a lost gear in a ring has to suit both the ring and the rate" with scenari
       == stopped(1, "no whole number fits: third.wheel would need 448/9 (49 7/9) teeth")
   })
 }
+
+test "a ring that jams with every count isn't said to need a fraction" with scenarios {
+  // The speeds would agree with 3/2 teeth, but three arbors in a ring can't turn opposite ways.
+  input = """
+    arbor a: wheel ?, pinion 2
+    arbor b: wheel 3
+    arbor c: wheel 3, pinion 4
+    mesh a.wheel b.wheel
+    mesh b.wheel c.wheel
+    mesh c.pinion a.pinion
+    escape c.wheel
+    drive a clockwise 1 turn per hour
+    want 3 beats per hour
+    """
+  with_tool(() => {
+    expect run_on(input)
+      == stopped(1, "the train jams: b.wheel and c.wheel close a ring of gears that can't all turn")
+  })
+}

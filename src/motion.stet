@@ -1,5 +1,5 @@
 // How each arbor of a train turns. A list of motions has one for each arbor, in the train's order.
-import ./fraction { Positive }
+import ./fraction { Fraction }
 import ./rate { Rate, Solution, is_possible }
 import ./ratio { Ratio, substitute }
 import ./train { Direction, Gear, Mesh, Train }
@@ -88,7 +88,7 @@ pub spec fn turns_together(mesh: Mesh, motions: [Motion], count: Ratio) -> Bool 
     and first.passing(mesh.first, count).equals(second.passing(mesh.second, count))
 }
 
-fn can_turn(mesh: Mesh, motions: [Motion], count: Positive?) -> Bool {
+fn can_turn(mesh: Mesh, motions: [Motion], count: Fraction?) -> Bool {
   claim every teeth: Ratio {
     if result and is_possible(teeth, count) { turns_together(mesh, motions, teeth) }
   }
@@ -128,7 +128,7 @@ pub fn count_for_rings(train: Train, motions: [Motion]) -> Solution {
 }
 
 // Fails unless every mesh can turn, at the lost gear's count or, if there's none, at any count.
-pub fn check_meshes(train: Train, motions: [Motion], count: Positive?) {
+pub fn check_meshes(train: Train, motions: [Motion], count: Fraction?) {
   claim every mesh in train.meshes {
     every teeth: Ratio {
       if succeeds and is_possible(teeth, count) { turns_together(mesh, motions, teeth) }

@@ -28,8 +28,8 @@ pub spec fn Teeth.at(self, count: Ratio) -> Ratio {
 }
 
 // Whether the lost gear may have this many teeth. Until a count is found, it may have any number.
-pub spec fn is_possible(teeth: Ratio, found: Positive?) -> Bool {
-  if found is some(count) { teeth.equals(Ratio.whole(count.value())) } else { true }
+pub spec fn is_possible(teeth: Ratio, found: Fraction?) -> Bool {
+  if found is some(count) { teeth.equals(count.exact()) } else { true }
 }
 
 // It doesn't matter how the count is written.
@@ -63,7 +63,7 @@ pub fn Rate.over(self, teeth: Teeth) -> Rate {
 }
 
 // Returns the rate's value, or none if that needs the lost gear's count and there isn't one.
-pub fn Rate.value(self, count: Positive?) -> Fraction? {
+pub fn Rate.value(self, count: Fraction?) -> Fraction? {
   claim (result is none) == (count is none and @dependence is not :fixed)
   claim if @dependence is :fixed { result == @scale }
   claim every teeth: Ratio {
@@ -71,7 +71,7 @@ pub fn Rate.value(self, count: Positive?) -> Fraction? {
   }
 
   if @dependence is :fixed { return @scale }
-  found = Fraction.whole(try count)
+  found = try count
   value = if @dependence is :proportional { @scale.times(found) } else { @scale.over(found) }
   prove every teeth: Ratio {
     if is_possible(teeth, count) { value.exact().equals(@at(teeth)) }
@@ -84,7 +84,7 @@ pub fn Rate.value(self, count: Positive?) -> Fraction? {
 }
 
 // Whether two rates are equal at the lost gear's count or, if there's none, at every count.
-pub fn Rate.matches(self, other: Rate, count: Positive?) -> Bool {
+pub fn Rate.matches(self, other: Rate, count: Fraction?) -> Bool {
   claim every teeth: Ratio {
     if result and is_possible(teeth, count) { @at(teeth).equals(other.at(teeth)) }
   }
@@ -105,6 +105,15 @@ pub fn Rate.matches(self, other: Rate, count: Positive?) -> Bool {
 }
 
 pub type Solution = whole(Positive) | fractional(Fraction) | no_effect
+
+// The number of teeth that was reached, whether or not it's whole.
+pub fn Solution.teeth(self) -> Fraction? {
+  match self {
+    :whole(count) => Fraction.whole(count)
+    :fractional(teeth) => teeth
+    :no_effect => none
+  }
+}
 
 // Finds the lost gear's count at which the rate is the one wanted.
 pub fn Rate.solve(self, wanted: Fraction) -> Solution {

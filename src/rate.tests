@@ -14,12 +14,12 @@ fn steady(number: u64) -> Rate {
 
 test "a lost wheel multiplies a rate, and a lost pinion divides it" {
   by_wheel = steady(3).times(:lost).over(known(8))
-  expect by_wheel.value(Nat.from_u64(64)) == Fraction.of(24)
+  expect by_wheel.value(Fraction.of(64)) == Fraction.of(24)
   expect by_wheel.value(none) is none
   expect by_wheel.solve(Fraction.of(24)) == :whole(Nat.from_u64(64))
 
   by_pinion = steady(3).times(known(64)).over(:lost)
-  expect by_pinion.value(Nat.from_u64(8)) == Fraction.of(24)
+  expect by_pinion.value(Fraction.of(8)) == Fraction.of(24)
   expect by_pinion.solve(Fraction.of(24)) == :whole(Nat.from_u64(8))
 }
 

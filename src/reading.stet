@@ -8,6 +8,8 @@ import ./train { Gear, Subject, Train }
 // `count` is the lost gear's, if one was found.
 pub data Reading { motions: List<Motion>, beats_per_hour: Rate, count: Positive? }
 
+pub fn Reading.teeth(self) -> Fraction? { @count.map(count => Fraction.whole(count)) }
+
 pub fn Reading.rate_of(self, subject: Subject) -> Rate {
   claim match subject {
     :beats => result == @beats_per_hour
@@ -36,7 +38,7 @@ pub fn evaluate(train: Train) -> Reading {
 
   claim every mesh in train.meshes {
     every teeth: Ratio {
-      if succeeds and is_possible(teeth, result.count) {
+      if succeeds and is_possible(teeth, result.teeth()) {
         turns_together(mesh, result.motions, teeth)
       }
     }
@@ -55,8 +57,11 @@ pub fn evaluate(train: Train) -> Reading {
   }
 
   motions = spread(train)
-  forced = whole_count(count_for_rings(train, motions))
-  check_meshes(train, motions, forced)
+  ring = count_for_rings(train, motions)
+
+  // A jam comes first, since a fraction is only worth showing if the train would turn with it.
+  check_meshes(train, motions, ring.teeth())
+  forced = whole_count(ring)
   beats_per_hour = beat_rate(train.escape_wheel, motions)
   var reading = Reading { motions, beats_per_hour, count: forced }
   if train.wanted is some(wanted) {
@@ -75,11 +80,14 @@ fn find_count(rate: Rate, wanted: Fraction, forced: Positive?) -> Positive? {
 
   claim if succeeds and result is some(count) {
     teeth = Ratio.whole(count.value())
-    rate.at(teeth).equals(wanted.exact()) and is_possible(teeth, forced)
+    rate.at(teeth).equals(wanted.exact())
+      and is_possible(teeth, forced.map(number => Fraction.whole(number)))
   }
 
   claim every teeth: Ratio {
-    if teeth.is_whole() and is_possible(teeth, forced) and rate.at(teeth).equals(wanted.exact()) {
+    if teeth.is_whole()
+        and is_possible(teeth, forced.map(number => Fraction.whole(number)))
+        and rate.at(teeth).equals(wanted.exact()) {
       succeeds
     }
   }
@@ -95,9 +103,9 @@ fn find_count(rate: Rate, wanted: Fraction, forced: Positive?) -> Positive? {
     return whole_count(solution)
   }
 
-  actual = rate.value(count) else panic("there's a count")
+  actual = rate.value(Fraction.whole(count)) else panic("there's a count")
   prove every teeth: Ratio {
-    if is_possible(teeth, forced) {
+    if is_possible(teeth, forced.map(number => Fraction.whole(number))) {
       actual.exact().equals(wanted.exact()) == rate.at(teeth).equals(wanted.exact())
     }
   } by {

@@ -8,7 +8,7 @@ import ./train { Hand, Train, Wanted }
 pub fn report(train: Train, reading: Reading) -> Text {
   var sections = List<Text>()
   if train.wanted is some(wanted) { sections.push(verdict(train.lost_gear, wanted, reading)) }
-  beats = reading.beats_per_hour.value(reading.count).map(rate => with_mixed_form(rate))
+  beats = reading.beats_per_hour.value(reading.teeth()).map(rate => with_mixed_form(rate))
   sections.push("Beats per hour: {beats else "unknown"}\n")
   if not train.hands.is_empty() { sections.push(hands_table(train.hands, reading)) }
   sections.join("\n")
@@ -45,7 +45,7 @@ fn hands_table(hands: [Hand], reading: Reading) -> Text {
   var rows: List<List<Text>> = [["Hand", "Direction", "Turns per hour", "One turn takes"]]
   for hand in hands {
     motion = reading.motions[hand.arbor]
-    rates: List<Text> = match motion.turns_per_hour.value(reading.count) {
+    rates: List<Text> = match motion.turns_per_hour.value(reading.teeth()) {
       some(speed) => ["{speed}", period_text(speed)]
       none => ["unknown", "unknown"]
     }
