@@ -54,7 +54,10 @@ fn run(options: Options) {
   }
 }
 
-fn lost_name(train: Train) -> Str { train.lost_gear else panic("only a lost gear is solved for") }
+fn lost_name(train: Train) -> Str {
+  gear = train.lost_gear else panic("only a lost gear is solved for")
+  gear.name
+}
 
 fn main() -> u8 {
   options = cli.read<Options>("geartrain") catch e { return cli.report(e) }

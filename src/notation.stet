@@ -16,11 +16,20 @@ type Draft {
   meshes: List<Mesh> = [],
   drive: Drive? = none,
   escape_wheel: Gear? = none,
-  lost_gear: Text? = none,
+  lost_gear: Gear? = none,
   wanted: Wanted? = none,
 }
+  claim every _, arbor in @arbors { arbor < @arbors.size }
+  claim every _, gear in @gears { gear.belongs(@arbors.size, @lost_gear) }
+  claim every _, hand in @hands { hand.arbor < @arbors.size }
+  claim every mesh in @meshes { mesh.belongs(@arbors.size, @lost_gear) }
+  claim if @drive is some(drive) { drive.arbor < @arbors.size }
+  claim if @escape_wheel is some(wheel) { wheel.belongs(@arbors.size, @lost_gear) }
+  claim if @wanted is some(wanted) { wanted.subject.belongs(@arbors.size) }
 
 pub fn read_train(text: Str) -> Train {
+  claim if succeeds { result.is_well_formed() }
+
   var draft = Draft {}
   for index, line in text.trim_prefix("\u{feff}").lines() {
     (statement, _comment) = line.cut('#')
@@ -67,23 +76,23 @@ fn Draft.add_arbor(edit self, statement: Str) {
   arbor = @arbors.size
   @arbors[arbor_name] = arbor
 
-  for gear in gears.split(',') {
-    [gear_name, count] = unicode.words(gear) else fail Keyword.arbor.misused()
+  for entry in gears.split(',') {
+    [gear_name, count] = unicode.words(entry) else fail Keyword.arbor.misused()
     check_name(gear_name)
     name = "{arbor_name}.{gear_name}"
     if @gears.has(name) { fail misread("there's already a gear named {name}") }
-    teeth = read_teeth(count)
-    if teeth is :lost { @set_lost_gear(name) }
-    @gears[name] = Gear { name, arbor, teeth }
+    gear = Gear { name, arbor, teeth: read_teeth(count) }
+    if gear.teeth is :lost { @set_lost_gear(gear) }
+    @gears[name] = gear
   }
 }
 
-fn Draft.set_lost_gear(edit self, name: Str) {
+fn Draft.set_lost_gear(edit self, gear: Gear) {
   if @lost_gear is some(earlier) {
-    fail misread("only one count can be unknown, and {earlier}'s already is")
+    fail misread("only one count can be unknown, and {earlier.name}'s already is")
   }
 
-  @lost_gear = name
+  @lost_gear = gear
 }
 
 fn Draft.add_mesh(edit self, one: Str, other: Str) {
@@ -143,8 +152,10 @@ fn Draft.gear(self, name: Str) -> Gear {
 }
 
 fn Draft.finish(self) -> Train {
-  if @lost_gear is some(name) and @wanted is none {
-    fail misread("{name} can't be solved without a rate; add a line like '{Keyword.want.example}'")
+  if @lost_gear is some(gear) and @wanted is none {
+    fail misread(
+      "{gear.name} can't be solved without a rate; add a line like '{Keyword.want.example}'"
+    )
   }
 
   Train {

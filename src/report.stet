@@ -3,7 +3,7 @@ import unicode
 import ./fraction { Fraction }
 import ./quantity { Unit }
 import ./reading { Reading }
-import ./train { Hand, Train, Wanted }
+import ./train { Gear, Hand, Train, Wanted }
 
 pub fn report(train: Train, reading: Reading) -> Text {
   var sections = List<Text>()
@@ -15,9 +15,9 @@ pub fn report(train: Train, reading: Reading) -> Text {
 }
 
 // Says what became of the lost gear, or else whether the clock keeps the rate wanted.
-fn verdict(lost_gear: Text?, wanted: Wanted, reading: Reading) -> Text {
-  if (lost_gear, reading.count) is (some(name), some(count)) {
-    return "Solved: {name} needs {teeth_text(Fraction.whole(count))}.\n"
+fn verdict(lost_gear: Gear?, wanted: Wanted, reading: Reading) -> Text {
+  if (lost_gear, reading.count) is (some(gear), some(count)) {
+    return "Solved: {gear.name} needs {teeth_text(Fraction.whole(count))}.\n"
   }
 
   subject: Text = match wanted.subject {
@@ -33,8 +33,8 @@ fn verdict(lost_gear: Text?, wanted: Wanted, reading: Reading) -> Text {
     "The {subject} is {actual} per hour, and not the {wanted.per_hour} wanted.\n"
   }
 
-  name = lost_gear else return comparison
-  "Unsolved: {name} has no effect on the {subject}.\n{comparison}"
+  gear = lost_gear else return comparison
+  "Unsolved: {gear.name} has no effect on the {subject}.\n{comparison}"
 }
 
 pub fn teeth_text(teeth: Fraction) -> Text {

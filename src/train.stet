@@ -27,6 +27,28 @@ pub data Train {
   drive: Drive,
   escape_wheel: Gear,
   hands: List<Hand>,
-  lost_gear: Text? = none,  // The name of the one gear whose teeth are :lost.
+  lost_gear: Gear? = none,
   wanted: Wanted? = none,
+}
+
+// All that the train mentions is on one of its arbors, and only `lost_gear` has no count.
+pub spec fn Train.is_well_formed(self) -> Bool {
+  size = @arbors.size
+  @drive.arbor < size
+    and @escape_wheel.belongs(size, @lost_gear)
+    and (every mesh in @meshes { mesh.belongs(size, @lost_gear) })
+    and (every hand in @hands { hand.arbor < size })
+    and if @wanted is some(wanted) { wanted.subject.belongs(size) } else { @lost_gear is none }
+}
+
+pub spec fn Gear.belongs(self, arbor_count: Int, lost_gear: Gear?) -> Bool {
+  @arbor < arbor_count and if @teeth is :lost { lost_gear == self }
+}
+
+pub spec fn Mesh.belongs(self, arbor_count: Int, lost_gear: Gear?) -> Bool {
+  @first.belongs(arbor_count, lost_gear) and @second.belongs(arbor_count, lost_gear)
+}
+
+pub spec fn Subject.belongs(self, arbor_count: Int) -> Bool {
+  if self is :hand(hand) { hand.arbor < arbor_count }
 }
