@@ -67,9 +67,7 @@ pub fn Fraction.equals(self, other: Fraction) -> Bool {
 
 pub fn Fraction.is_below_one(self) -> Bool { @top.compare(@bottom) < 0 }
 
-fn Fraction.divided_out(self) -> big.NatDivision {
-  @top.div_rem(@bottom) else panic("the bottom is positive")
-}
+fn Fraction.divided_out(self) -> big.NatDivision { @top.div_rem(@bottom) else never }
 
 // Returns none if the fraction isn't a whole number.
 pub fn Fraction.to_whole(self) -> Positive? {

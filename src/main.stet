@@ -1,4 +1,6 @@
 // geartrain [FILE]
+must only panic explicitly
+
 import cli
 import io
 import system

@@ -40,25 +40,27 @@ pub proof fn Rate.same_at(self, count: Ratio, same: Ratio) {
 
 // Turns an arbor's speed into the number of a gear's teeth that pass in the same time.
 pub fn Rate.times(self, teeth: Teeth) -> Rate {
+  proved require not (teeth is :lost and @dependence is :proportional)
   claim every count: Ratio { result.at(count).equals(@at(count).times(teeth.at(count))) }
 
   match (teeth, @dependence) {
     (:known(number), _) => Rate { ..self, scale: @scale.times(Fraction.whole(number)) }
     (:lost, :inverse) => Rate { ..self, dependence: :fixed }
     (:lost, :fixed) => Rate { ..self, dependence: :proportional }
-    (:lost, :proportional) => panic("the lost gear drives only once along a path")
+    (:lost, :proportional) => never
   }
 }
 
 // The opposite of `times`.
 pub fn Rate.over(self, teeth: Teeth) -> Rate {
+  proved require not (teeth is :lost and @dependence is :inverse)
   claim every count: Ratio { result.at(count).equals(@at(count).over(teeth.at(count))) }
 
   match (teeth, @dependence) {
     (:known(number), _) => Rate { ..self, scale: @scale.over(Fraction.whole(number)) }
     (:lost, :proportional) => Rate { ..self, dependence: :fixed }
     (:lost, :fixed) => Rate { ..self, dependence: :inverse }
-    (:lost, :inverse) => panic("the lost gear is driven only once along a path")
+    (:lost, :inverse) => never
   }
 }
 
@@ -91,7 +93,7 @@ pub fn Rate.matches(self, other: Rate, count: Fraction?) -> Bool {
 
   if @dependence == other.dependence { return @scale.equals(other.scale) }
   if count is none { return false }
-  (some(mine), some(theirs)) = (@value(count), other.value(count)) else panic("there's a count")
+  (some(mine), some(theirs)) = (@value(count), other.value(count)) else never
   prove every teeth: Ratio {
     if is_possible(teeth, count) {
       mine.exact().equals(theirs.exact()) == @at(teeth).equals(other.at(teeth))

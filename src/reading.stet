@@ -1,6 +1,8 @@
 // Evaluates a train. The claims of `evaluate` are the rules in NOTES.md.
 import ./fraction { Fraction, Positive }
-import ./motion { Motion, check_meshes, count_for_rings, follows_drive, spread, turns_together }
+import ./motion {
+  Motion, carries, check_meshes, count_for_rings, follows_drive, spread, turns_together,
+}
 import ./rate { Rate, Solution, is_possible }
 import ./ratio { Ratio, equally_whole, substitute }
 import ./train { Gear, Subject, Train }
@@ -11,6 +13,7 @@ pub data Reading { motions: List<Motion>, beats_per_hour: Rate, count: Positive?
 pub fn Reading.teeth(self) -> Fraction? { @count.map(count => Fraction.whole(count)) }
 
 pub fn Reading.rate_of(self, subject: Subject) -> Rate {
+  proved require subject.belongs(@motions.size)
   claim match subject {
     :beats => result == @beats_per_hour
     :hand(hand) => @motions.get(hand.arbor) is some(motion) and result == motion.turns_per_hour
@@ -29,6 +32,8 @@ pub data NotWhole { teeth: Fraction }
 pub data RingConflict { count: Positive }
 
 pub fn evaluate(train: Train) -> Reading {
+  proved require train.is_well_formed()
+  claim if succeeds { result.motions.size == train.arbors.size }
   claim if succeeds { follows_drive(train, result.motions) }
   claim every teeth: Ratio {
     if succeeds {
@@ -103,7 +108,7 @@ fn find_count(rate: Rate, wanted: Fraction, forced: Positive?) -> Positive? {
     return whole_count(solution)
   }
 
-  actual = rate.value(Fraction.whole(count)) else panic("there's a count")
+  actual = rate.value(Fraction.whole(count)) else never
   prove every teeth: Ratio {
     if is_possible(teeth, forced.map(number => Fraction.whole(number))) {
       actual.exact().equals(wanted.exact()) == rate.at(teeth).equals(wanted.exact())
@@ -136,6 +141,7 @@ pub spec fn beats_twice_per_tooth(
 }
 
 fn beat_rate(wheel: Gear, motions: [Motion]) -> Rate {
+  proved require carries(motions, wheel)
   claim every count: Ratio { beats_twice_per_tooth(result, wheel, motions, count) }
 
   passing = motions[wheel.arbor].teeth_per_hour(wheel)

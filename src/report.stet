@@ -6,6 +6,8 @@ import ./reading { Reading }
 import ./train { Gear, Hand, Train, Wanted }
 
 pub fn report(train: Train, reading: Reading) -> Text {
+  proved require train.is_well_formed(), reading.motions.size == train.arbors.size
+
   var sections = List<Text>()
   if train.wanted is some(wanted) { sections.push(verdict(train.lost_gear, wanted, reading)) }
   beats = reading.beats_per_hour.value(reading.teeth()).map(rate => with_mixed_form(rate))
@@ -16,6 +18,8 @@ pub fn report(train: Train, reading: Reading) -> Text {
 
 // Says what became of the lost gear, or else whether the clock keeps the rate wanted.
 fn verdict(lost_gear: Gear?, wanted: Wanted, reading: Reading) -> Text {
+  proved require wanted.subject.belongs(reading.motions.size)
+
   if (lost_gear, reading.count) is (some(gear), some(count)) {
     return "Solved: {gear.name} needs {teeth_text(Fraction.whole(count))}.\n"
   }
@@ -42,6 +46,8 @@ pub fn teeth_text(teeth: Fraction) -> Text {
 }
 
 fn hands_table(hands: [Hand], reading: Reading) -> Text {
+  proved require every hand in hands { hand.arbor < reading.motions.size }
+
   var rows: List<List<Text>> = [["Hand", "Direction", "Turns per hour", "One turn takes"]]
   for hand in hands {
     motion = reading.motions[hand.arbor]

@@ -41,6 +41,12 @@ pub spec fn Train.is_well_formed(self) -> Bool {
     and if @wanted is some(wanted) { wanted.subject.belongs(size) } else { @lost_gear is none }
 }
 
+pub spec fn Train.has_mesh(self, one: Gear, other: Gear) -> Bool {
+  any mesh in @meshes {
+    (mesh.first == one and mesh.second == other) or (mesh.first == other and mesh.second == one)
+  }
+}
+
 pub spec fn Gear.belongs(self, arbor_count: Int, lost_gear: Gear?) -> Bool {
   @arbor < arbor_count and if @teeth is :lost { lost_gear == self }
 }
