@@ -1,7 +1,8 @@
 // How each arbor of a train turns. A list of motions has one for each arbor, in the train's order.
 import ./fraction { Fraction }
 import ./rate { Rate, Solution, is_possible }
-import ./ratio { Ratio, substitute }
+import ./ratio { Ratio, substitute_both }
+import ./running { Run, Turning, is_joined, leads_from_drive }
 import ./train { Direction, Gear, Mesh, Train }
 
 pub data Motion { direction: Direction, turns_per_hour: Rate }
@@ -12,8 +13,23 @@ pub data Undriven { arbor: Text }
 // The mesh closes a ring whose gears work against each other.
 pub data Jam { mesh: Mesh }
 
+// How the train runs, according to these motions, if the lost gear has `count` teeth.
+pub spec fn run_at(motions: [Motion], count: Ratio) -> Run {
+  opaque
+
+  claim result.count == count and result.arbors.size == motions.size
+  claim every arbor in 0..motions.size { result.arbors[arbor] == motions[arbor].at(count) }
+
+  Run { count, arbors: motions.map(motion => motion.at(count)) }
+}
+
+pub spec fn Motion.at(self, count: Ratio) -> Turning {
+  Turning { direction: @direction, turns_per_hour: @turns_per_hour.at(count) }
+}
+
 pub fn Motion.teeth_per_hour(self, gear: Gear) -> Rate {
   proved require @can_carry(gear)
+  claim every count: Ratio { result.at(count).equals(@at(count).passing(gear, count)) }
 
   @turns_per_hour.times(gear.teeth)
 }
@@ -47,6 +63,11 @@ fn meshes_by_arbor(train: Train) -> List<List<(Gear, Gear)>> {
     every pair in pairs { pair.0.arbor == arbor and train.has_mesh(pair.0, pair.1) }
   }
 
+  claim every mesh in train.meshes {
+    result[mesh.first.arbor].has((mesh.first, mesh.second))
+      and result[mesh.second.arbor].has((mesh.second, mesh.first))
+  }
+
   var meshes_at = List.filled(train.arbors.size, List<(Gear, Gear)>())
   for mesh in train.meshes {
     meshes_at[mesh.first.arbor].push((mesh.first, mesh.second))
@@ -63,6 +84,9 @@ fn search(train: Train) -> List<Motion?> {
   claim result.size == train.arbors.size
   claim result[train.drive.arbor] == drive_motion(train)
   claim crosses_once(train, result)
+  claim every mesh in train.meshes {
+    (result[mesh.first.arbor] is none) == (result[mesh.second.arbor] is none)
+  }
 
   meshes_at = meshes_by_arbor(train)
   var found = List<Motion?>.filled(train.arbors.size, none)
@@ -72,13 +96,21 @@ fn search(train: Train) -> List<Motion?> {
     invariant found.size == train.arbors.size and found[train.drive.arbor] == drive_motion(train)
     invariant every later in waiting { later < found.size and found[later] is not none }
     invariant crosses_once(train, found)
+    invariant every at, pairs in meshes_at {
+      found[at] is none or waiting.has(at) or all_found(pairs, found)
+    }
+
     decreases waiting.size + found.count(entry => entry is none)
 
     motion = found[arbor] else never
-    for (driver, driven) in meshes_at[arbor] {
+    for done, (driver, driven) in meshes_at[arbor] {
       invariant found.size == train.arbors.size and found[train.drive.arbor] == drive_motion(train)
       invariant every later in waiting { later < found.size and found[later] is not none }
       invariant found[arbor] == motion and crosses_once(train, found)
+      invariant all_found(meshes_at[arbor][..done], found)
+      invariant every at, pairs in meshes_at {
+        found[at] is none or waiting.has(at) or at == arbor or all_found(pairs, found)
+      }
 
       if found[driven.arbor] is not none { continue }
       found[driven.arbor] = motion.across(driver, driven)
@@ -87,6 +119,10 @@ fn search(train: Train) -> List<Motion?> {
   }
 
   found
+}
+
+spec fn all_found(pairs: [(Gear, Gear)], found: [Motion?]) -> Bool {
+  every pair in pairs { found.get(pair.1.arbor) is some(some(_)) }
 }
 
 fn drive_motion(train: Train) -> Motion {
@@ -122,7 +158,19 @@ pub fn spread(train: Train) -> List<Motion> {
     follows_drive(train, result) and depends_one_way(train, result)
   }
 
+  claim if fails Undriven { arbor: name } { names_unjoined(train, name) }
+
   found = search(train)
+  prove every arbor, entry in found {
+    if entry is none { not is_joined(train, arbor) }
+  } by {
+    prove every path: List<Size> {
+      if leads_from_drive(train, path) { path.last() != arbor }
+    } by {
+      stays_in_reach(train, found, path, path.size - 1)
+    }
+  }
+
   var motions = List<Motion>()
   for arbor, name in train.arbors {
     invariant motions.size == arbor and every done in 0..arbor { found[done] == motions[done] }
@@ -133,6 +181,24 @@ pub fn spread(train: Train) -> List<Motion> {
   motions
 }
 
+pub spec fn names_unjoined(train: Train, name: Text) -> Bool {
+  any arbor, known in train.arbors { known == name and not is_joined(train, arbor) }
+}
+
+// No chain of meshes leaves the arbors that the search found.
+proof fn stays_in_reach(train: Train, found: [Motion?], path: [Size], step: Int) {
+  require train.is_well_formed(), found.size == train.arbors.size
+  require found[train.drive.arbor] is not none
+  require every mesh in train.meshes {
+    (found[mesh.first.arbor] is none) == (found[mesh.second.arbor] is none)
+  }
+
+  require leads_from_drive(train, path), 0 <= step < path.size
+  claim found.get(path[step]) is some(some(_))
+
+  if step > 0 { stays_in_reach(train, found, path, step - 1) }
+}
+
 // There's a motion for each arbor, and the count doesn't multiply one rate and divide another.
 pub spec fn depends_one_way(train: Train, motions: [Motion]) -> Bool {
   motions.size == train.arbors.size and crosses_once(train, motions.map(motion => some(motion)))
@@ -140,24 +206,11 @@ pub spec fn depends_one_way(train: Train, motions: [Motion]) -> Bool {
 
 // The driven arbor turns as the repairer said, whatever the lost gear's count.
 pub spec fn follows_drive(train: Train, motions: [Motion]) -> Bool {
-  motions.get(train.drive.arbor) is some(motion)
-    and motion.direction == train.drive.direction
-    and motion.turns_per_hour.dependence is :fixed
-    and motion.turns_per_hour.scale == train.drive.turns_per_hour
+  every count: Ratio { run_at(motions, count).follows_drive(train) }
 }
 
-// How many of the gear's teeth pass in an hour, if the lost gear has `count` teeth.
-pub spec fn Motion.passing(self, gear: Gear, count: Ratio) -> Ratio {
-  @turns_per_hour.at(count).times(gear.teeth.at(count))
-}
-
-// The two gears turn opposite ways, and speed times teeth is the same for both, if the lost gear
-// has `count` teeth.
 pub spec fn turns_together(mesh: Mesh, motions: [Motion], count: Ratio) -> Bool {
-  first = motions.get(mesh.first.arbor) else return false
-  second = motions.get(mesh.second.arbor) else return false
-  first.direction != second.direction
-    and first.passing(mesh.first, count).equals(second.passing(mesh.second, count))
+  run_at(motions, count).lets_mesh(mesh.first, mesh.second)
 }
 
 fn can_turn(mesh: Mesh, motions: [Motion], count: Fraction?) -> Bool {
@@ -171,14 +224,14 @@ fn can_turn(mesh: Mesh, motions: [Motion], count: Fraction?) -> Bool {
   one = first.teeth_per_hour(mesh.first)
   other = second.teeth_per_hour(mesh.second)
   prove every teeth: Ratio {
-    one.at(teeth).equals(other.at(teeth))
-      == first.passing(mesh.first, teeth).equals(second.passing(mesh.second, teeth))
+    (first.direction != second.direction and one.at(teeth).equals(other.at(teeth)))
+      == turns_together(mesh, motions, teeth)
   } by {
-    substitute(one.at(teeth), first.passing(mesh.first, teeth), other.at(teeth))
-    substitute(
+    substitute_both(
+      one.at(teeth),
       other.at(teeth),
-      second.passing(mesh.second, teeth),
-      first.passing(mesh.first, teeth),
+      first.at(teeth).passing(mesh.first, teeth),
+      second.at(teeth).passing(mesh.second, teeth),
     )
   }
 

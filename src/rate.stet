@@ -1,6 +1,6 @@
 // Rates that may depend on the lost gear's tooth count, and solving for that count.
 import ./fraction { Fraction, Positive }
-import ./ratio { Ratio, multiply_sides, substitute }
+import ./ratio { Ratio, multiply_sides, substitute, substitute_both }
 
 pub type Teeth = known(Positive) | lost
 
@@ -99,8 +99,7 @@ pub fn Rate.matches(self, other: Rate, count: Fraction?) -> Bool {
       mine.exact().equals(theirs.exact()) == @at(teeth).equals(other.at(teeth))
     }
   } by {
-    substitute(mine.exact(), @at(teeth), theirs.exact())
-    substitute(theirs.exact(), other.at(teeth), @at(teeth))
+    substitute_both(mine.exact(), theirs.exact(), @at(teeth), other.at(teeth))
   }
 
   mine.equals(theirs)

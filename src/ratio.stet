@@ -27,6 +27,14 @@ pub proof fn substitute(one: Ratio, same: Ratio, other: Ratio) {
   claim one.equals(other) == same.equals(other)
 }
 
+pub proof fn substitute_both(left: Ratio, right: Ratio, new_left: Ratio, new_right: Ratio) {
+  require left.equals(new_left), right.equals(new_right)
+  claim left.equals(right) == new_left.equals(new_right)
+
+  substitute(left, new_left, right)
+  substitute(right, new_right, new_left)
+}
+
 // Multiplying both sides by equal numbers keeps an equation true, or keeps it false.
 pub proof fn multiply_sides(left: Ratio, right: Ratio, factor: Ratio, same: Ratio) {
   require factor.equals(same)

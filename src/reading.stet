@@ -1,7 +1,8 @@
 // Evaluates a train. The claims of `evaluate` are the rules in NOTES.md.
 import ./fraction { Fraction, Positive }
 import ./motion {
-  Motion, carries, check_meshes, count_for_rings, follows_drive, spread, turns_together,
+  Motion, Undriven, names_unjoined, carries, check_meshes, count_for_rings, follows_drive, spread,
+  turns_together,
 }
 import ./rate { Rate, Solution, is_possible }
 import ./ratio { Ratio, equally_whole, substitute }
@@ -60,6 +61,8 @@ pub fn evaluate(train: Train) -> Reading {
       (none, _) => true
     }
   }
+
+  claim if fails Undriven { arbor: name } { names_unjoined(train, name) }
 
   motions = spread(train)
   ring = count_for_rings(train, motions)
@@ -136,8 +139,9 @@ pub spec fn beats_twice_per_tooth(
   motions: [Motion],
   count: Ratio,
 ) -> Bool {
-  motion = motions.get(wheel.arbor) else return false
-  beats.at(count).equals(motion.passing(wheel, count).times(Ratio.whole(2)))
+  wheel.arbor < motions.size
+    and beats.at(count)
+      .equals(motions[wheel.arbor].at(count).passing(wheel, count).times(Ratio.whole(2)))
 }
 
 fn beat_rate(wheel: Gear, motions: [Motion]) -> Rate {
@@ -151,7 +155,7 @@ fn beat_rate(wheel: Gear, motions: [Motion]) -> Rate {
     substitute(
       beats.at(count),
       passing.at(count).times(two),
-      motions[wheel.arbor].passing(wheel, count).times(two),
+      motions[wheel.arbor].at(count).passing(wheel, count).times(two),
     )
   }
 

@@ -1,0 +1,51 @@
+// What it means for a train to run, which is what the claims hold the program to. Nothing here is
+// ever worked out, and none of it knows how the program finds its answers.
+import ./ratio { Ratio }
+import ./train { Direction, Gear, Train }
+
+pub spec data Turning { direction: Direction, turns_per_hour: Ratio }
+
+// One way that a train might run: a count for the lost gear, which may be a fraction, and how each
+// arbor turns.
+pub spec data Run { count: Ratio, arbors: List<Turning> }
+
+// How many teeth of a gear on this arbor pass in an hour, if the lost gear has `count` teeth.
+pub spec fn Turning.passing(self, gear: Gear, count: Ratio) -> Ratio {
+  @turns_per_hour.times(gear.teeth.at(count))
+}
+
+// The two gears turn opposite ways, and pass the same number of teeth in an hour.
+pub spec fn Run.lets_mesh(self, one: Gear, other: Gear) -> Bool {
+  first = @arbors.get(one.arbor) else return false
+  second = @arbors.get(other.arbor) else return false
+  first.direction != second.direction
+    and first.passing(one, @count).equals(second.passing(other, @count))
+}
+
+// The driven arbor turns as the repairer said.
+pub spec fn Run.follows_drive(self, train: Train) -> Bool {
+  @arbors.get(train.drive.arbor) is some(driven)
+    and driven.direction == train.drive.direction
+    and driven.turns_per_hour.equals(train.drive.turns_per_hour.exact())
+}
+
+// The train can run this way.
+pub spec fn Run.suits(self, train: Train) -> Bool {
+  @arbors.size == train.arbors.size
+    and @follows_drive(train)
+    and every mesh in train.meshes { @lets_mesh(mesh.first, mesh.second) }
+}
+
+// A chain of meshes leads from the driven arbor to this one.
+pub spec fn is_joined(train: Train, arbor: Size) -> Bool {
+  any path: List<Size> { path.last() == arbor and leads_from_drive(train, path) }
+}
+
+pub spec fn leads_from_drive(train: Train, path: [Size]) -> Bool {
+  path.first() == train.drive.arbor and every step in 1..path.size {
+    any mesh in train.meshes {
+      ends = (mesh.first.arbor, mesh.second.arbor)
+      ends == (path[step - 1], path[step]) or ends == (path[step], path[step - 1])
+    }
+  }
+}
