@@ -1,7 +1,7 @@
 // How each arbor of a train turns. A list of motions has one for each arbor, in the train's order.
 import ./fraction { Fraction }
 import ./rate { Rate, Solution, is_possible }
-import ./ratio { Ratio, substitute_both }
+import ./ratio { Ratio, substitute, substitute_both }
 import ./running { Run, Turning, is_joined, leads_from_drive }
 import ./train { Direction, Gear, Mesh, Train }
 
@@ -48,10 +48,62 @@ fn Motion.across(self, driver: Gear, driven: Gear) -> Motion {
   proved require @can_carry(driver),
     driven.teeth is not :lost
       or (driver.teeth is not :lost and @turns_per_hour.dependence is :fixed)
+  claim every count: Ratio {
+    result.at(count).passing(driven, count).equals(@at(count).passing(driver, count))
+  }
 
-  Motion {
-    direction: @direction.reversed(),
-    turns_per_hour: @teeth_per_hour(driver).over(driven.teeth),
+  passing = @teeth_per_hour(driver)
+  motion = Motion { direction: @direction.reversed(), turns_per_hour: passing.over(driven.teeth) }
+  prove every count: Ratio {
+    motion.at(count).passing(driven, count).equals(@at(count).passing(driver, count))
+  } by {
+    substitute(
+      passing.at(count),
+      @at(count).passing(driver, count),
+      motion.at(count).passing(driven, count),
+    )
+  }
+
+  motion
+}
+
+// However the train runs, the arbor has this motion.
+pub spec fn is_forced(train: Train, arbor: Size, motion: Motion) -> Bool {
+  opaque
+  every run: Run {
+    if run.suits(train) {
+      run.arbors.get(arbor) is some(actual) and actual.equals(motion.at(run.count))
+    }
+  }
+}
+
+// A gear has no choice but to follow one that it meshes with.
+proof fn mesh_forces(train: Train, driver: Gear, driven: Gear, motion: Motion, next: Motion) {
+  require train.has_mesh(driver, driven), is_forced(train, driver.arbor, motion)
+  require next.direction != motion.direction
+  require every count: Ratio {
+    next.at(count).passing(driven, count).equals(motion.at(count).passing(driver, count))
+  }
+
+  claim is_forced(train, driven.arbor, next)
+
+  unfold is_forced(train, driver.arbor, motion)
+  unfold is_forced(train, driven.arbor, next)
+  prove every run: Run {
+    if run.suits(train) {
+      run.arbors.get(driven.arbor) is some(actual) and actual.equals(next.at(run.count))
+    }
+  } by {
+    prove run.lets_mesh(driver, driven)
+    (from, to, count) = (run.arbors[driver.arbor], run.arbors[driven.arbor], run.count)
+    from.passes_alike(motion.at(count), driver, count)
+    to.passes_alike(next.at(count), driven, count)
+    substitute_both(
+      from.passing(driver, count),
+      motion.at(count).passing(driver, count),
+      to.passing(driven, count),
+      next.at(count).passing(driven, count),
+    )
   }
 }
 
@@ -83,7 +135,7 @@ fn search(train: Train) -> List<Motion?> {
   proved require train.is_well_formed()
   claim result.size == train.arbors.size
   claim result[train.drive.arbor] == drive_motion(train)
-  claim crosses_once(train, result)
+  claim crosses_once(train, result), all_forced(train, result)
   claim every mesh in train.meshes {
     (result[mesh.first.arbor] is none) == (result[mesh.second.arbor] is none)
   }
@@ -95,7 +147,7 @@ fn search(train: Train) -> List<Motion?> {
   while waiting.pop() is some(arbor) {
     invariant found.size == train.arbors.size and found[train.drive.arbor] == drive_motion(train)
     invariant every later in waiting { later < found.size and found[later] is not none }
-    invariant crosses_once(train, found)
+    invariant crosses_once(train, found), all_forced(train, found)
     invariant every at, pairs in meshes_at {
       found[at] is none or waiting.has(at) or all_found(pairs, found)
     }
@@ -106,14 +158,16 @@ fn search(train: Train) -> List<Motion?> {
     for done, (driver, driven) in meshes_at[arbor] {
       invariant found.size == train.arbors.size and found[train.drive.arbor] == drive_motion(train)
       invariant every later in waiting { later < found.size and found[later] is not none }
-      invariant found[arbor] == motion and crosses_once(train, found)
+      invariant found[arbor] == motion, crosses_once(train, found), all_forced(train, found)
       invariant all_found(meshes_at[arbor][..done], found)
       invariant every at, pairs in meshes_at {
         found[at] is none or waiting.has(at) or at == arbor or all_found(pairs, found)
       }
 
       if found[driven.arbor] is not none { continue }
-      found[driven.arbor] = motion.across(driver, driven)
+      next = motion.across(driver, driven)
+      proof mesh_forces(train, driver, driven, motion, next)
+      found[driven.arbor] = next
       waiting.push(driven.arbor)
     }
   }
@@ -121,11 +175,19 @@ fn search(train: Train) -> List<Motion?> {
   found
 }
 
+spec fn all_forced(train: Train, found: [Motion?]) -> Bool {
+  every arbor, entry in found {
+    if entry is some(motion) { is_forced(train, arbor, motion) }
+  }
+}
+
 spec fn all_found(pairs: [(Gear, Gear)], found: [Motion?]) -> Bool {
   every pair in pairs { found.get(pair.1.arbor) is some(some(_)) }
 }
 
 fn drive_motion(train: Train) -> Motion {
+  claim is_forced(train, train.drive.arbor, result)
+
   drive = train.drive
   Motion { direction: drive.direction, turns_per_hour: Rate { scale: drive.turns_per_hour } }
 }
@@ -155,7 +217,7 @@ spec fn crosses_once(train: Train, found: [Motion?]) -> Bool {
 pub fn spread(train: Train) -> List<Motion> {
   proved require train.is_well_formed()
   claim if succeeds {
-    follows_drive(train, result) and depends_one_way(train, result)
+    follows_drive(train, result) and depends_one_way(train, result) and are_forced(train, result)
   }
 
   claim if fails Undriven { arbor: name } { names_unjoined(train, name) }
@@ -179,6 +241,10 @@ pub fn spread(train: Train) -> List<Motion> {
   }
 
   motions
+}
+
+pub spec fn are_forced(train: Train, motions: [Motion]) -> Bool {
+  every arbor, motion in motions { is_forced(train, arbor, motion) }
 }
 
 pub spec fn names_unjoined(train: Train, name: Text) -> Bool {
@@ -213,10 +279,24 @@ pub spec fn turns_together(mesh: Mesh, motions: [Motion], count: Ratio) -> Bool 
   run_at(motions, count).lets_mesh(mesh.first, mesh.second)
 }
 
-fn can_turn(mesh: Mesh, motions: [Motion], count: Fraction?) -> Bool {
+// The lost gear's count speeds up one side of the mesh and not the other.
+pub spec fn needs_count(mesh: Mesh, motions: [Motion]) -> Bool {
+  first = motions.get(mesh.first.arbor) else return false
+  second = motions.get(mesh.second.arbor) else return false
+  first.passing_power(mesh.first) != second.passing_power(mesh.second)
+}
+
+spec fn Motion.passing_power(self, gear: Gear) -> Int {
+  @turns_per_hour.dependence.power() + if gear.teeth is :lost { 1 } else { 0 }
+}
+
+// How many teeth pass in an hour, on each side of a mesh.
+fn passing_rates(mesh: Mesh, motions: [Motion]) -> (Rate, Rate) {
   proved require carries(motions, mesh.first), carries(motions, mesh.second)
+  claim needs_count(mesh, motions) == (result.0.dependence != result.1.dependence)
   claim every teeth: Ratio {
-    if result and is_possible(teeth, count) { turns_together(mesh, motions, teeth) }
+    turns_together(mesh, motions, teeth)
+      == (are_opposed(mesh, motions) and result.0.at(teeth).equals(result.1.at(teeth)))
   }
 
   first = motions[mesh.first.arbor]
@@ -224,8 +304,8 @@ fn can_turn(mesh: Mesh, motions: [Motion], count: Fraction?) -> Bool {
   one = first.teeth_per_hour(mesh.first)
   other = second.teeth_per_hour(mesh.second)
   prove every teeth: Ratio {
-    (first.direction != second.direction and one.at(teeth).equals(other.at(teeth)))
-      == turns_together(mesh, motions, teeth)
+    turns_together(mesh, motions, teeth)
+      == (are_opposed(mesh, motions) and one.at(teeth).equals(other.at(teeth)))
   } by {
     substitute_both(
       one.at(teeth),
@@ -235,17 +315,43 @@ fn can_turn(mesh: Mesh, motions: [Motion], count: Fraction?) -> Bool {
     )
   }
 
-  first.direction != second.direction and one.matches(other, count)
+  (one, other)
+}
+
+fn are_opposed(mesh: Mesh, motions: [Motion]) -> Bool {
+  proved require carries(motions, mesh.first), carries(motions, mesh.second)
+
+  motions[mesh.first.arbor].direction != motions[mesh.second.arbor].direction
+}
+
+fn can_turn(mesh: Mesh, motions: [Motion], count: Fraction?) -> Bool {
+  proved require carries(motions, mesh.first), carries(motions, mesh.second)
+  proved require count is not none or not needs_count(mesh, motions)
+  claim every teeth: Ratio {
+    if is_possible(teeth, count) { result == turns_together(mesh, motions, teeth) }
+  }
+
+  (one, other) = passing_rates(mesh, motions)
+  are_opposed(mesh, motions) and one.matches(other, count)
+}
+
+// Every mesh turns, if the lost gear has `count` teeth.
+pub spec fn all_turn(train: Train, motions: [Motion], count: Ratio) -> Bool {
+  every mesh in train.meshes { turns_together(mesh, motions, count) }
 }
 
 // A ring that runs through the lost gear may turn with only one count. Returns that count, or
 // :no_effect if no ring depends on it.
 pub fn count_for_rings(train: Train, motions: [Motion]) -> Solution {
   proved require train.is_well_formed(), depends_one_way(train, motions)
+  claim (result is :no_effect) == every mesh in train.meshes { not needs_count(mesh, motions) }
+  claim if result is :fractional(teeth) { not teeth.exact().is_whole() }
+  claim every count: Ratio {
+    if all_turn(train, motions, count) { result.allows(count) }
+  }
 
   for mesh in train.meshes {
-    one = motions[mesh.first.arbor].teeth_per_hour(mesh.first)
-    other = motions[mesh.second.arbor].teeth_per_hour(mesh.second)
+    (one, other) = passing_rates(mesh, motions)
     if one.dependence == other.dependence { continue }
     if one.dependence is :fixed { return other.solve(one.scale) }
     if other.dependence is :fixed { return one.solve(other.scale) }
@@ -258,13 +364,40 @@ pub fn count_for_rings(train: Train, motions: [Motion]) -> Solution {
 // Fails unless every mesh can turn, at the lost gear's count or, if there's none, at any count.
 pub fn check_meshes(train: Train, motions: [Motion], count: Fraction?) {
   proved require train.is_well_formed(), depends_one_way(train, motions)
-  claim every mesh in train.meshes {
-    every teeth: Ratio {
-      if succeeds and is_possible(teeth, count) { turns_together(mesh, motions, teeth) }
-    }
+  proved require count is not none or every mesh in train.meshes { not needs_count(mesh, motions) }
+  claim every teeth: Ratio {
+    if is_possible(teeth, count) { succeeds == all_turn(train, motions, teeth) }
   }
+
+  claim if fails Jam { mesh } { train.meshes.has(mesh) }
 
   for mesh in train.meshes {
     if not can_turn(mesh, motions, count) { fail Jam { mesh } }
+  }
+}
+
+// If the train can run at all with some count, then the motions that are forced on it turn.
+pub proof fn turns_if_it_runs(train: Train, motions: [Motion], run: Run) {
+  require motions.size == train.arbors.size, are_forced(train, motions), run.suits(train)
+  claim all_turn(train, motions, run.count)
+  claim every arbor, motion in motions { run.arbors[arbor].equals(motion.at(run.count)) } by {
+    unfold is_forced(train, arbor, motion)
+  }
+
+  count = run.count
+  prove every mesh in train.meshes { turns_together(mesh, motions, count) } by {
+    (one, other) = (mesh.first, mesh.second)
+    prove run.lets_mesh(one, other)
+    unfold is_forced(train, one.arbor, motions[one.arbor])
+    unfold is_forced(train, other.arbor, motions[other.arbor])
+    (first, second) = (motions[one.arbor].at(count), motions[other.arbor].at(count))
+    run.arbors[one.arbor].passes_alike(first, one, count)
+    run.arbors[other.arbor].passes_alike(second, other, count)
+    substitute_both(
+      run.arbors[one.arbor].passing(one, count),
+      run.arbors[other.arbor].passing(other, count),
+      first.passing(one, count),
+      second.passing(other, count),
+    )
   }
 }

@@ -8,6 +8,15 @@ pub type Teeth = known(Positive) | lost
 // at most once, so the count can multiply a rate, divide it, or do both and cancel out.
 pub type Dependence = fixed | proportional | inverse
 
+// The power of the count in a rate.
+pub spec fn Dependence.power(self) -> Int {
+  match self {
+    :fixed => 0
+    :proportional => 1
+    :inverse => -1
+  }
+}
+
 // `scale` is what the rate would be if the lost gear had one tooth.
 pub data Rate { scale: Fraction, dependence: Dependence = :fixed }
 
@@ -87,12 +96,22 @@ pub fn Rate.value(self, count: Fraction?) -> Fraction? {
 
 // Whether two rates are equal at the lost gear's count or, if there's none, at every count.
 pub fn Rate.matches(self, other: Rate, count: Fraction?) -> Bool {
+  proved require count is not none or @dependence == other.dependence
   claim every teeth: Ratio {
-    if result and is_possible(teeth, count) { @at(teeth).equals(other.at(teeth)) }
+    if is_possible(teeth, count) { result == @at(teeth).equals(other.at(teeth)) }
   }
 
-  if @dependence == other.dependence { return @scale.equals(other.scale) }
-  if count is none { return false }
+  if @dependence == other.dependence {
+    prove every teeth: Ratio {
+      @scale.exact().equals(other.scale.exact()) == @at(teeth).equals(other.at(teeth))
+    } by {
+      factor = if @dependence is :proportional { teeth } else { Ratio.whole(1).over(teeth) }
+      multiply_sides(@scale.exact(), other.scale.exact(), factor, factor)
+    }
+
+    return @scale.equals(other.scale)
+  }
+
   (some(mine), some(theirs)) = (@value(count), other.value(count)) else never
   prove every teeth: Ratio {
     if is_possible(teeth, count) {
@@ -107,8 +126,18 @@ pub fn Rate.matches(self, other: Rate, count: Fraction?) -> Bool {
 
 pub type Solution = whole(Positive) | fractional(Fraction) | no_effect
 
+pub spec fn Solution.allows(self, count: Ratio) -> Bool {
+  match self {
+    :whole(teeth) => count.equals(Ratio.whole(teeth.value()))
+    :fractional(teeth) => count.equals(teeth.exact())
+    :no_effect => true
+  }
+}
+
 // The number of teeth that was reached, whether or not it's whole.
 pub fn Solution.teeth(self) -> Fraction? {
+  claim every count: Ratio { is_possible(count, result) == @allows(count) }
+
   match self {
     :whole(count) => Fraction.whole(count)
     :fractional(teeth) => teeth

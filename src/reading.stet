@@ -1,11 +1,12 @@
 // Evaluates a train. The claims of `evaluate` are the rules in NOTES.md.
 import ./fraction { Fraction, Positive }
 import ./motion {
-  Motion, Undriven, names_unjoined, carries, check_meshes, count_for_rings, follows_drive, spread,
-  turns_together,
+  Jam, Motion, Undriven, all_turn, turns_if_it_runs, names_unjoined, carries, check_meshes,
+  count_for_rings, follows_drive, spread, turns_together,
 }
 import ./rate { Rate, Solution, is_possible }
 import ./ratio { Ratio, equally_whole, substitute }
+import ./running { Run }
 import ./train { Gear, Subject, Train }
 
 // `count` is the lost gear's, if one was found.
@@ -63,8 +64,17 @@ pub fn evaluate(train: Train) -> Reading {
   }
 
   claim if fails Undriven { arbor: name } { names_unjoined(train, name) }
+  claim if fails Jam { mesh } {
+    train.meshes.has(mesh) and every run: Run { not run.suits(train) }
+  }
 
   motions = spread(train)
+  prove every run: Run {
+    if run.suits(train) { all_turn(train, motions, run.count) }
+  } by {
+    turns_if_it_runs(train, motions, run)
+  }
+
   ring = count_for_rings(train, motions)
 
   // A jam comes first, since a fraction is only worth showing if the train would turn with it.

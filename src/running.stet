@@ -1,6 +1,6 @@
 // What it means for a train to run, which is what the claims hold the program to. Nothing here is
 // ever worked out, and none of it knows how the program finds its answers.
-import ./ratio { Ratio }
+import ./ratio { Ratio, multiply_sides }
 import ./train { Direction, Gear, Train }
 
 pub spec data Turning { direction: Direction, turns_per_hour: Ratio }
@@ -9,9 +9,21 @@ pub spec data Turning { direction: Direction, turns_per_hour: Ratio }
 // arbor turns.
 pub spec data Run { count: Ratio, arbors: List<Turning> }
 
+pub spec fn Turning.equals(self, other: Turning) -> Bool {
+  @direction == other.direction and @turns_per_hour.equals(other.turns_per_hour)
+}
+
 // How many teeth of a gear on this arbor pass in an hour, if the lost gear has `count` teeth.
 pub spec fn Turning.passing(self, gear: Gear, count: Ratio) -> Ratio {
   @turns_per_hour.times(gear.teeth.at(count))
+}
+
+pub proof fn Turning.passes_alike(self, other: Turning, gear: Gear, count: Ratio) {
+  claim @turns_per_hour.equals(other.turns_per_hour)
+    == @passing(gear, count).equals(other.passing(gear, count))
+
+  teeth = gear.teeth.at(count)
+  multiply_sides(@turns_per_hour, other.turns_per_hour, teeth, teeth)
 }
 
 // The two gears turn opposite ways, and pass the same number of teeth in an hour.
