@@ -1,0 +1,213 @@
+// Finds each arbor's motion, by following the meshes out from the drive.
+part of motion
+
+// No chain of meshes joins this arbor to the driven one.
+pub data Undriven { arbor: Text }
+
+// Gives each arbor the motion that `search` finds, so `check_meshes` has the last word on a ring.
+pub fn spread(train: Train) -> List<Motion> {
+  proved require train.is_well_formed()
+  claim if succeeds {
+    follows_drive(train, result) and depends_one_way(train, result) and are_forced(train, result)
+  }
+
+  claim if fails Undriven { arbor: name } { names_unjoined(train, name) }
+
+  found = search(train)
+  prove every arbor, entry in found {
+    if entry is none { not is_joined(train, arbor) }
+  } by {
+    prove every path: List<Size> {
+      if leads_from_drive(train, path) { path.last() != arbor }
+    } by {
+      stays_in_reach(train, found, path, path.size - 1)
+    }
+  }
+
+  var motions = List<Motion>()
+  for arbor, name in train.arbors {
+    invariant motions.size == arbor and every done in 0..arbor { found[done] == motions[done] }
+
+    motions.push(found[arbor] else fail Undriven { arbor: name })
+  }
+
+  motions
+}
+
+pub spec fn names_unjoined(train: Train, name: Text) -> Bool {
+  any arbor, known in train.arbors { known == name and not is_joined(train, arbor) }
+}
+
+// Passes the drive's motion outward from mesh to mesh, and gives none for an arbor that it doesn't
+// reach. Where meshes form a ring it follows only one way round.
+fn search(train: Train) -> List<Motion?> {
+  proved require train.is_well_formed()
+  claim result.size == train.arbors.size
+  claim result[train.drive.arbor] == drive_motion(train)
+  claim crosses_once(train, result), all_forced(train, result)
+  claim every mesh in train.meshes {
+    (result[mesh.first.arbor] is none) == (result[mesh.second.arbor] is none)
+  }
+
+  meshes_at = meshes_by_arbor(train)
+  var found = List<Motion?>.filled(train.arbors.size, none)
+  var waiting: List<Size> = [train.drive.arbor]
+  found[train.drive.arbor] = drive_motion(train)
+  while waiting.pop() is some(arbor) {
+    invariant found.size == train.arbors.size and found[train.drive.arbor] == drive_motion(train)
+    invariant every later in waiting { later < found.size and found[later] is not none }
+    invariant crosses_once(train, found), all_forced(train, found)
+    invariant every at, pairs in meshes_at {
+      found[at] is none or waiting.has(at) or all_found(pairs, found)
+    }
+
+    decreases waiting.size + found.count(entry => entry is none)
+
+    motion = found[arbor] else never
+    for done, (driver, driven) in meshes_at[arbor] {
+      invariant found.size == train.arbors.size and found[train.drive.arbor] == drive_motion(train)
+      invariant every later in waiting { later < found.size and found[later] is not none }
+      invariant found[arbor] == motion, crosses_once(train, found), all_forced(train, found)
+      invariant all_found(meshes_at[arbor][..done], found)
+      invariant every at, pairs in meshes_at {
+        found[at] is none or waiting.has(at) or at == arbor or all_found(pairs, found)
+      }
+
+      if found[driven.arbor] is not none { continue }
+      next = motion.across(driver, driven)
+      proof mesh_forces(train, driver, driven, motion, next)
+      found[driven.arbor] = next
+      waiting.push(driven.arbor)
+    }
+  }
+
+  found
+}
+
+fn drive_motion(train: Train) -> Motion {
+  claim is_forced(train, train.drive.arbor, result)
+
+  drive = train.drive
+  Motion { direction: drive.direction, turns_per_hour: Rate { scale: drive.turns_per_hour } }
+}
+
+// For each arbor, lists its meshes as one of its own gears and then the other arbor's.
+fn meshes_by_arbor(train: Train) -> List<List<(Gear, Gear)>> {
+  proved require train.is_well_formed()
+  claim result.size == train.arbors.size
+  claim every arbor, pairs in result {
+    every pair in pairs { pair.0.arbor == arbor and train.has_mesh(pair.0, pair.1) }
+  }
+
+  claim every mesh in train.meshes {
+    result[mesh.first.arbor].has((mesh.first, mesh.second))
+      and result[mesh.second.arbor].has((mesh.second, mesh.first))
+  }
+
+  var meshes_at = List.filled(train.arbors.size, List<(Gear, Gear)>())
+  for mesh in train.meshes {
+    meshes_at[mesh.first.arbor].push((mesh.first, mesh.second))
+    meshes_at[mesh.second.arbor].push((mesh.second, mesh.first))
+  }
+
+  meshes_at
+}
+
+// Returns the motion of the arbor that `driven` is on, given that of `driver`'s.
+fn Motion.across(self, driver: Gear, driven: Gear) -> Motion {
+  proved require @can_carry(driver),
+    driven.teeth is not :lost
+      or (driver.teeth is not :lost and @turns_per_hour.dependence is :fixed)
+  claim every count: Ratio {
+    result.at(count).passing(driven, count).equals(@at(count).passing(driver, count))
+  }
+
+  passing = @teeth_per_hour(driver)
+  motion = Motion { direction: @direction.reversed(), turns_per_hour: passing.over(driven.teeth) }
+  prove every count: Ratio {
+    motion.at(count).passing(driven, count).equals(@at(count).passing(driver, count))
+  } by {
+    substitute(
+      passing.at(count),
+      @at(count).passing(driver, count),
+      motion.at(count).passing(driven, count),
+    )
+  }
+
+  motion
+}
+
+// The search reaches the lost gear's arbor only once, and no rate depends on the count until then.
+// If it comes in through the lost gear, the count can only divide rates. Otherwise it can only
+// multiply those of other arbors.
+spec fn crosses_once(train: Train, found: [Motion?]) -> Bool {
+  spec own = if train.lost_gear is some(gear) and found.get(gear.arbor) is some(some(motion)) {
+    some(motion.turns_per_hour.dependence)
+  } else {
+    none
+  }
+
+  own is not some(:proportional) and every entry in found {
+    if entry is some(motion) {
+      match motion.turns_per_hour.dependence {
+        :fixed => true
+        :proportional => own is some(:fixed)
+        :inverse => own is some(:inverse)
+      }
+    }
+  }
+}
+
+spec fn all_forced(train: Train, found: [Motion?]) -> Bool {
+  every arbor, entry in found {
+    if entry is some(motion) { is_forced(train, arbor, motion) }
+  }
+}
+
+spec fn all_found(pairs: [(Gear, Gear)], found: [Motion?]) -> Bool {
+  every pair in pairs { found.get(pair.1.arbor) is some(some(_)) }
+}
+
+// A gear has no choice but to follow one that it meshes with.
+proof fn mesh_forces(train: Train, driver: Gear, driven: Gear, motion: Motion, next: Motion) {
+  require train.has_mesh(driver, driven), is_forced(train, driver.arbor, motion)
+  require next.direction != motion.direction
+  require every count: Ratio {
+    next.at(count).passing(driven, count).equals(motion.at(count).passing(driver, count))
+  }
+
+  claim is_forced(train, driven.arbor, next)
+
+  unfold is_forced(train, driver.arbor, motion)
+  unfold is_forced(train, driven.arbor, next)
+  prove every run: Run {
+    if run.suits(train) {
+      run.arbors.get(driven.arbor) is some(actual) and actual.equals(next.at(run.count))
+    }
+  } by {
+    prove run.lets_mesh(driver, driven)
+    (from, to, count) = (run.arbors[driver.arbor], run.arbors[driven.arbor], run.count)
+    from.passes_alike(motion.at(count), driver, count)
+    to.passes_alike(next.at(count), driven, count)
+    substitute_both(
+      from.passing(driver, count),
+      motion.at(count).passing(driver, count),
+      to.passing(driven, count),
+      next.at(count).passing(driven, count),
+    )
+  }
+}
+
+// No chain of meshes leaves the arbors that the search found.
+proof fn stays_in_reach(train: Train, found: [Motion?], path: [Size], step: Int) {
+  require train.is_well_formed(), found.size == train.arbors.size
+  require found[train.drive.arbor] is not none
+  require every mesh in train.meshes {
+    (found[mesh.first.arbor] is none) == (found[mesh.second.arbor] is none)
+  }
+
+  require leads_from_drive(train, path), 0 <= step < path.size
+  claim found.get(path[step]) is some(some(_))
+
+  if step > 0 { stays_in_reach(train, found, path, step - 1) }
+}
