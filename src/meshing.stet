@@ -130,3 +130,19 @@ pub proof fn turns_if_it_runs(train: Train, motions: [Motion], run: Run) {
     )
   }
 }
+
+pub proof fn runs_if_all_turn(train: Train, motions: [Motion], count: Ratio) {
+  require motions.size == train.arbors.size,
+    follows_drive(train, motions),
+    are_forced(train, motions)
+  claim runs_with(train, count) == all_turn(train, motions, count)
+  claim runs_with(train, count) == run_at(motions, count).suits(train)
+
+  unfold runs_with(train, count)
+  prove run_at(motions, count).suits(train) == all_turn(train, motions, count)
+  prove every run: Run {
+    if run.suits(train) { all_turn(train, motions, run.count) }
+  } by {
+    turns_if_it_runs(train, motions, run)
+  }
+}

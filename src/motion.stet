@@ -4,7 +4,7 @@ part spreading, meshing
 import ./fraction { Fraction }
 import ./rate { Rate, Solution, is_possible }
 import ./ratio { Ratio, substitute, substitute_both }
-import ./running { Run, Turning, is_joined, leads_from_drive }
+import ./running { Run, Turning, is_joined, leads_from_drive, runs_with }
 import ./train { Direction, Gear, Mesh, Train }
 
 pub data Motion { direction: Direction, turns_per_hour: Rate }

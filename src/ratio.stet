@@ -50,6 +50,8 @@ proof fn cancel(left: Int, right: Int, factor: Int) {
 
 pub proof fn equally_whole(one: Ratio, same: Ratio) {
   require one.equals(same)
+
+  about one.equals(same), one.is_whole(), same.is_whole()
   claim one.is_whole() == same.is_whole()
 
   if one.is_whole() { prove same.top == one.top / one.bottom * same.bottom }

@@ -1,13 +1,14 @@
 // Evaluates a train. The claims of `evaluate` are the rules in NOTES.md.
 import ./fraction { Fraction, Positive }
 import ./motion {
-  Jam, Motion, Undriven, all_turn, turns_if_it_runs, names_unjoined, carries, check_meshes,
-  count_for_rings, follows_drive, spread, turns_together,
+  Jam, Motion, Undriven, all_turn, are_forced, carries, check_meshes, count_for_rings,
+  depends_one_way, follows_drive, names_unjoined, run_at, runs_if_all_turn, spread,
+  turns_if_it_runs,
 }
 import ./rate { Rate, Solution, is_possible }
-import ./ratio { Ratio, equally_whole, substitute }
-import ./running { Run }
-import ./train { Gear, Subject, Train }
+import ./ratio { Ratio, multiply_sides, substitute }
+import ./running { Run, fits_only_with, fits_with, is_all_joined, runs_only_with, runs_with }
+import ./train { Gear, Subject, Train, Wanted }
 
 // `count` is the lost gear's, if one was found.
 pub data Reading { motions: List<Motion>, beats_per_hour: Rate, count: Positive? }
@@ -16,14 +17,22 @@ pub fn Reading.teeth(self) -> Fraction? { @count.map(count => Fraction.whole(cou
 
 pub fn Reading.rate_of(self, subject: Subject) -> Rate {
   proved require subject.belongs(@motions.size)
-  claim match subject {
-    :beats => result == @beats_per_hour
-    :hand(hand) => @motions.get(hand.arbor) is some(motion) and result == motion.turns_per_hour
-  }
+  claim @has_rate(subject, result)
 
   match subject {
     :beats => @beats_per_hour
     :hand(hand) => @motions[hand.arbor].turns_per_hour
+  }
+}
+
+// However the train runs, each arbor's motion and the beat rate are the reading's.
+pub spec fn Reading.describes(self, train: Train) -> Bool {
+  require train.is_well_formed()
+
+  @motions.size == train.arbors.size and are_forced(train, @motions) and every run: Run {
+    if run.suits(train) {
+      run.rate_of(train, :beats).equals(@beats_per_hour.at(run.count))
+    }
   }
 }
 
@@ -35,95 +44,129 @@ pub data RingConflict { count: Positive }
 
 pub fn evaluate(train: Train) -> Reading {
   proved require train.is_well_formed()
-  claim if succeeds { result.motions.size == train.arbors.size }
-  claim if succeeds { follows_drive(train, result.motions) }
+
+  // Rules 2 and 3. The train can run as the reading says, and in no other way.
   claim every teeth: Ratio {
-    if succeeds {
-      beats_twice_per_tooth(result.beats_per_hour, train.escape_wheel, result.motions, teeth)
+    if succeeds and is_possible(teeth, result.teeth()) {
+      run_at(result.motions, teeth).suits(train)
     }
   }
 
-  claim every mesh in train.meshes {
-    every teeth: Ratio {
-      if succeeds and is_possible(teeth, result.teeth()) {
-        turns_together(mesh, result.motions, teeth)
-      }
-    }
-  }
-
-  // A count gives exactly the rate wanted. It's left unsolved only if it has no effect on that
-  // rate.
-  claim if succeeds {
-    match (train.wanted, result.count) {
-      (some(wanted), some(count)) => result.rate_of(wanted.subject)
-        .at(Ratio.whole(count.value()))
-        .equals(wanted.per_hour.exact())
-      (some(wanted), none) => result.rate_of(wanted.subject).dependence is :fixed
-      (none, _) => true
-    }
-  }
-
+  claim if succeeds { result.describes(train) }
   claim if fails Undriven { arbor: name } { names_unjoined(train, name) }
   claim if fails Jam { mesh } {
-    train.meshes.has(mesh) and every run: Run { not run.suits(train) }
+    train.meshes.has(mesh) and every count: Ratio { not runs_with(train, count) }
+  }
+
+  // Rule 4.
+  claim if succeeds and result.count is some(count) {
+    fits_only_with(train, Ratio.whole(count.value()))
+  }
+
+  // Rule 5. The fraction is the one that the rate wanted needs, or else the one that a ring does.
+  claim if fails NotWhole { teeth } {
+    not teeth.exact().is_whole()
+      and (fits_only_with(train, teeth.exact()) or runs_only_with(train, teeth.exact()))
+  }
+
+  claim if fails RingConflict { count: teeth } {
+    runs_only_with(train, Ratio.whole(teeth.value()))
+      and every count: Ratio { not fits_with(train, count) }
+  }
+
+  // Whatever the reason, a clock that could be mended is never turned away.
+  claim every count: Ratio {
+    if is_all_joined(train) and count.is_whole() and fits_with(train, count) { succeeds }
+  }
+
+  claim if succeeds and train.wanted is some(wanted) and result.count is none {
+    result.rate_of(wanted.subject).dependence is :fixed
   }
 
   motions = spread(train)
-  prove every run: Run {
-    if run.suits(train) { all_turn(train, motions, run.count) }
+  forced = count_that_runs(train, motions)
+  beats_per_hour = beat_rate(train.escape_wheel, motions)
+  var reading = Reading { motions, beats_per_hour, count: forced }
+  proof reading.describes_runs(train)
+  prove every count: Ratio {
+    runs_with(train, count) == run_at(reading.motions, count).suits(train)
   } by {
-    turns_if_it_runs(train, motions, run)
+    runs_if_all_turn(train, reading.motions, count)
+  }
+
+  if train.wanted is some(wanted) {
+    rate = reading.rate_of(wanted.subject)
+    prove every count: Ratio {
+      fits_with(train, count) == meets(rate, wanted.per_hour, forced, count)
+    } by {
+      reading.fits_if_met(train, wanted, rate, count)
+    }
+
+    reading.count = find_count(rate, wanted.per_hour, forced)
+  }
+
+  reading
+}
+
+// Returns the only count with which the train can run, or none if it runs with any.
+fn count_that_runs(train: Train, motions: [Motion]) -> Positive? {
+  proved require train.is_well_formed(), depends_one_way(train, motions)
+  proved require follows_drive(train, motions), are_forced(train, motions)
+  claim if succeeds {
+    every count: Ratio { runs_with(train, count) == allows(result, count) }
+  }
+
+  claim if fails Jam { mesh } {
+    train.meshes.has(mesh) and every count: Ratio { not runs_with(train, count) }
+  }
+
+  claim if fails NotWhole { teeth } {
+    not teeth.exact().is_whole() and runs_only_with(train, teeth.exact())
+  }
+
+  claim if train.lost_gear is none { (succeeds and result is none) or fails Jam { .. } }
+
+  prove every count: Ratio { runs_with(train, count) == all_turn(train, motions, count) } by {
+    runs_if_all_turn(train, motions, count)
   }
 
   ring = count_for_rings(train, motions)
 
   // A jam comes first, since a fraction is only worth showing if the train would turn with it.
   check_meshes(train, motions, ring.teeth())
-  forced = whole_count(ring)
-  beats_per_hour = beat_rate(train.escape_wheel, motions)
-  var reading = Reading { motions, beats_per_hour, count: forced }
-  if train.wanted is some(wanted) {
-    reading.count = find_count(reading.rate_of(wanted.subject), wanted.per_hour, forced)
-  }
-
-  reading
+  whole_count(ring)
 }
 
-// `forced` is the only count that a ring allows, if there is one. Returns none if the count has no
-// effect on the rate, as when no gear is lost.
+// `forced` is the only count that a ring allows, if there is one.
+spec fn allows(forced: Positive?, count: Ratio) -> Bool {
+  if forced is some(teeth) { count.equals(Ratio.whole(teeth.value())) }
+}
+
+spec fn meets(rate: Rate, wanted: Fraction, forced: Positive?, count: Ratio) -> Bool {
+  allows(forced, count) and rate.at(count).equals(wanted.exact())
+}
+
+// Returns none if the count has no effect on the rate, as when no gear is lost.
 fn find_count(rate: Rate, wanted: Fraction, forced: Positive?) -> Positive? {
-  claim if succeeds {
-    (result is none) == (forced is none and rate.dependence is :fixed)
+  claim (succeeds and result is none) == (forced is none and rate.dependence is :fixed)
+  claim if succeeds and result is not none {
+    every count: Ratio { meets(rate, wanted, forced, count) == allows(result, count) }
   }
 
-  claim if succeeds and result is some(count) {
-    teeth = Ratio.whole(count.value())
-    rate.at(teeth).equals(wanted.exact())
-      and is_possible(teeth, forced.map(number => Fraction.whole(number)))
-  }
-
-  claim every teeth: Ratio {
-    if teeth.is_whole()
-        and is_possible(teeth, forced.map(number => Fraction.whole(number)))
-        and rate.at(teeth).equals(wanted.exact()) {
-      succeeds
+  claim if fails NotWhole { teeth } {
+    not teeth.exact().is_whole() and every count: Ratio {
+      meets(rate, wanted, forced, count) == count.equals(teeth.exact())
     }
   }
 
-  count = forced else {
-    solution = rate.solve(wanted)
-    prove every teeth: Ratio {
-      if solution is :fractional(reached) and teeth.equals(reached.exact()) { not teeth.is_whole() }
-    } by {
-      if solution is :fractional(reached) { equally_whole(teeth, reached.exact()) }
-    }
-
-    return whole_count(solution)
+  claim if fails RingConflict { count: teeth } {
+    forced == teeth and every count: Ratio { not meets(rate, wanted, forced, count) }
   }
 
+  count = forced else return whole_count(rate.solve(wanted))
   actual = rate.value(Fraction.whole(count)) else never
   prove every teeth: Ratio {
-    if is_possible(teeth, forced.map(number => Fraction.whole(number))) {
+    if allows(forced, teeth) {
       actual.exact().equals(wanted.exact()) == rate.at(teeth).equals(wanted.exact())
     }
   } by {
@@ -170,4 +213,64 @@ fn beat_rate(wheel: Gear, motions: [Motion]) -> Rate {
   }
 
   beats
+}
+
+proof fn Reading.describes_runs(self, train: Train) {
+  require train.is_well_formed(), @motions.size == train.arbors.size, are_forced(train, @motions)
+  require every count: Ratio {
+    beats_twice_per_tooth(@beats_per_hour, train.escape_wheel, @motions, count)
+  }
+
+  claim @describes(train)
+
+  prove every run: Run {
+    if run.suits(train) {
+      run.rate_of(train, :beats).equals(@beats_per_hour.at(run.count))
+    }
+  } by {
+    turns_if_it_runs(train, @motions, run)
+    (wheel, count, two) = (train.escape_wheel, run.count, Ratio.whole(2))
+    (actual, found) = (run.arbors[wheel.arbor], @motions[wheel.arbor].at(count))
+    actual.passes_alike(found, wheel, count)
+    multiply_sides(actual.passing(wheel, count), found.passing(wheel, count), two, two)
+    substitute(
+      @beats_per_hour.at(count),
+      found.passing(wheel, count).times(two),
+      run.rate_of(train, :beats),
+    )
+  }
+}
+
+pub spec fn Reading.has_rate(self, subject: Subject, rate: Rate) -> Bool {
+  match subject {
+    :beats => rate == @beats_per_hour
+    :hand(hand) => @motions.get(hand.arbor) is some(motion) and rate == motion.turns_per_hour
+  }
+}
+
+proof fn Reading.gives_rate(self, train: Train, subject: Subject, rate: Rate, run: Run) {
+  require train.is_well_formed(), @describes(train), @has_rate(subject, rate), run.suits(train)
+  claim run.rate_of(train, subject).equals(rate.at(run.count))
+
+  turns_if_it_runs(train, @motions, run)
+}
+
+proof fn Reading.fits_if_met(self, train: Train, wanted: Wanted, rate: Rate, count: Ratio) {
+  require train.is_well_formed(),
+    @describes(train),
+    train.wanted == wanted,
+    @has_rate(wanted.subject, rate)
+  claim fits_with(train, count)
+    == (runs_with(train, count) and rate.at(count).equals(wanted.per_hour.exact()))
+
+  unfold fits_with(train, count)
+  unfold runs_with(train, count)
+  prove every run: Run {
+    if run.suits(train) {
+      run.fits(train) == rate.at(run.count).equals(wanted.per_hour.exact())
+    }
+  } by {
+    @gives_rate(train, wanted.subject, rate, run)
+    substitute(run.rate_of(train, wanted.subject), rate.at(run.count), wanted.per_hour.exact())
+  }
 }

@@ -1,7 +1,7 @@
 // What it means for a train to run, which is what the claims hold the program to. Nothing here is
 // ever worked out, and none of it knows how the program finds its answers.
 import ./ratio { Ratio, multiply_sides }
-import ./train { Direction, Gear, Train }
+import ./train { Direction, Gear, Subject, Train }
 
 pub spec data Turning { direction: Direction, turns_per_hour: Ratio }
 
@@ -46,6 +46,57 @@ pub spec fn Run.suits(self, train: Train) -> Bool {
   @arbors.size == train.arbors.size
     and @follows_drive(train)
     and every mesh in train.meshes { @lets_mesh(mesh.first, mesh.second) }
+}
+
+// The beats or the hand's turns in an hour. The clock beats twice for each tooth of the escape
+// wheel.
+pub spec fn Run.rate_of(self, train: Train, subject: Subject) -> Ratio {
+  require train.escape_wheel.arbor < @arbors.size, subject.belongs(@arbors.size)
+
+  wheel = train.escape_wheel
+  match subject {
+    :beats => @arbors[wheel.arbor].passing(wheel, @count).times(Ratio.whole(2))
+    :hand(hand) => @arbors[hand.arbor].turns_per_hour
+  }
+}
+
+// The train can run this way, and then keeps any rate that's wanted.
+pub spec fn Run.fits(self, train: Train) -> Bool {
+  require train.is_well_formed()
+
+  @suits(train)
+    and if train.wanted is some(wanted) {
+      @rate_of(train, wanted.subject).equals(wanted.per_hour.exact())
+    }
+}
+
+pub spec fn runs_with(train: Train, count: Ratio) -> Bool {
+  opaque
+  any run: Run { run.count == count and run.suits(train) }
+}
+
+pub spec fn fits_with(train: Train, count: Ratio) -> Bool {
+  opaque
+
+  require train.is_well_formed()
+
+  any run: Run { run.count == count and run.fits(train) }
+}
+
+// The train runs with this many teeth, and jams with any other number.
+pub spec fn runs_only_with(train: Train, teeth: Ratio) -> Bool {
+  every count: Ratio { runs_with(train, count) == count.equals(teeth) }
+}
+
+// The train keeps the rate wanted with this many teeth, and with no other number.
+pub spec fn fits_only_with(train: Train, teeth: Ratio) -> Bool {
+  require train.is_well_formed()
+
+  every count: Ratio { fits_with(train, count) == count.equals(teeth) }
+}
+
+pub spec fn is_all_joined(train: Train) -> Bool {
+  every arbor, _ in train.arbors { is_joined(train, arbor) }
 }
 
 // A chain of meshes leads from the driven arbor to this one.
