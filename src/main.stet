@@ -57,7 +57,9 @@ fn run(options: Options) {
 }
 
 fn lost_name(train: Train) -> Str {
-  gear = train.lost_gear else panic("only a lost gear is solved for")
+  proved require train.lost_gear is not none
+
+  gear = train.lost_gear else never
   gear.name
 }
 

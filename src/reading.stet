@@ -1,4 +1,5 @@
 // Evaluates a train. The claims of `evaluate` are the rules in NOTES.md.
+import big { Nat }
 import ./fraction { Fraction, Positive }
 import ./motion {
   Jam, Motion, Undriven, all_turn, are_forced, carries, check_meshes, count_for_rings,
@@ -6,8 +7,10 @@ import ./motion {
   turns_if_it_runs,
 }
 import ./rate { Rate, Solution, is_possible }
-import ./ratio { Ratio, multiply_sides, substitute }
-import ./running { Run, fits_only_with, fits_with, is_all_joined, runs_only_with, runs_with }
+import ./ratio { Ratio, multiply_sides, substitute, substitute_both }
+import ./running {
+  Run, fits_only_with, fits_with, has_no_effect, is_all_joined, runs_only_with, runs_with,
+}
 import ./train { Gear, Subject, Train, Wanted }
 
 // `count` is the lost gear's, if one was found.
@@ -33,6 +36,21 @@ pub spec fn Reading.describes(self, train: Train) -> Bool {
     if run.suits(train) {
       run.rate_of(train, :beats).equals(@beats_per_hour.at(run.count))
     }
+  }
+}
+
+// Only a lost gear has a count, and without one, the rate that's wanted can still be worked out.
+pub spec fn Reading.is_reportable(self, train: Train) -> Bool {
+  @motions.size == train.arbors.size
+    and (@count is none or train.lost_gear is not none)
+    and if @count is none and train.wanted is some(wanted) { @is_fixed(wanted.subject) }
+}
+
+pub spec fn Reading.is_fixed(self, subject: Subject) -> Bool {
+  match subject {
+    :beats => @beats_per_hour.dependence is :fixed
+    :hand(hand) =>
+      @motions.get(hand.arbor) is some(motion) and motion.turns_per_hour.dependence is :fixed
   }
 }
 
@@ -79,12 +97,27 @@ pub fn evaluate(train: Train) -> Reading {
     if is_all_joined(train) and count.is_whole() and fits_with(train, count) { succeeds }
   }
 
-  claim if succeeds and train.wanted is some(wanted) and result.count is none {
-    result.rate_of(wanted.subject).dependence is :fixed
+  // Rule 6. A gear that has no effect gets no count and no refusal, and no other gear is left
+  // unsolved.
+  claim if train.wanted is some(wanted) and is_all_joined(train) {
+    has_no_effect(train, wanted.subject) == (succeeds and result.count is none)
   }
 
+  claim if succeeds { result.is_reportable(train) }
+  claim if fails NotWhole { .. } or fails RingConflict { .. } { train.lost_gear is not none }
+
   motions = spread(train)
+  prove if train.wanted is some(wanted) and has_no_effect(train, wanted.subject) {
+    runs_with(train, Ratio.whole(1)) and runs_with(train, Ratio.whole(2))
+  } by {
+    if train.wanted is some(wanted) { unfold has_no_effect(train, wanted.subject) }
+  }
+
   forced = count_that_runs(train, motions)
+  prove every motion in motions {
+    if train.lost_gear is none { motion.turns_per_hour.dependence is :fixed }
+  }
+
   beats_per_hour = beat_rate(train.escape_wheel, motions)
   var reading = Reading { motions, beats_per_hour, count: forced }
   proof reading.describes_runs(train)
@@ -102,6 +135,8 @@ pub fn evaluate(train: Train) -> Reading {
       reading.fits_if_met(train, wanted, rate, count)
     }
 
+    prove if train.lost_gear is none { rate.dependence is :fixed }
+    proof if forced is none { reading.no_effect_if_fixed(train, wanted.subject, rate) }
     reading.count = find_count(rate, wanted.per_hour, forced)
   }
 
@@ -199,17 +234,18 @@ pub spec fn beats_twice_per_tooth(
 
 fn beat_rate(wheel: Gear, motions: [Motion]) -> Rate {
   proved require carries(motions, wheel)
+  claim if wheel.teeth is not :lost {
+    result.dependence == motions[wheel.arbor].turns_per_hour.dependence
+  }
+
   claim every count: Ratio { beats_twice_per_tooth(result, wheel, motions, count) }
 
   passing = motions[wheel.arbor].teeth_per_hour(wheel)
-  beats = Rate { scale: passing.scale.times(Fraction.of(2)), dependence: passing.dependence }
+  beats = passing.times(:known(Nat.from_u64(2)))
   prove every count: Ratio { beats_twice_per_tooth(beats, wheel, motions, count) } by {
-    two = Ratio.whole(2)
-    substitute(
-      beats.at(count),
-      passing.at(count).times(two),
-      motions[wheel.arbor].at(count).passing(wheel, count).times(two),
-    )
+    (teeth, two) = (motions[wheel.arbor].at(count).passing(wheel, count), Ratio.whole(2))
+    multiply_sides(passing.at(count), teeth, two, two)
+    substitute(beats.at(count), passing.at(count).times(two), teeth.times(two))
   }
 
   beats
@@ -273,4 +309,37 @@ proof fn Reading.fits_if_met(self, train: Train, wanted: Wanted, rate: Rate, cou
     @gives_rate(train, wanted.subject, rate, run)
     substitute(run.rate_of(train, wanted.subject), rate.at(run.count), wanted.per_hour.exact())
   }
+}
+
+proof fn Reading.no_effect_if_fixed(self, train: Train, subject: Subject, rate: Rate) {
+  require train.is_well_formed(), @describes(train), @has_rate(subject, rate)
+  require every count: Ratio {
+    runs_with(train, count) and run_at(@motions, count).suits(train)
+  }
+
+  claim has_no_effect(train, subject) == (rate.dependence is :fixed)
+
+  unfold has_no_effect(train, subject)
+  prove every one: Run, other: Run {
+    if one.suits(train) and other.suits(train) {
+      one.rate_of(train, subject).equals(other.rate_of(train, subject))
+        == (rate.dependence is :fixed or one.count.equals(other.count))
+    }
+  } by {
+    @gives_rate(train, subject, rate, one)
+    @gives_rate(train, subject, rate, other)
+    rate.differs_at_each_count(one.count, other.count)
+    substitute_both(
+      one.rate_of(train, subject),
+      other.rate_of(train, subject),
+      rate.at(one.count),
+      rate.at(other.count),
+    )
+  }
+
+  // If the count matters at all, then one tooth and two give different rates.
+  (first, second) = (run_at(@motions, Ratio.whole(1)), run_at(@motions, Ratio.whole(2)))
+  prove first.suits(train) and second.suits(train)
+  prove first.rate_of(train, subject).equals(second.rate_of(train, subject))
+    == (rate.dependence is :fixed)
 }

@@ -6,7 +6,7 @@ import ./reading { Reading }
 import ./train { Gear, Hand, Train, Wanted }
 
 pub fn report(train: Train, reading: Reading) -> Text {
-  proved require train.is_well_formed(), reading.motions.size == train.arbors.size
+  proved require train.is_well_formed(), reading.is_reportable(train)
 
   var sections = List<Text>()
   if train.wanted is some(wanted) { sections.push(verdict(train.lost_gear, wanted, reading)) }
@@ -19,6 +19,11 @@ pub fn report(train: Train, reading: Reading) -> Text {
 // Says what became of the lost gear, or else whether the clock keeps the rate wanted.
 fn verdict(lost_gear: Gear?, wanted: Wanted, reading: Reading) -> Text {
   proved require wanted.subject.belongs(reading.motions.size)
+  proved require if reading.count is none {
+    reading.is_fixed(wanted.subject)
+  } else {
+    lost_gear is not none
+  }
 
   if (lost_gear, reading.count) is (some(gear), some(count)) {
     return "Solved: {gear.name} needs {teeth_text(Fraction.whole(count))}.\n"
@@ -29,8 +34,7 @@ fn verdict(lost_gear: Gear?, wanted: Wanted, reading: Reading) -> Text {
     :hand(hand) => "{hand.name} hand's rate"
   }
 
-  actual =
-    reading.rate_of(wanted.subject).value(none) else panic("a gear that affects the rate is solved")
+  actual = reading.rate_of(wanted.subject).value(none) else never
   comparison = if actual.equals(wanted.per_hour) {
     "The {subject} is the one wanted.\n"
   } else {

@@ -95,6 +95,25 @@ pub spec fn fits_only_with(train: Train, teeth: Ratio) -> Bool {
   every count: Ratio { fits_with(train, count) == count.equals(teeth) }
 }
 
+// The train runs with every whole count of the lost gear, and they all give the same rate.
+pub spec fn has_no_effect(train: Train, subject: Subject) -> Bool {
+  opaque
+
+  require train.is_well_formed(), subject.belongs(train.arbors.size)
+
+  (every count: Ratio {
+    if count.is_whole() { runs_with(train, count) }
+  })
+    and every one: Run, other: Run {
+      if one.count.is_whole()
+          and other.count.is_whole()
+          and one.suits(train)
+          and other.suits(train) {
+        one.rate_of(train, subject).equals(other.rate_of(train, subject))
+      }
+    }
+}
+
 pub spec fn is_all_joined(train: Train) -> Bool {
   every arbor, _ in train.arbors { is_joined(train, arbor) }
 }
