@@ -65,7 +65,11 @@ pub fn Fraction.equals(self, other: Fraction) -> Bool {
   @top.mul(other.bottom).compare(other.top.mul(@bottom)) == 0
 }
 
-pub fn Fraction.is_below_one(self) -> Bool { @top.compare(@bottom) < 0 }
+pub fn Fraction.is_below_one(self) -> Bool {
+  claim result == (@top.value() < @bottom.value())
+
+  @top.compare(@bottom) < 0
+}
 
 fn Fraction.divided_out(self) -> big.NatDivision { @top.div_rem(@bottom) else never }
 
@@ -78,15 +82,35 @@ pub fn Fraction.to_whole(self) -> Positive? {
   if division.remainder.is_zero() { division.quotient } else { none }
 }
 
-// Writes "7" or "15/2".
+// "7" or "15/2".
+pub spec fn Fraction.written(self) -> [u8] {
+  Ratio { top, bottom } = @exact()
+  if top % bottom == 0 { decimal(top / bottom) } else { decimal(top) + "/" + decimal(bottom) }
+}
+
+// 15/2 as "7 1/2".
+pub spec fn Fraction.written_mixed(self) -> [u8] {
+  Ratio { top, bottom } = @exact()
+  decimal(top / bottom) + " " + decimal(top % bottom) + "/" + decimal(bottom)
+}
+
+// It has both a whole part and a remainder.
+pub spec fn Fraction.is_mixed(self) -> Bool {
+  @top.value() > @bottom.value() and not @exact().is_whole()
+}
+
 Fraction is Shown {
   fn text(self) -> Text {
+    claim result == @written()
+
     if @to_whole() is some(number) { "{number}" } else { "{@top}/{@bottom}" }
   }
 }
 
-// Writes 15/2 as "7 1/2". Returns none for a whole number, or one that has no whole part.
 pub fn Fraction.mixed_text(self) -> Text? {
+  claim (result is not none) == @is_mixed()
+  claim if result is some(text) { text == @written_mixed() }
+
   division = @divided_out()
   if division.quotient.is_zero() or division.remainder.is_zero() { return none }
   "{division.quotient} {division.remainder}/{@bottom}"

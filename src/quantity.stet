@@ -2,6 +2,7 @@
 import big { Nat }
 import system
 import ./fraction { Fraction, Positive }
+import ./ratio { Ratio }
 
 pub table Unit | seconds: u64 {
   second       | 1
@@ -10,7 +11,19 @@ pub table Unit | seconds: u64 {
   day          | 86400
 }
 
+// For claims. It doesn't use the table above, so that a slip there is caught.
+pub spec fn Unit.hours(self) -> Ratio {
+  match self {
+    :second => Ratio { top: 1, bottom: 60 * 60 }
+    :minute => Ratio { top: 1, bottom: 60 }
+    :hour => Ratio.whole(1)
+    :day => Ratio.whole(24)
+  }
+}
+
 pub fn Unit.in_hours(self) -> Fraction {
+  claim result.exact().equals(@hours())
+
   Fraction.of(@seconds).over(Fraction.of(Unit.hour.seconds))
 }
 

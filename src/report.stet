@@ -2,8 +2,10 @@
 import unicode
 import ./fraction { Fraction }
 import ./quantity { Unit }
+import ./ratio { multiply_sides, substitute }
 import ./reading { Reading }
 import ./train { Gear, Hand, Train, Wanted }
+import ./wording { count_of_teeth, figure, is_one_turn, is_period, length_of_time }
 
 pub fn report(train: Train, reading: Reading) -> Text {
   proved require train.is_well_formed(), reading.is_reportable(train)
@@ -46,6 +48,8 @@ fn verdict(lost_gear: Gear?, wanted: Wanted, reading: Reading) -> Text {
 }
 
 pub fn teeth_text(teeth: Fraction) -> Text {
+  claim result == count_of_teeth(teeth)
+
   "{with_mixed_form(teeth)} {if teeth.equals(Fraction.of(1)) { "tooth" } else { "teeth" }}"
 }
 
@@ -66,17 +70,43 @@ fn hands_table(hands: [Hand], reading: Reading) -> Text {
   unicode.format_table(rows, [])
 }
 
-// Writes "60", "1/12" or "121/2 (60 1/2)".
 fn with_mixed_form(number: Fraction) -> Text {
+  claim result == figure(number)
+
   if number.mixed_text() is some(mixed) { "{number} ({mixed})" } else { "{number}" }
 }
 
 // The time that one turn takes, in the longest unit that it fills.
 fn period_text(turns_per_hour: Fraction) -> Text {
-  hours = turns_per_hour.inverse()
+  claim is_period(result, turns_per_hour)
+
   unit =
-    Unit.all.last_where(unit => not hours.over(unit.in_hours()).is_below_one()) else Unit.second
-  length = hours.over(unit.in_hours())
+    Unit.all.last_where(unit => not one_turn(turns_per_hour, unit).is_below_one()) else Unit.second
+  time_text(one_turn(turns_per_hour, unit), unit)
+}
+
+// How many of the unit one turn takes.
+fn one_turn(turns_per_hour: Fraction, unit: Unit) -> Fraction {
+  claim is_one_turn(result, unit, turns_per_hour)
+
+  hours = turns_per_hour.inverse()
+  in_hours = unit.in_hours()
+  length = hours.over(in_hours)
+  proof {
+    multiply_sides(length.exact(), length.exact(), in_hours.exact(), unit.hours())
+    substitute(
+      length.exact().times(in_hours.exact()),
+      length.exact().times(unit.hours()),
+      hours.exact(),
+    )
+  }
+
+  length
+}
+
+fn time_text(length: Fraction, unit: Unit) -> Text {
+  claim result == length_of_time(length, unit)
+
   is_plural = not (length.is_below_one() or length.equals(Fraction.of(1)))
   "{length.mixed_text() else "{length}"} {unit.name}{if is_plural { "s" } else { "" }}"
 }
