@@ -8,7 +8,7 @@ import ./motion {
   depends_one_way, follows_drive, names_unjoined, run_at, runs_if_all_turn, spread,
   turns_if_it_runs,
 }
-import ./rate { Rate, Solution, is_possible }
+import ./rate { Rate, Solution }
 import ./ratio { Ratio, multiply_sides, substitute, substitute_both }
 import ./running {
   Run, fits_only_with, fits_with, has_no_effect, is_all_joined, runs_only_with, runs_with,
@@ -18,7 +18,24 @@ import ./train { Gear, Subject, Train, Wanted }
 // `count` is the lost gear's, if one was found.
 pub data Reading { motions: List<Motion>, beats_per_hour: Rate, count: Positive? }
 
-pub fn Reading.teeth(self) -> Fraction? { @count.map(count => Fraction.whole(count)) }
+// Returns none if the value depends on a count that wasn't found.
+pub fn Reading.value_of(self, rate: Rate) -> Fraction? {
+  claim if result is some(value) { @gives(rate, value) }
+  claim (result is none) == @leaves_unknown(rate)
+
+  rate.value(@count.map(count => Fraction.whole(count)))
+}
+
+// The rate has this value at the count that was found or, if there's none, at every count.
+pub spec fn Reading.gives(self, rate: Rate, value: Fraction) -> Bool {
+  every count: Ratio {
+    if allows(@count, count) { value.exact().equals(rate.at(count)) }
+  }
+}
+
+pub spec fn Reading.leaves_unknown(self, rate: Rate) -> Bool {
+  @count is none and rate.dependence is not :fixed
+}
 
 pub fn Reading.rate_of(self, subject: Subject) -> Rate {
   proved require subject.belongs(@motions.size)
@@ -74,9 +91,7 @@ pub fn evaluate(train: Train) -> Reading {
 
   // Rules 2 and 3. The train can run as the reading says, and in no other way.
   claim every teeth: Ratio {
-    if succeeds and is_possible(teeth, result.teeth()) {
-      run_at(result.motions, teeth).suits(train)
-    }
+    if succeeds and allows(result.count, teeth) { run_at(result.motions, teeth).suits(train) }
   }
 
   claim if succeeds { result.describes(train) }
@@ -181,16 +196,17 @@ fn count_that_runs(train: Train, motions: [Motion]) -> Positive? {
   whole_count(ring)
 }
 
-// `forced` is the only count that a ring allows, if there is one.
-spec fn allows(forced: Positive?, count: Ratio) -> Bool {
-  if forced is some(teeth) { count.equals(Ratio.whole(teeth.value())) }
+// Whether the lost gear may have `count` teeth. Until a count is found, it may have any number.
+pub spec fn allows(found: Positive?, count: Ratio) -> Bool {
+  if found is some(teeth) { count.equals(Ratio.whole(teeth.value())) }
 }
 
 spec fn meets(rate: Rate, wanted: Fraction, forced: Positive?, count: Ratio) -> Bool {
   allows(forced, count) and rate.at(count).equals(wanted.exact())
 }
 
-// Returns none if the count has no effect on the rate, as when no gear is lost.
+// `forced` is the only count that a ring allows, if there is one. Returns none if the count has no
+// effect on the rate, as when no gear is lost.
 fn find_count(rate: Rate, wanted: Fraction, forced: Positive?) -> Positive? {
   claim (succeeds and result is none) == (forced is none and rate.dependence is :fixed)
   claim if succeeds and result is not none {

@@ -4,47 +4,70 @@ import ./fraction { Fraction }
 import ./quantity { Unit }
 import ./ratio { multiply_sides, substitute }
 import ./reading { Reading }
-import ./train { Gear, Hand, Train, Wanted }
-import ./wording { count_of_teeth, figure, is_one_turn, is_period, length_of_time }
+import ./train { Gear, Hand, Subject, Train, Wanted }
+import ./wording {
+  count_of_teeth, figure, is_one_turn, is_period, length_of_time, are_hand_rows, is_beat_rate,
+  is_comparison, is_hand_row, is_hands_table, is_report, is_verdict, rate_name,
+}
 
 pub fn report(train: Train, reading: Reading) -> Text {
   proved require train.is_well_formed(), reading.is_reportable(train)
+  claim is_report(result, train, reading)
 
-  var sections = List<Text>()
-  if train.wanted is some(wanted) { sections.push(verdict(train.lost_gear, wanted, reading)) }
-  beats = reading.beats_per_hour.value(reading.teeth()).map(rate => with_mixed_form(rate))
-  sections.push("Beats per hour: {beats else "unknown"}\n")
-  if not train.hands.is_empty() { sections.push(hands_table(train.hands, reading)) }
-  sections.join("\n")
+  opening: Text = if train.wanted is some(wanted) {
+    verdict(train.lost_gear, wanted, reading)
+  } else {
+    ""
+  }
+
+  beats = beats_text(reading)
+  hands: Text = if train.hands.is_empty() { "" } else { hands_table(train.hands, reading) }
+  "{opening}Beats per hour: {beats}\n{hands}"
 }
 
-// Says what became of the lost gear, or else whether the clock keeps the rate wanted.
+// Says what became of the lost gear, or else whether the clock keeps the rate wanted. It ends with
+// a blank line.
 fn verdict(lost_gear: Gear?, wanted: Wanted, reading: Reading) -> Text {
-  proved require wanted.subject.belongs(reading.motions.size)
   proved require if reading.count is none {
     reading.is_fixed(wanted.subject)
   } else {
     lost_gear is not none
   }
 
-  if (lost_gear, reading.count) is (some(gear), some(count)) {
-    return "Solved: {gear.name} needs {teeth_text(Fraction.whole(count))}.\n"
+  claim is_verdict(result, lost_gear, wanted, reading)
+
+  gear = lost_gear else return comparison(wanted, reading)
+  if reading.count is some(count) {
+    return "Solved: {gear.name} needs {teeth_text(Fraction.whole(count))}.\n\n"
   }
 
-  subject: Text = match wanted.subject {
+  "Unsolved: {gear.name} has no effect on the {subject_text(wanted.subject)}.\n{comparison(wanted, reading)}"
+}
+
+fn comparison(wanted: Wanted, reading: Reading) -> Text {
+  proved require reading.is_fixed(wanted.subject)
+  claim is_comparison(result, wanted, reading)
+
+  subject = subject_text(wanted.subject)
+  actual = reading.rate_of(wanted.subject).value(none) else never
+  if actual.equals(wanted.per_hour) { return "The {subject} is the one wanted.\n\n" }
+  "The {subject} is {actual} per hour, and not the {wanted.per_hour} wanted.\n\n"
+}
+
+fn subject_text(subject: Subject) -> Text {
+  claim result == rate_name(subject)
+
+  match subject {
     :beats => "beat rate"
     :hand(hand) => "{hand.name} hand's rate"
   }
+}
 
-  actual = reading.rate_of(wanted.subject).value(none) else never
-  comparison = if actual.equals(wanted.per_hour) {
-    "The {subject} is the one wanted.\n"
-  } else {
-    "The {subject} is {actual} per hour, and not the {wanted.per_hour} wanted.\n"
-  }
+fn beats_text(reading: Reading) -> Text {
+  claim is_beat_rate(result, reading)
 
-  gear = lost_gear else return comparison
-  "Unsolved: {gear.name} has no effect on the {subject}.\n{comparison}"
+  beats = reading.value_of(reading.beats_per_hour) else return "unknown"
+  with_mixed_form(beats)
 }
 
 pub fn teeth_text(teeth: Fraction) -> Text {
@@ -53,21 +76,30 @@ pub fn teeth_text(teeth: Fraction) -> Text {
   "{with_mixed_form(teeth)} {if teeth.equals(Fraction.of(1)) { "tooth" } else { "teeth" }}"
 }
 
+// It begins with a blank line.
 fn hands_table(hands: [Hand], reading: Reading) -> Text {
   proved require every hand in hands { hand.arbor < reading.motions.size }
+  claim is_hands_table(result, hands, reading)
 
   var rows: List<List<Text>> = [["Hand", "Direction", "Turns per hour", "One turn takes"]]
-  for hand in hands {
-    motion = reading.motions[hand.arbor]
-    rates: List<Text> = match motion.turns_per_hour.value(reading.teeth()) {
-      some(speed) => ["{speed}", period_text(speed)]
-      none => ["unknown", "unknown"]
-    }
+  for done, hand in hands {
+    invariant are_hand_rows(rows, hands[..done], reading)
 
-    rows.push([hand.name, motion.direction.name] + rates)
+    rows.push(hand_row(hand, reading))
   }
 
-  unicode.format_table(rows, [])
+  "\n{unicode.format_table(rows, [])}"
+}
+
+fn hand_row(hand: Hand, reading: Reading) -> List<Text> {
+  proved require hand.arbor < reading.motions.size
+  claim is_hand_row(result, hand, reading)
+
+  motion = reading.motions[hand.arbor]
+  match reading.value_of(motion.turns_per_hour) {
+    some(speed) => [hand.name, motion.direction.name, "{speed}", period_text(speed)]
+    none => [hand.name, motion.direction.name, "unknown", "unknown"]
+  }
 }
 
 fn with_mixed_form(number: Fraction) -> Text {
