@@ -7,9 +7,13 @@ import system
 import ./fraction { Fraction }
 import ./motion { Jam, Undriven }
 import ./notation { read_train }
-import ./reading { NotWhole, RingConflict, evaluate }
+import ./reading { NotWhole, Reading, RingConflict, evaluate }
 import ./report { report, teeth_text }
 import ./train { Train }
+import ./wording { is_report, needs_fraction }
+
+// The report is all that goes to standard output, apart from the help.
+claim never uses Stdout except [run, cli.read, cli.report]
 
 // Works out a clock's exact beat rate and how its hands turn. With no FILE, reads standard input.
 data Options { file: cli.FileOrDash? }
@@ -26,6 +30,8 @@ table Exit    | code: u8 {
 data Stop { exit: Exit, message: Text }
 
 fn read_input(file: cli.FileOrDash?) -> Train {
+  claim if succeeds { result.is_well_formed() }
+
   input = io.reader_or_stdin(file?.path()).read_all() catch e {
     fail Stop { exit: :bad_input, message: "{e}" }
   }
@@ -37,9 +43,18 @@ fn read_input(file: cli.FileOrDash?) -> Train {
   }
 }
 
-fn run(options: Options) {
-  train = read_input(options.file)
-  reading = evaluate(train) catch refusal {
+fn evaluate_or_stop(train: Train) -> Reading {
+  proved require train.is_well_formed()
+  claim if succeeds { evaluate(train) returned result } else { evaluate(train) failed _ }
+  claim if succeeds { result.is_reportable(train) }
+  claim if fails stop { stop.exit is :refused }
+  claim every evaluate(_) failed refusal {
+    if refusal is NotWhole { teeth } {
+      train.lost_gear is some(gear) and fails stop and stop.message == needs_fraction(gear, teeth)
+    }
+  }
+
+  evaluate(train) catch refusal {
     message = match refusal {
       Undriven(undriven) => "no meshes join the arbor {undriven.arbor} to the driven one"
       Jam(jam) => "the train jams: {jam.mesh.first.name} and {jam.mesh.second.name} close a ring of gears that can't all turn"
@@ -50,7 +65,23 @@ fn run(options: Options) {
 
     fail Stop { exit: :refused, message }
   }
+}
 
+fn run(options: Options) {
+  // What's printed is the report of the train that was read, and a refused train gets none.
+  claim if succeeds {
+    any evaluate(train) returned reading {
+      read_train returned train
+        and io.printed() is some(output)
+        and is_report(output, train, reading)
+    }
+  }
+
+  claim before io.write_stdout(_) { evaluate returned _ }
+  claim if evaluate failed _ { fails Stop { exit: :refused, .. } }
+
+  train = read_input(options.file)
+  reading = evaluate_or_stop(train)
   io.write_stdout(report(train, reading)) catch e {
     fail Stop { exit: :output_lost, message: "the output is incomplete: {e}" }
   }

@@ -120,6 +120,10 @@ pub spec fn figure(number: Fraction) -> [u8] {
   number.written() + if number.is_mixed() { " (" + number.written_mixed() + ")" } else { "" }
 }
 
+pub spec fn needs_fraction(gear: Gear, teeth: Fraction) -> [u8] {
+  "no whole number fits: " + gear.name + " would need " + count_of_teeth(teeth)
+}
+
 pub spec fn count_of_teeth(teeth: Fraction) -> [u8] {
   figure(teeth) + if teeth.exact().equals(Ratio.whole(1)) { " tooth" } else { " teeth" }
 }
