@@ -2,7 +2,7 @@
 import big { Nat }
 import system
 import ./fraction { Fraction, Positive }
-import ./ratio { Ratio }
+import ./ratio { Ratio, multiply_sides, substitute }
 
 pub table Unit | seconds: u64 {
   second       | 1
@@ -33,11 +33,28 @@ pub data Misread { message: Text }
 pub fn misread(take message: Text) -> Misread { Misread { message } }
 
 pub fn read_whole(word: Str) -> Positive? {
+  claim if result is some(number) { number.value() == value_of_digits(word, 10) }
+
   Positive.of(try Nat.parse_decimal(word, system.no_limit))
 }
 
-// Reads "12", "1/12" or "29.5", if it's more than zero.
+// The word is "12", "1/12" or "29.5", and has exactly this value.
+pub spec fn spells(word: Str, number: Fraction) -> Bool {
+  opaque
+  Ratio { top, bottom } = number.exact()
+  match (word.cut('/'), word.cut('.')) {
+    ((above, some(below)), _) =>
+      top * value_of_digits(below, 10) == value_of_digits(above, 10) * bottom
+    (_, (whole, some(places))) =>
+      top * big.power(10, places.size) == value_of_digits(whole + places, 10) * bottom
+    else => top == value_of_digits(word, 10) * bottom
+  }
+}
+
+// Returns none unless the word is a number above zero.
 fn read_number(word: Str) -> Fraction? {
+  claim if result is some(number) { spells(word, number) }
+
   if word.cut('/') is (top, some(bottom)) {
     return Fraction(try read_whole(top), try read_whole(bottom))
   }
@@ -48,25 +65,70 @@ fn read_number(word: Str) -> Fraction? {
 }
 
 fn read_amount(word: Str) -> Fraction {
+  claim if succeeds { spells(word, result) }
+
   read_number(word)
     else fail misread("expected a number above zero, such as 12, 1/12 or 29.5, but found '{word}'")
 }
 
+pub spec fn names(word: Str, unit: Unit) -> Bool { word == unit.name or word == unit.name + "s" }
+
 fn read_unit(word: Str) -> Unit {
+  claim if succeeds { names(word, result) }
+
   Unit.from_name(word.trim_suffix("s"))
     else fail misread("expected second, minute, hour or day, but found '{word}'")
 }
 
+// The words are like "3 turns per hour" or "3 turns per 2 seconds", and that's exactly `rate` in an
+// hour.
+pub spec fn state_rate(words: [Str], rate: Fraction) -> Bool {
+  4 <= words.size <= 5 and any amount: Fraction, length: Fraction, unit: Unit {
+    spells(words[0], amount)
+      and (if words.size == 5 {
+        spells(words[3], length)
+      } else {
+        length.exact() == Ratio.whole(1)
+      })
+      and names(words[words.size - 1], unit)
+      and is_hourly(rate, amount, length, unit)
+  }
+}
+
+pub spec fn is_hourly(rate: Fraction, amount: Fraction, length: Fraction, unit: Unit) -> Bool {
+  opaque
+  rate.exact().times(length.exact().times(unit.hours())).equals(amount.exact())
+}
+
 // Reads a rate of turns or of beats, as `noun` says, and returns how many there are in an hour.
 pub fn read_rate(words: [Str], noun: Str) -> Fraction {
+  claim if succeeds { state_rate(words, result) }
+
   expected = misread("expected a rate, such as '60 {noun}s per hour' or '1 {noun} per 2 seconds'")
   [amount, counted, "per", ..] = words else fail expected
   if counted.trim_suffix("s") != noun { fail expected }
-  hours = match words[3..] {
-    [unit] => read_unit(unit).in_hours()
-    [length, unit] => read_amount(length).times(read_unit(unit).in_hours())
+  (length, unit) = match words[3..] {
+    [name] => (Fraction.of(1), read_unit(name))
+    [number, name] => (read_amount(number), read_unit(name))
     else => fail expected
   }
 
-  read_amount(amount).over(hours)
+  per_hour(read_amount(amount), length, unit)
+}
+
+fn per_hour(amount: Fraction, length: Fraction, unit: Unit) -> Fraction {
+  claim is_hourly(result, amount, length, unit)
+
+  in_hours = unit.in_hours()
+  hours = length.times(in_hours)
+  rate = amount.over(hours)
+  proof {
+    exact = length.exact().times(unit.hours())
+    multiply_sides(length.exact(), length.exact(), in_hours.exact(), unit.hours())
+    substitute(hours.exact(), length.exact().times(in_hours.exact()), exact)
+    multiply_sides(rate.exact(), rate.exact(), hours.exact(), exact)
+    substitute(rate.exact().times(hours.exact()), rate.exact().times(exact), amount.exact())
+  }
+
+  rate
 }
