@@ -2,7 +2,7 @@
 // signed fractions of Ints, has no unknowns, and shares no code with the program.
 import ./motion { Jam, Undriven }
 import ./notation { read_train }
-import ./report { report }
+import ./report { report, teeth_text }
 
 const arbor_count = 4
 
@@ -23,6 +23,34 @@ fn Signed.unsigned(self) -> Text {
   if @bottom == 1 { "{@top.abs()}" } else { "{@top.abs()}/{@bottom}" }
 }
 
+fn Signed.mixed(self) -> Text? {
+  if @bottom == 1 or @top.abs() < @bottom { return none }
+  "{@top.abs() / @bottom} {@top.abs() % @bottom}/{@bottom}"
+}
+
+fn Signed.in_both_forms(self) -> Text {
+  if @mixed() is some(mixed) { "{@unsigned()} ({mixed})" } else { @unsigned() }
+}
+
+// The time for one turn, at this many turns an hour.
+fn Signed.period(self) -> Text {
+  var length = signed(3600 * @bottom, @top.abs()), unit = "second"
+  for (size, longer) in [(60, "minute"), (60, "hour"), (24, "day")] {
+    if length.top < size * length.bottom { break }
+    length = length.by(1, size)
+    unit = longer
+  }
+
+  "{length.mixed() else length.unsigned()} {unit}{if length.top > length.bottom { "s" } else { "" }}"
+}
+
+table Per | in_a_day: Int {
+  seconds | 86400
+  minutes | 1440
+  hours   | 24
+  days    | 1
+}
+
 data Sketch {
   teeth: [Few; 8],
   links: [(GearIndex, Bool)?; 3],  // Joins each later arbor to an earlier one, by either gear.
@@ -31,7 +59,8 @@ data Sketch {
   drive: ArborIndex,
   is_clockwise: Bool,
   turns: Few,
-  hours: Few,
+  length: Few,
+  per: Per,
 }
 
 fn Sketch.meshes(self) -> List<(Int, Int)> {
@@ -62,7 +91,7 @@ fn Sketch.notation(self, lost: Int?) -> Text {
 
   for (one, other) in @meshes() { text.add("mesh {gear_name(one)} {gear_name(other)}\n") }
   direction = if @is_clockwise { "clockwise" } else { "anticlockwise" }
-  "{text}escape {gear_name(@escape)}\ndrive a{@drive} {direction} {@turns} turns per {@hours} hours\n"
+  "{text}escape {gear_name(@escape)}\ndrive a{@drive} {direction} {@turns} turns per {@length} {@per.name}\n"
 }
 
 // Clockwise speeds are positive.
@@ -74,7 +103,8 @@ fn Sketch.model(self, replaced: (Int, Signed)?) -> Outcome {
   var teeth = @teeth.map(count => signed(count, 1))
   if replaced is some((gear, count)) { teeth[gear] = count }
   var speeds = List<Signed?>.filled(arbor_count, none), jams = false
-  speeds[@drive] = signed(if @is_clockwise { @turns } else { -@turns }, @hours)
+  speeds[@drive] =
+    signed(if @is_clockwise { @turns } else { -@turns }, @length).by(@per.in_a_day, 24)
   for _ in 0..=arbor_count {
     for (one, other) in @meshes() {
       for (from, to) in [(one, other), (other, one)] {
@@ -97,26 +127,37 @@ fn Running.rate(self, hand: ArborIndex?) -> Text {
   if hand is some(arbor) { @speeds[arbor].unsigned() } else { @beats.unsigned() }
 }
 
-// The beat rate, and then each hand's direction and speed.
-fn Running.figures(self) -> List<Text> {
-  hands = @speeds.map(
-    speed => "{if speed.top > 0 { "clockwise" } else { "anticlockwise" }} {speed.unsigned()}"
-  )
-  var figures: List<Text> = [@beats.unsigned()]
-  figures + hands
-}
-
-fn figures_in(output: Str) -> List<Text> {
-  var figures = List<Text>()
-  for line in output.lines() {
-    match line.words().list() {
-      ["Beats", "per", "hour:", beats, ..] => figures.push(beats)
-      [hand, direction, speed, ..] if hand.starts_with("h") => figures.push("{direction} {speed}")
-      else => {}
+// The report's lines from the beat rate on. A figure is unknown if it differs in `other`.
+fn Running.lines(self, other: Running) -> List<Text> {
+  beats: Text = if @beats == other.beats { @beats.in_both_forms() } else { "unknown" }
+  var lines: List<Text> = [
+    "Beats per hour: {beats}",
+    "",
+    "Hand|Direction|Turns per hour|One turn takes",
+  ]
+  for arbor, speed in @speeds {
+    direction = if speed.top > 0 { "clockwise" } else { "anticlockwise" }
+    figures: Text = if speed == other.speeds[arbor] {
+      "{speed.unsigned()}|{speed.period()}"
+    } else {
+      "unknown|unknown"
     }
+
+    lines.push("h{arbor}|{direction}|{figures}")
   }
 
-  figures
+  lines
+}
+
+// Puts a bar in place of each gap between columns.
+fn lines_in(output: Str) -> List<Text> {
+  output.lines().map(
+    line => line.split_text("  ").map(cell => cell.trim()).filter(cell => cell != "").join("|")
+  )
+}
+
+fn teeth_words(count: Signed) -> Text {
+  "{count.in_both_forms()} {if count == signed(1, 1) { "tooth" } else { "teeth" }}"
 }
 
 fn calculate(text: Str) -> Text {
@@ -127,7 +168,7 @@ fn calculate(text: Str) -> Text {
 test "a whole train agrees with the model" (sketch: Sketch) {
   text = sketch.notation(none)
   match sketch.model(none) {
-    :runs(running) => expect figures_in(calculate(text)) == running.figures()
+    :runs(running) => expect lines_in(calculate(text)) == running.lines(running)
     :undriven => expect calculate(text) fails Undriven { .. }
     :jams => expect calculate(text) fails Jam { .. }
   }
@@ -147,30 +188,24 @@ test "a lost count is found again" (sketch: Sketch, top: Few, bottom: Few, hand:
     text = "{sketch.notation(lost)}want {counted} per hour"
     if sketch.model((lost, count.by(2, 1))) is :runs(other)
         and other.rate(hand) == running.rate(hand) {
-      output = calculate(text)
-      expect output.starts_with("Unsolved: {gear_name(lost)} has no effect")
-      expect output.contains("is the one wanted")
-
-      // A figure is given exactly if it's the same for both counts.
-      for index, figure in figures_in(output) {
-        if running.figures()[index] == other.figures()[index] {
-          expect figure == running.figures()[index]
-        } else {
-          expect figure.ends_with("unknown")
-        }
-      }
+      subject: Text = if hand is some(arbor) { "h{arbor} hand's rate" } else { "beat rate" }
+      verdict: List<Text> = [
+        "Unsolved: {gear_name(lost)} has no effect on the {subject}.",
+        "The {subject} is the one wanted.",
+        "",
+      ]
+      expect lines_in(calculate(text)) == verdict + running.lines(other)
     } else if count.bottom == 1 {
-      output = calculate(text)
-      expect output.starts_with("Solved: {gear_name(lost)} needs {count.top} t")
-      expect figures_in(output) == running.figures()
+      verdict: List<Text> = ["Solved: {gear_name(lost)} needs {teeth_words(count)}.", ""]
+      expect lines_in(calculate(text)) == verdict + running.lines(running)
     } else {
       var reached = ""
       _ = calculate(text) catch NotWhole(refusal) {
-        reached = "{refusal.teeth}"
+        reached = teeth_text(refusal.teeth)
         ""
       }
 
-      expect reached == count.unsigned()
+      expect reached == teeth_words(count)
     }
   }
 }
@@ -179,7 +214,7 @@ test "losing a gear never causes a panic, even in a train that jams" (sketch: Sk
   for lost in 0..sketch.teeth.size {
     train = read_train("{sketch.notation(lost)}want {beats} beats per hour")
     reading = evaluate(train) catch _ { continue }
-    expect figures_in(report(train, reading)).size == 1 + arbor_count
+    expect report(train, reading).lines().count(line => line.starts_with("h")) == arbor_count
     if reading.count is some(count) {
       teeth = count.to_integer().to_int() else panic("the counts here are small")
       expect sketch.model((lost, signed(teeth, 1))) is :runs(running)
