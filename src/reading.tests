@@ -4,7 +4,7 @@ import ./motion { Jam, Undriven }
 import ./notation { read_train }
 import ./report { report, teeth_text }
 
-const arbor_count = 4
+const arbor_count = 6
 
 type ArborIndex = Int where 0 <= it < arbor_count
 type GearIndex = Int where 0 <= it < 2 * arbor_count  // Gear g is on arbor g / 2.
@@ -52,8 +52,10 @@ table Per | in_a_day: Int {
 }
 
 data Sketch {
-  teeth: [Few; 8],
-  links: [(GearIndex, Bool)?; 3],  // Joins each later arbor to an earlier one, by either gear.
+  teeth: [Few; 12],
+  links: [(GearIndex, Bool)?; 5],  // Joins each later arbor to an earlier one, by either gear.
+  // An arbor with no link joins the one before it. Few trains would run otherwise.
+  fills_gaps: Bool,
   extra_meshes: Pairs,
   escape: GearIndex,
   drive: ArborIndex,
@@ -70,8 +72,9 @@ fn Sketch.meshes(self) -> List<(Int, Int)> {
   }
 
   for index, link in @links {
-    (earlier, by_second) = link else continue
+    if link is none and not @fills_gaps { continue }
     own = 2 * (index + 1)
+    (earlier, by_second) = link else (own - 1, false)
     meshes.push((earlier % own, if by_second { own + 1 } else { own }))
   }
 
@@ -210,15 +213,52 @@ test "a lost count is found again" (sketch: Sketch, top: Few, bottom: Few, hand:
   }
 }
 
-test "losing a gear never causes a panic, even in a train that jams" (sketch: Sketch, beats: Few) {
+fn signed_of(number: Fraction) -> Signed {
+  (some(top), some(bottom)) =
+    (number.top.to_u64(), number.bottom.to_u64()) else panic("the counts here are small")
+  signed(Int(top), Int(bottom))
+}
+
+// The beat rate with this count of the lost gear, or none if the train doesn't run.
+fn Sketch.beats_with(self, lost: Int, count: Signed) -> Text? {
+  :runs(running) = @model((lost, count)) else return none
+  running.rate(none)
+}
+
+// Here the rate wanted is arbitrary, so most trains are refused.
+test "the model bears out each count and each refusal" (sketch: Sketch, beats: Few) {
   for lost in 0..sketch.teeth.size {
     train = read_train("{sketch.notation(lost)}want {beats} beats per hour")
-    reading = evaluate(train) catch _ { continue }
+    reading = evaluate(train) catch refusal {
+      match refusal {
+        Undriven(_) => expect sketch.model(none) is :undriven
+        Jam(_) => for top in 1..=4 {
+          for bottom in 1..=4 { expect sketch.model((lost, signed(top, bottom))) is :jams }
+        }
+        NotWhole(found) => {
+          count = signed_of(found.teeth)
+          expect count.bottom > 1
+            and sketch.beats_with(lost, count) is some(rate)
+            and (rate == "{beats}" or sketch.model((lost, count.by(2, 1))) is :jams)
+        }
+        RingConflict(ring) => {
+          count = signed_of(Fraction.whole(ring.count))
+          expect sketch.beats_with(lost, count) is some(rate) and rate != "{beats}"
+          expect sketch.model((lost, count.by(2, 1))) is :jams
+        }
+      }
+
+      continue
+    }
+
     expect report(train, reading).lines().count(line => line.starts_with("h")) == arbor_count
-    if reading.count is some(count) {
-      teeth = count.to_integer().to_int() else panic("the counts here are small")
-      expect sketch.model((lost, signed(teeth, 1))) is :runs(running)
-        and running.rate(none) == "{beats}"
+    if reading.count is some(teeth) {
+      count = signed_of(Fraction.whole(teeth))
+      expect sketch.beats_with(lost, count) == "{beats}"
+      expect sketch.beats_with(lost, count.by(2, 1)) != "{beats}"
+    } else {
+      expect sketch.beats_with(lost, signed(1, 1)) is some(rate)
+        and sketch.beats_with(lost, signed(2, 1)) == rate
     }
   }
 }
