@@ -54,6 +54,15 @@ test "a train needs no hands, and no meshes" with scenarios {
   })
 }
 
+test "writing a mesh twice changes nothing" with scenarios {
+  again = each("mesh third.wheel scape.pinion", "mesh scape.pinion third.wheel")
+  with_tool(() => {
+    expect run_on(longcase() + again) == CommandResult { stdout: longcase_report }
+    expect run_on(losing("wheel 56", "3600 beats per hour") + again)
+      == CommandResult { stdout: "Solved: third.wheel needs 56 teeth.\n\n{longcase_report}" }
+  })
+}
+
 test "a train that can't turn is refused" with scenarios {
   with_tool(() => {
     expect run_on(longcase() + "arbor spare: wheel 20")
@@ -68,6 +77,7 @@ test "a train that can't turn is refused" with scenarios {
 test "input that can't be read" with scenarios {
   with_tool(() => {
     expect run_command("x") == stopped(2, `"x": no such file or folder`)
+    expect run_command("clock clock").exit_code == 2
     scenarios.write_file("binary", [u8(0xff)])
     expect run_command("binary") == stopped(2, "the input isn't UTF-8 text")
     expect run_on("\n\nescape a.b")
@@ -184,6 +194,16 @@ test "a lost gear in a ring has to suit both the ring and the rate" with scenari
     )
     expect run_on(losing("wheel 56", "3600 beats per hour") + ring.replace("pinion 8", "pinion 9"))
       == stopped(1, "no whole number fits: third.wheel would need 448/9 (49 7/9) teeth")
+  })
+}
+
+test "a ring fixes a count that the rate wanted doesn't depend on" with scenarios {
+  // A second way round the motion work, which has nothing to do with the beats.
+  ring = "arbor bypass: wheel 36, pinion 3\nmesh centre.cannon bypass.wheel\nmesh bypass.pinion pipe.extra\n"
+  input = losing("wheel 72", "3600 beats per hour").replace("wheel ?", "wheel ?, extra 36") + ring
+  with_tool(() => {
+    expect run_on(input)
+      == CommandResult { stdout: "Solved: pipe.wheel needs 72 teeth.\n\n{longcase_report}" }
   })
 }
 

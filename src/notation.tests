@@ -53,6 +53,9 @@ fn complaint(line: Str) -> Text {
 
 test complaint {
   "gear c"                            => "4: a line begins with one of arbor, mesh, escape, hand, drive, want, but found 'gear'"
+  "Arbor c: wheel 8"                  => "4: a line begins with one of arbor, mesh, escape, hand, drive, want, but found 'Arbor'"
+  "hand hour on A"                    => "4: there's no arbor named 'A' above this line"
+  "hand hour on c\ngear c"            => "4: there's no arbor named 'c' above this line"
   "arbor c wheel 8"                   => "4: expected a line like 'arbor centre: pinion 8, wheel 60'"
   "arbor c: wheel 8 pinion 6"         => "4: expected a line like 'arbor centre: pinion 8, wheel 60'"
   "arbor c d: wheel 8"                => "4: expected a line like 'arbor centre: pinion 8, wheel 60'"
