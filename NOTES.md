@@ -8,6 +8,8 @@
   clock keeps isn't the one wanted. The report says whether it is.
 - **May meshes form a ring?** Here they may, if the ring can turn. If it turns with only one count
   of the lost gear, that's the count: it's refused unless it's whole and gives the rate wanted.
+  Such a gear isn't said to have no effect, even if the ring is nowhere near the rate wanted,
+  since any other count would stop the clock.
 
 ## Rules that must always hold
 1. No rate is ever rounded, however large the numbers get.

@@ -65,22 +65,43 @@ figure that depends on it as `unknown`.
 
 ## What's proved
 
-For numbers of any size, once the train has been read:
+These hold for every train that's been read, with or without rings, and for numbers of any size.
+src/running.stet says what it means for a train to run: the driven arbor turns as you said, meshing
+gears turn opposite ways and pass the same number of teeth in an hour, and the clock beats twice for
+each tooth of the escape wheel. The claims of `evaluate`, in src/reading.stet, hold the program to it.
 
-- Multiplying and dividing rates never rounds.
-- The driven arbor turns as you said.
-- The beat rate is twice the escape wheel's teeth times its speed.
-- A solved count is a positive whole number, and gives exactly the rate wanted.
-- A count is left unsolved only if every count gives the same rate.
-- Given how the rate depends on the lost gear, the solver finds the whole number that fits if there
-  is one, and otherwise the fraction that would. It says "no effect" exactly when all counts give
-  the same rate.
+- **Rates.** The train can run with the directions, speeds and beat rate that are found, and with
+  no others. Nothing is rounded.
+- **Counts.** A solved count is a positive whole number, gives exactly the rate wanted, and is the
+  only number that does.
+- **No effect.** A gear is left unsolved exactly when the train runs with every count, and they all
+  give the same rate for what's wanted.
+- **Refusals.** A train whose arbors are all joined is never refused if it can run, with a whole
+  count that gives the rate wanted if a gear is lost. An arbor is called unjoined only if no chain of
+  meshes reaches it, and a train is called jammed only if it can't run with any count.
+- **The fraction shown** isn't whole. It's the only number of teeth that gives the rate wanted, or
+  else the only one with which a ring can turn.
+- **The report** that's printed says what was found, word for word as in src/wording.stet. Its
+  fractions, mixed numbers and times for one turn are exact, and a figure is `unknown` only if it
+  depends on an unsolved gear. A refused train gets no report.
+- **Numbers in the notation.** A count or a rate that's accepted has exactly the value written, in
+  any unit.
+- **Crashes.** No index is out of range, and no path or ring crosses the lost gear more often than
+  the solver allows for. That covers this program's code, but not its libraries or running out of
+  memory.
 
-**Checked on every run,** with proof that the check can't be passed by a wrong answer: meshing gears
-turn opposite ways and pass the same number of teeth in an hour; cancelling a fraction leaves no
-remainder; and a count that's fixed by a ring of meshes gives the rate wanted.
+**Checked on every run:** cancelling a fraction leaves no remainder. The library's greatest common
+divisor isn't proved, so a wrong one would stop the program, and couldn't round a rate.
 
-**Only tested:** reading the notation and its units; printing the report, with its lowest terms and
-times per turn; finding the count that a ring needs; and that a sound train is never refused as
-jammed or unjoined, and never crashes the program. The tests compare generated trains with a plain
-model, and run a train of 100,000 arbors and rates with thousands of digits.
+**Only tested:**
+
+- That valid notation is accepted, that each word of a statement goes to the right arbor, gear or
+  hand, and the messages about mistakes.
+- That fractions are in lowest terms, which unit a time is given in, and how a library lays out the
+  table's cells.
+- The exit codes, the way from a refusal's message to standard error, and the wording of the refusals
+  that show no fraction. That includes which mesh a jam is blamed on.
+- That the program finishes, and how fast.
+
+The tests compare the whole report, and each refusal, with a plain model on generated trains of six
+arbors. They also run a train of 100,000 arbors, and rates with thousands of digits.
