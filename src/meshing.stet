@@ -116,10 +116,9 @@ pub proof fn turns_if_it_runs(train: Train, motions: [Motion], run: Run) {
   count = run.count
   prove every mesh in train.meshes { turns_together(mesh, motions, count) } by {
     (one, other) = (mesh.first, mesh.second)
-    prove run.lets_mesh(one, other)
-    unfold is_forced(train, one.arbor, motions[one.arbor])
-    unfold is_forced(train, other.arbor, motions[other.arbor])
     (first, second) = (motions[one.arbor].at(count), motions[other.arbor].at(count))
+
+    // On each side, the run passes as many teeth as the motion that's forced on it.
     run.arbors[one.arbor].passes_alike(first, one, count)
     run.arbors[other.arbor].passes_alike(second, other, count)
     substitute_both(
@@ -138,8 +137,6 @@ pub proof fn runs_if_all_turn(train: Train, motions: [Motion], count: Ratio) {
   claim runs_with(train, count) == all_turn(train, motions, count)
   claim runs_with(train, count) == run_at(motions, count).suits(train)
 
-  unfold runs_with(train, count)
-  prove run_at(motions, count).suits(train) == all_turn(train, motions, count)
   prove every run: Run {
     if run.suits(train) { all_turn(train, motions, run.count) }
   } by {

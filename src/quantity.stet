@@ -125,7 +125,6 @@ fn per_hour(amount: Fraction, length: Fraction, unit: Unit) -> Fraction {
   proof {
     exact = length.exact().times(unit.hours())
     multiply_sides(length.exact(), length.exact(), in_hours.exact(), unit.hours())
-    substitute(hours.exact(), length.exact().times(in_hours.exact()), exact)
     multiply_sides(rate.exact(), rate.exact(), hours.exact(), exact)
     substitute(rate.exact().times(hours.exact()), rate.exact().times(exact), amount.exact())
   }

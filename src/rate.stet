@@ -171,8 +171,6 @@ pub fn Rate.solve(self, wanted: Fraction) -> Solution {
   number = teeth.to_whole() else return :fractional(teeth)
   prove every count: Ratio {
     count.equals(teeth.exact()) == count.equals(Ratio.whole(number.value()))
-  } by {
-    substitute(teeth.exact(), Ratio.whole(number.value()), count)
   }
 
   :whole(number)

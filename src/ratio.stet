@@ -30,9 +30,6 @@ pub proof fn substitute(one: Ratio, same: Ratio, other: Ratio) {
 pub proof fn substitute_both(left: Ratio, right: Ratio, new_left: Ratio, new_right: Ratio) {
   require left.equals(new_left), right.equals(new_right)
   claim left.equals(right) == new_left.equals(new_right)
-
-  substitute(left, new_left, right)
-  substitute(right, new_right, new_left)
 }
 
 // Multiplying both sides by equal numbers keeps an equation true, or keeps it false.
@@ -53,7 +50,4 @@ pub proof fn equally_whole(one: Ratio, same: Ratio) {
 
   about one.equals(same), one.is_whole(), same.is_whole()
   claim one.is_whole() == same.is_whole()
-
-  if one.is_whole() { prove same.top == one.top / one.bottom * same.bottom }
-  if same.is_whole() { prove one.top == same.top / same.bottom * one.bottom }
 }

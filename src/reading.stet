@@ -131,17 +131,13 @@ pub fn evaluate(train: Train) -> Reading {
   claim if fails NotWhole { .. } or fails RingConflict { .. } { train.lost_gear is not none }
 
   motions = spread(train)
+
+  // A gear that has no effect can have one tooth or two, so no ring fixes its count.
   prove if train.wanted is some(wanted) and has_no_effect(train, wanted.subject) {
     runs_with(train, Ratio.whole(1)) and runs_with(train, Ratio.whole(2))
-  } by {
-    if train.wanted is some(wanted) { unfold has_no_effect(train, wanted.subject) }
   }
 
   forced = count_that_runs(train, motions)
-  prove every motion in motions {
-    if train.lost_gear is none { motion.turns_per_hour.dependence is :fixed }
-  }
-
   beats_per_hour = beat_rate(train.escape_wheel, motions)
   var reading = Reading { motions, beats_per_hour, count: forced }
   proof reading.describes_runs(train)
@@ -159,7 +155,6 @@ pub fn evaluate(train: Train) -> Reading {
       reading.fits_if_met(train, wanted, rate, count)
     }
 
-    prove if train.lost_gear is none { rate.dependence is :fixed }
     proof if forced is none { reading.no_effect_if_fixed(train, wanted.subject, rate) }
     reading.count = find_count(rate, wanted.per_hour, forced)
   }
@@ -225,14 +220,6 @@ fn find_count(rate: Rate, wanted: Fraction, forced: Positive?) -> Positive? {
 
   count = forced else return whole_count(rate.solve(wanted))
   actual = rate.value(Fraction.whole(count)) else never
-  prove every teeth: Ratio {
-    if allows(forced, teeth) {
-      actual.exact().equals(wanted.exact()) == rate.at(teeth).equals(wanted.exact())
-    }
-  } by {
-    substitute(actual.exact(), rate.at(teeth), wanted.exact())
-  }
-
   if not actual.equals(wanted) { fail RingConflict { count } }
   count
 }
@@ -262,6 +249,8 @@ fn beat_rate(wheel: Gear, motions: [Motion]) -> Rate {
 
   passing = motions[wheel.arbor].teeth_per_hour(wheel)
   beats = passing.times(:known(Nat.from_u64(2)))
+
+  // Doubling two equal numbers leaves them equal. Without these steps, the search is long.
   prove every count: Ratio { beats_twice_per_tooth(beats, wheel, motions, count) } by {
     (teeth, two) = (motions[wheel.arbor].at(count).passing(wheel, count), Ratio.whole(2))
     multiply_sides(passing.at(count), teeth, two, two)

@@ -82,11 +82,7 @@ fn hands_table(hands: [Hand], reading: Reading) -> Text {
   claim is_hands_table(result, hands, reading)
 
   var rows: List<List<Text>> = [["Hand", "Direction", "Turns per hour", "One turn takes"]]
-  for done, hand in hands {
-    invariant are_hand_rows(rows, hands[..done], reading)
-
-    rows.push(hand_row(hand, reading))
-  }
+  for hand in hands { rows.push(hand_row(hand, reading)) }
 
   "\n{unicode.format_table(rows, [])}"
 }
@@ -125,7 +121,6 @@ fn one_turn(turns_per_hour: Fraction, unit: Unit) -> Fraction {
   in_hours = unit.in_hours()
   length = hours.over(in_hours)
   proof {
-    multiply_sides(length.exact(), length.exact(), in_hours.exact(), unit.hours())
     substitute(
       length.exact().times(in_hours.exact()),
       length.exact().times(unit.hours()),

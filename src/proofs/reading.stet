@@ -14,7 +14,6 @@ proof fn Reading.describes_runs(self, train: Train) {
       run.rate_of(train, :beats).equals(@beats_per_hour.at(run.count))
     }
   } by {
-    turns_if_it_runs(train, @motions, run)
     (wheel, count, two) = (train.escape_wheel, run.count, Ratio.whole(2))
     (actual, found) = (run.arbors[wheel.arbor], @motions[wheel.arbor].at(count))
     actual.passes_alike(found, wheel, count)
@@ -42,8 +41,6 @@ proof fn Reading.fits_if_met(self, train: Train, wanted: Wanted, rate: Rate, cou
   claim fits_with(train, count)
     == (runs_with(train, count) and rate.at(count).equals(wanted.per_hour.exact()))
 
-  unfold fits_with(train, count)
-  unfold runs_with(train, count)
   prove every run: Run {
     if run.suits(train) {
       run.fits(train) == rate.at(run.count).equals(wanted.per_hour.exact())
