@@ -63,6 +63,14 @@ test "writing a mesh twice changes nothing" with scenarios {
   })
 }
 
+test "a comment doesn't hide the lines after it" with scenarios {
+  jamming = "mesh centre.pinion pipe.wheel"
+  with_tool(() => {
+    expect run_on("{longcase()}# Added later.\r{jamming}") == run_on(longcase() + jamming)
+    expect run_on(longcase().replace("\n", "\r")) == CommandResult { stdout: longcase_report }
+  })
+}
+
 test "a train that can't turn is refused" with scenarios {
   with_tool(() => {
     expect run_on(longcase() + "arbor spare: wheel 20")
