@@ -38,6 +38,41 @@ test "spacing, line endings and a byte-order mark make no difference" {
   expect read_train(sample.replace(from, to)) == read_train(sample)
 }
 
+// The white space that moves along a line, or else the white space that moves to a new one.
+fn white_space(is_horizontal: Bool) -> List<Text> {
+  var found = List<Text>()
+  for code in 0..=0xffff {
+    c = Char.of(u32(code)) else continue
+    is_gap = c == '\t' or unicode.category(c) is :space_separator
+    if c.is_space() and is_gap == is_horizontal { found.push("{c}") }
+  }
+
+  found
+}
+
+const gaps: List<Text> = white_space(true)
+const endings: List<Text> = white_space(false) + ["\r\n"]
+
+// How one line is set out. `gap` and `ending` choose from the lists above.
+data Layout { gap: u8, is_indented: Bool, has_comment: Bool, ending: u8 }
+
+fn Layout.apply(self, line: Str) -> Text {
+  gap = gaps[Int(@gap) % gaps.size]
+  indent = if @is_indented { " " } else { "" }
+  comment = if @has_comment { "# hand extra on b" } else { "" }
+  "{indent}{line}{comment}".replace(" ", gap) + endings[Int(@ending) % endings.size]
+}
+
+test "every line is read and counted, however it's set out" (layouts: [Layout; 7]) {
+  var text = ""
+  for index, line in sample.lines().filter(line => line != "") {
+    text.add(layouts[index].apply(line))
+  }
+
+  expect read_train(text) == read_train(sample)
+  expect read_train(text + "oops") fails Mistake { line: some(8), .. }
+}
+
 test "a name may be in any language" {
   expect read_train(sample + "\narbor 2e_renvoi: roue-d-échappement 9").arbors.last() == "2e_renvoi"
 }
