@@ -23,6 +23,8 @@
 
 ## Other rules
 - Speeds, periods, rates wanted and tooth counts are above zero, and have no upper limit.
+- A line, and any comment on it, ends at any of Unicode's line breaks: LF, CR LF, CR, VT, FF, NEL,
+  U+2028 or U+2029.
 - Only the first mistake in the notation is reported. Names and keywords are case-sensitive.
 - `counterclockwise` is read as `anticlockwise`, and the units may be singular or plural.
 - The escape wheel may be the lost gear, and may mesh like any other.

@@ -31,12 +31,22 @@ pub fn read_train(text: Str) -> Train {
   claim if succeeds { result.is_well_formed() }
 
   var draft = Draft {}
-  for index, line in text.trim_prefix("\u{feff}").lines() {
+  for index, line in split_lines(text.trim_prefix("\u{feff}")) {
     (statement, _comment) = line.cut('#')
     draft.add_statement(statement) catch e { fail Mistake { line: index + 1, message: e.message } }
   }
 
   draft.finish() catch e { fail Mistake { line: none, message: e.message } }
+}
+
+// Splits at every kind of line break, so that a comment can't run on over what looks like the next
+// line. `lines` takes care of LF and CR LF.
+fn split_lines(text: Str) -> List<Str> {
+  text.lines().flat_map(line => unicode.split_where(line, is_other_line_break))
+}
+
+fn is_other_line_break(c: Char) -> Bool {
+  c is '\r' | '\u{b}' | '\u{c}' | '\u{85}' | '\u{2028}' | '\u{2029}'
 }
 
 table Keyword | example: Str {
