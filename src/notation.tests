@@ -77,6 +77,12 @@ test "a name may be in any language" {
   expect read_train(sample + "\narbor 2e_renvoi: roue-d-échappement 9").arbors.last() == "2e_renvoi"
 }
 
+test "a name may have accents and vowel signs that are characters of their own" {
+  // French, Hindi, Thai and Persian.
+  name = each("e\u{301}chappement", "घंटा", "ชั่วโมง", "ثانیه\u{200c}شمار")
+  expect complaint("arbor {name}: {name} 9\nhand {name} on {name}") == "accepted"
+}
+
 // What's said about a line that's added after the sample's arbors.
 fn complaint(line: Str) -> Text {
   _ = read_train(sample.replace("\n\n", "\n{line}\n")) catch e {
