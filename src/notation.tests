@@ -83,6 +83,28 @@ test "a name may have accents and vowel signs that are characters of their own" 
   expect complaint("arbor {name}: {name} 9\nhand {name} on {name}") == "accepted"
 }
 
+// The first and the last character of each range that has this Unicode property.
+fn examples_of(property: Str) -> List<Char> {
+  ends = unicode.property_ranges(property) else panic("Unicode has this property")
+  ends.filter_map(code => Char.of(u32(code)))
+}
+
+test "whatever words are spelled with can be in a name, composed or not" {
+  for c in examples_of(each("Letter", "Mark", "Decimal_Number", "Join_Control")) {
+    name = "x{c}"
+    train = read_train("{sample}\narbor {name}: w 9\nhand h on {unicode.nfd(name)}")
+    expect train.hands.last()?.arbor == 2
+    expect unicode.nfd(train.arbors[2]) == unicode.nfd(name)
+  }
+}
+
+test "other signs and control characters can't be in a name" {
+  for c in examples_of(each("Punctuation", "Symbol", "Control", "Bidi_Control")) {
+    if c is '_' | '-' { continue }
+    expect complaint("arbor x{c}y: w 9") != "accepted"
+  }
+}
+
 // What's said about a line that's added after the sample's arbors.
 fn complaint(line: Str) -> Text {
   _ = read_train(sample.replace("\n\n", "\n{line}\n")) catch e {
