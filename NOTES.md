@@ -26,6 +26,8 @@
 - A line, and any comment on it, ends at any of Unicode's line breaks: LF, CR LF, CR, VT, FF, NEL,
   U+2028 or U+2029.
 - Only the first mistake in the notation is reported. Names and keywords are case-sensitive.
+- A name may be in any script. An accented letter is the same whether it's saved as one character or
+  as two. Numbers are written with 0 to 9 only.
 - `counterclockwise` is read as `anticlockwise`, and the units may be singular or plural.
 - The escape wheel may be the lost gear, and may mesh like any other.
 - Two gears on one arbor can't mesh. Writing a mesh twice changes nothing.

@@ -33,7 +33,11 @@ pub fn read_train(text: Str) -> Train {
   var draft = Draft {}
   for index, line in split_lines(text.trim_prefix("\u{feff}")) {
     (statement, _comment) = line.cut('#')
-    draft.add_statement(statement) catch e { fail Mistake { line: index + 1, message: e.message } }
+
+    // An accented letter is the same letter, whether it was saved as one character or as two.
+    draft.add_statement(unicode.nfc(statement)) catch e {
+      fail Mistake { line: index + 1, message: e.message }
+    }
   }
 
   draft.finish() catch e { fail Mistake { line: none, message: e.message } }
@@ -181,9 +185,16 @@ fn Draft.finish(self) -> Train {
 }
 
 fn check_name(name: Str) {
-  if not name.chars.all(c => unicode.is_letter(c) or c.is_digit() or c is '_' | '-') {
+  if not name.chars.all(is_name_character) {
     fail misread("a name has only letters, digits, _ and -, but found '{name}'")
   }
+}
+
+// Many scripts spell their words with marks, such as vowel signs, or with joiners.
+fn is_name_character(c: Char) -> Bool {
+  is_mark = unicode.category(c) is :nonspacing_mark | :spacing_mark | :enclosing_mark
+  is_joiner = c is '\u{200c}' | '\u{200d}'
+  unicode.is_letter(c) or is_mark or is_joiner or unicode.is_digit(c) or c is '_' | '-'
 }
 
 fn read_teeth(word: Str) -> Teeth {
