@@ -198,6 +198,9 @@ fn is_name_character(c: Char) -> Bool {
 }
 
 fn read_teeth(word: Str) -> Teeth {
+  claim if succeeds { (result is :lost) == (word == "?") }
+  claim if succeeds and result is :known(count) { count.value() == value_of_digits(word, 10) }
+
   if word == "?" { return :lost }
   :known(
     read_whole(word)
