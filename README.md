@@ -84,8 +84,8 @@ each tooth of the escape wheel. The claims of `evaluate`, in src/reading.stet, h
 - **The report** that's printed says what was found, word for word as in src/wording.stet. Its
   fractions, mixed numbers and times for one turn are exact, and a figure is `unknown` only if it
   depends on an unsolved gear. A refused train gets no report.
-- **Numbers in the notation.** A count or a rate that's accepted has exactly the value written, in
-  any unit.
+- **Numbers in the notation.** The words that are taken as a count or a rate are given exactly the
+  value that they spell, in any unit.
 - **Crashes.** No index is out of range, and no path or ring crosses the lost gear more often than
   the solver allows for. That covers this program's code, but not its libraries or running out of
   memory.
@@ -95,8 +95,9 @@ divisor isn't proved, so a wrong one would stop the program, and couldn't round 
 
 **Only tested:**
 
-- That valid notation is accepted, that each word of a statement goes to the right arbor, gear or
-  hand, and the messages about mistakes.
+- That the train that's read is the one that you wrote: no line is missed, the drive turns the way
+  you said, and each word and number goes to the right arbor, gear or hand.
+- That valid notation is accepted, that mistakes are refused, and the messages about them.
 - That fractions are in lowest terms, which unit a time is given in, and how a library lays out the
   table's cells.
 - The exit codes, the way from a refusal's message to standard error, and the wording of the refusals
