@@ -9,7 +9,11 @@
 - **May meshes form a ring?** Here they may, if the ring can turn. If it turns with only one count
   of the lost gear, that's the count: it's refused unless it's whole and gives the rate wanted.
   Such a gear isn't said to have no effect, even if the ring is nowhere near the rate wanted,
-  since any other count would stop the clock.
+  since any other count would stop the clock. If the rate is wrong for some other reason, the
+  refusal still names this gear. The alternative is to say that it has no effect, as the spec does.
+- **Which fraction is shown when a ring and the rate wanted disagree?** The ring's, and the message
+  doesn't mention the ring. So "would need 448/9 teeth" may be said of a gear whose rate calls for
+  56, when the mistake is another count in the ring. The alternative is to name the ring there too.
 
 ## Rules that must always hold
 1. No rate is ever rounded, however large the numbers get.
