@@ -1,29 +1,24 @@
 # Notes
 
 ## Open questions about the spec
-- **Is "the rate wanted" only the beat rate?** A lost gear behind the dial has no effect on the
-  beats, and a repairer needs its count too. So the rate wanted may also be a hand's.
-- **Is a gear that has no effect a failure?** The spec says "refuses" only of a fractional count.
-  So a gear that has no effect gets the usual report and exit code 0, even if the rate that the
-  clock keeps isn't the one wanted. The report says whether it is.
-- **May meshes form a ring?** Here they may, if the ring can turn. If it turns with only one count
-  of the lost gear, that's the count: it's refused unless it's whole and gives the rate wanted.
-  Such a gear isn't said to have no effect, even if the ring is nowhere near the rate wanted,
-  since any other count would stop the clock. If the rate is wrong for some other reason, the
-  refusal still names this gear. The alternative is to say that it has no effect, as the spec does.
-- **Which fraction is shown when a ring and the rate wanted disagree?** The ring's, and the message
-  doesn't mention the ring. So "would need 448/9 teeth" may be said of a gear whose rate calls for
-  56, when the mistake is another count in the ring. The alternative is to name the ring there too.
+- **When is a train with several lost gears jammed, and when does nothing fit?** Here it's jammed if
+  it can't turn with any counts at all, even fractional ones or ones beyond their ranges. If it
+  could, the refusal says `no whole number fits`, and what the rings need.
+- **What does a rate need if a ring gives two ways to it?** The refusal follows one way, and shows
+  what the lost counts on that way would have to make. What the rings need comes after.
 
 ## Rules that must always hold
 1. No rate is ever rounded, however large the numbers get.
 2. Gears that mesh turn opposite ways and pass the same number of teeth in an hour, and the driven
    arbor turns as I said. A train that can't do that gets no rates.
 3. The clock beats twice for each tooth of the escape wheel that passes.
-4. A count that I'm told to cut is a positive whole number, and gives exactly the rate I wanted.
-5. I'm refused a count only if no whole number fits, and I'm shown the fraction that was reached.
-6. I'm told that a gear has no effect exactly when every count gives the same rate, and then I'm
-   given no count for it.
+4. Every set of counts that I'm shown is whole, within my ranges, and gives exactly every rate that
+   I wanted.
+5. No set that fits is left out or shown twice. I'm told that nothing fits only if nothing does, and
+   I'm shown exactly what the counts would have to make.
+6. I'm never given a count for a gear that has no effect, and no other gear is called unsolved. A
+   gear has no effect if changing its count alone, even beyond its range, could neither change a
+   rate wanted nor jam the train.
 
 ## Other rules
 - Speeds, periods, rates wanted and tooth counts are above zero, and have no upper limit.
@@ -33,8 +28,16 @@
 - A name may be in any script. An accented letter is the same whether it's saved as one character or
   as two. Numbers are written with 0 to 9 only.
 - `counterclockwise` is read as `anticlockwise`, and the units may be singular or plural.
-- The escape wheel may be the lost gear, and may mesh like any other.
+- A range has no spaces in it. One such as `8..8` is still a lost gear.
+- Every range counts toward the limit of 1,000,000, even that of a gear with no effect.
+- Two hands on one arbor may each have a rate wanted.
+- The escape wheel may be a lost gear, and may mesh like any other.
 - Two gears on one arbor can't mesh. Writing a mesh twice changes nothing.
-- A train that can't turn with any count, even a fractional one, is refused as jammed.
+- Meshes may form a ring, if it can turn. A lost gear that could jam a ring has an effect, even if
+  no rate wanted depends on it.
+- If a lone `?` is in a ring and one rate is wanted, a refusal shows only the count that the ring
+  needs. If that's a fraction, it doesn't mention the ring.
+- Any other refusal of counts is one line, with a clause for each rate wanted and then any for the
+  rings. Counts that only divide a rate are shown multiplied, as in `third.pinion * scape.pinion`.
 - A hand's rate wanted has no direction, since no tooth count could change that.
 - The time for one turn is given in the longest unit that it fills, from seconds to days.
