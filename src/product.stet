@@ -1,0 +1,103 @@
+// Some of the lost counts multiplied together and divided by others, as in wheel / pinion.
+import big { Nat }
+import ./counts { Counts, counts_in }
+import ./fraction { Positive }
+import ./ratio { Ratio }
+
+// How a rate changes with one lost gear's count. A path through a train crosses that gear's arbor
+// at most once, so the count can multiply a rate, divide it, or do both and cancel out.
+pub type Dependence = fixed | proportional | inverse
+
+// The power of the count in a rate.
+pub spec fn Dependence.power(self) -> Int {
+  match self {
+    :fixed => 0
+    :proportional => 1
+    :inverse => -1
+  }
+}
+
+// What a count of this many teeth multiplies a rate by.
+pub spec fn Dependence.at(self, teeth: Ratio) -> Ratio {
+  match self {
+    :fixed => Ratio.whole(1)
+    :proportional => teeth
+    :inverse => Ratio { top: teeth.bottom, bottom: teeth.top }
+  }
+}
+
+// Returns none if the quotient would have the count squared.
+pub fn Dependence.over(self, other: Dependence) -> Dependence? {
+  claim (result is none) == (@power() * other.power() < 0)
+  claim if result is some(quotient) { quotient.power() == @power() - other.power() }
+
+  match (self, other) {
+    (_, :fixed) => self
+    (:fixed, :proportional) => :inverse
+    (:fixed, :inverse) => :proportional
+    (:proportional, :proportional) | (:inverse, :inverse) => :fixed
+    (:proportional, :inverse) | (:inverse, :proportional) => none
+  }
+}
+
+// It has a dependence for each lost gear.
+pub data Product { dependences: List<Dependence> }
+
+pub spec fn Product.at(self, counts: Counts) -> Ratio { @up_to(@dependences.size, counts) }
+
+// The product over just the gears before `end`.
+pub spec fn Product.up_to(self, end: Int, counts: Counts) -> Ratio {
+  require 0 <= end <= @dependences.size
+
+  if end == 0 { return Ratio.whole(1) }
+  @up_to(end - 1, counts).times(@dependences[end - 1].at(counts.at(end - 1)))
+}
+
+// The product of none of the counts.
+pub fn Product.one(gear_count: Size) -> Product {
+  claim result.dependences.size == gear_count and result.is_one()
+
+  Product { dependences: List.filled(gear_count, Dependence.fixed) }
+}
+
+pub fn Product.is_one(self) -> Bool { @dependences.all(dependence => dependence is :fixed) }
+
+pub fn Product.has(self, gear: Int) -> Bool {
+  @dependences.get(gear) is some(:proportional) | some(:inverse)
+}
+
+// Returns none if the quotient would have some count squared.
+pub fn Product.over(self, other: Product) -> Product? {
+  proved require other.dependences.size == @dependences.size
+  claim (result is none)
+    == any gear, mine in @dependences { mine.power() * other.dependences[gear].power() < 0 }
+
+  claim if result is some(quotient) { quotient.is_quotient(self, other) }
+
+  var dependences = List<Dependence>()
+  for gear, mine in @dependences { dependences.push(try mine.over(other.dependences[gear])) }
+
+  Product { dependences }
+}
+
+pub spec fn Product.is_quotient(self, top: Product, bottom: Product) -> Bool {
+  @dependences.size == top.dependences.size == bottom.dependences.size
+    and every gear, dependence in @dependences {
+      dependence.power() == top.dependences[gear].power() - bottom.dependences[gear].power()
+    }
+}
+
+// The product's top and bottom with these counts, not cancelled. It skips a gear that has none.
+pub fn Product.terms(self, set: [Positive?]) -> (Positive, Positive) {
+  proved require set.size == @dependences.size
+  claim @at(counts_in(set)) == Ratio { top: result.0.value(), bottom: result.1.value() }
+
+  var top: Positive = Nat.from_u64(1), bottom: Positive = Nat.from_u64(1)
+  for gear, dependence in @dependences {
+    count = set[gear] else continue
+    if dependence is :proportional { top = top.mul(count) }
+    if dependence is :inverse { bottom = bottom.mul(count) }
+  }
+
+  (top, bottom)
+}
