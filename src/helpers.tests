@@ -1,6 +1,8 @@
 // Short ways to write the values that several modules' tests need.
 import big { Nat }
 import ./counts { CountSet }
+import ./fraction { Fraction }
+import ./need { Need }
 import ./product { Dependence, Product }
 
 // Each character is for one gear: * if its count multiplies, / if it divides, and . if neither.
@@ -12,6 +14,10 @@ fn dependence(sign: u8) -> Dependence {
     '/' => :inverse
     else => :fixed
   }
+}
+
+pub fn need(signs: Str, top: u64, bottom: u64 = 1) -> Need {
+  Need { product: product(signs), value: Fraction(Nat.from_u64(top), Nat.from_u64(bottom)) }
 }
 
 // A count of 0 stands for a gear that's left unsolved.
