@@ -50,7 +50,7 @@ fn evaluate_or_stop(train: Train) -> Reading {
   claim if fails stop { stop.exit is :refused }
   claim every evaluate(_) failed refusal {
     if refusal is NotWhole { teeth } {
-      train.lost_gear is some(gear) and fails stop and stop.message == needs_fraction(gear, teeth)
+      train.lost_gears is [gear] and fails stop and stop.message == needs_fraction(gear, teeth)
     }
   }
 
@@ -88,10 +88,9 @@ fn run(options: Options) {
 }
 
 fn lost_name(train: Train) -> Str {
-  proved require train.lost_gear is not none
+  proved require train.lost_gears.size == 1
 
-  gear = train.lost_gear else never
-  gear.name
+  train.lost_gears[0].name
 }
 
 fn main() -> u8 {

@@ -17,7 +17,7 @@ fn turning(meshes: [(Gear, Gear)]) -> Text {
   }
 
   motions = spread(train)
-  check_meshes(train, motions, none)
+  _ = needs_of_rings(train, motions)
   motions.map(motion => "{motion.turns_per_hour.scale} {motion.direction.name}").join(", ")
 }
 

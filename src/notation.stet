@@ -1,6 +1,8 @@
 // Reads the notation that README.md describes. Each line is one statement, which may only name
 // the arbors, gears and hands above it.
 import unicode
+import ./fraction { Positive }
+import ./lost { LostGear, has_one_unbounded_at_most }
 import ./quantity { misread, read_rate, read_whole }
 import ./rate { Teeth }
 import ./train { Direction, Drive, Gear, Hand, Mesh, Train, Wanted }
@@ -16,15 +18,16 @@ type Draft {
   meshes: List<Mesh> = [],
   drive: Drive? = none,
   escape_wheel: Gear? = none,
-  lost_gear: Gear? = none,
+  lost_gears: List<LostGear> = [],
   wanted: Wanted? = none,
 }
   claim every _, arbor in @arbors { arbor < @arbors.size }
-  claim every _, gear in @gears { gear.belongs(@arbors.size, @lost_gear) }
+  claim every _, gear in @gears { gear.belongs(@arbors.size, @lost_gears) }
   claim every _, hand in @hands { hand.arbor < @arbors.size }
-  claim every mesh in @meshes { mesh.belongs(@arbors.size, @lost_gear) }
+  claim every mesh in @meshes { mesh.belongs(@arbors.size, @lost_gears) }
   claim if @drive is some(drive) { drive.arbor < @arbors.size }
-  claim if @escape_wheel is some(wheel) { wheel.belongs(@arbors.size, @lost_gear) }
+  claim if @escape_wheel is some(wheel) { wheel.belongs(@arbors.size, @lost_gears) }
+  claim has_one_unbounded_at_most(@lost_gears)
   claim if @wanted is some(wanted) { wanted.subject.belongs(@arbors.size) }
 
 pub fn read_train(text: Str) -> Train {
@@ -95,18 +98,23 @@ fn Draft.add_arbor(edit self, statement: Str) {
     check_name(gear_name)
     name = "{arbor_name}.{gear_name}"
     if @gears.has(name) { fail misread("there's already a gear named {name}") }
-    gear = Gear { name, arbor, teeth: read_teeth(count) }
-    if gear.teeth is :lost { @set_lost_gear(gear) }
-    @gears[name] = gear
+    teeth: Teeth = match read_count(count) {
+      :known(number) => :known(number)
+      :lost => :lost(@add_lost_gear(LostGear { name, arbor, range: none }))
+    }
+
+    @gears[name] = Gear { name, arbor, teeth }
   }
 }
 
-fn Draft.set_lost_gear(edit self, gear: Gear) {
-  if @lost_gear is some(earlier) {
+// Returns its position among the lost gears.
+fn Draft.add_lost_gear(edit self, gear: LostGear) -> Size {
+  if @lost_gears.first() is some(earlier) {
     fail misread("only one count can be unknown, and {earlier.name}'s already is")
   }
 
-  @lost_gear = gear
+  @lost_gears.push(gear)
+  @lost_gears.size - 1
 }
 
 fn Draft.add_mesh(edit self, one: Str, other: Str) {
@@ -166,7 +174,7 @@ fn Draft.gear(self, name: Str) -> Gear {
 }
 
 fn Draft.finish(self) -> Train {
-  if @lost_gear is some(gear) and @wanted is none {
+  if @lost_gears.first() is some(gear) and @wanted is none {
     fail misread(
       "{gear.name} can't be solved without a rate; add a line like '{Keyword.want.example}'"
     )
@@ -179,7 +187,7 @@ fn Draft.finish(self) -> Train {
     escape_wheel: @escape_wheel
       else fail misread("no escape wheel is named; add a line like '{Keyword.escape.example}'"),
     hands: @hands.values(),
-    lost_gear: @lost_gear,
+    lost_gears: @lost_gears,
     wanted: @wanted,
   }
 }
@@ -197,7 +205,10 @@ fn is_name_character(c: Char) -> Bool {
   unicode.is_letter(c) or is_mark or is_joiner or unicode.is_digit(c) or c is '_' | '-'
 }
 
-fn read_teeth(word: Str) -> Teeth {
+// A gear's count, as it's written.
+type Count = known(Positive) | lost
+
+fn read_count(word: Str) -> Count {
   claim if succeeds { (result is :lost) == (word == "?") }
   claim if succeeds and result is :known(count) { count.value() == value_of_digits(word, 10) }
 

@@ -66,6 +66,23 @@ pub fn Product.has(self, gear: Int) -> Bool {
   @dependences.get(gear) is some(:proportional) | some(:inverse)
 }
 
+// Divides by one gear's count if `by` is :proportional, and multiplies by it if that's :inverse.
+pub fn Product.divided(self, gear: Size, by: Dependence) -> Product {
+  proved require gear < @dependences.size, @dependences[gear].power() * by.power() >= 0
+  claim result.dependences.size == @dependences.size
+  claim every other, dependence in result.dependences {
+    dependence.power() == @dependences[other].power() - if other == gear { by.power() } else { 0 }
+  }
+
+  claim every counts: Counts {
+    result.at(counts).equals(@at(counts).over(by.at(counts.at(gear))))
+  }
+
+  var quotient = self
+  quotient.dependences[gear] = @dependences[gear].over(by) else never
+  quotient
+}
+
 // Returns none if the quotient would have some count squared.
 pub fn Product.over(self, other: Product) -> Product? {
   proved require other.dependences.size == @dependences.size

@@ -252,7 +252,7 @@ test "the model bears out each count and each refusal" (sketch: Sketch, beats: F
     }
 
     expect report(train, reading).lines().count(line => line.starts_with("h")) == arbor_count
-    if reading.count is some(teeth) {
+    if reading.sets is [[some(teeth)]] {
       count = signed_of(Fraction.whole(teeth))
       expect sketch.beats_with(lost, count) == "{beats}"
       expect sketch.beats_with(lost, count.by(2, 1)) != "{beats}"

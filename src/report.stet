@@ -1,10 +1,11 @@
 // Puts a reading into words.
 import unicode
 import ./fraction { Fraction }
+import ./lost { LostGear }
 import ./quantity { Unit }
 import ./ratio { multiply_sides, substitute }
 import ./reading { Reading }
-import ./train { Gear, Hand, Subject, Train, Wanted }
+import ./train { Hand, Subject, Train, Wanted }
 import ./wording {
   count_of_teeth, figure, is_one_turn, is_period, length_of_time, are_hand_rows, is_beat_rate,
   is_comparison, is_hand_row, is_hands_table, is_report, is_verdict, rate_name,
@@ -15,7 +16,7 @@ pub fn report(train: Train, reading: Reading) -> Text {
   claim is_report(result, train, reading)
 
   opening: Text = if train.wanted is some(wanted) {
-    verdict(train.lost_gear, wanted, reading)
+    verdict(train.lost_gears.first(), wanted, reading)
   } else {
     ""
   }
@@ -27,17 +28,17 @@ pub fn report(train: Train, reading: Reading) -> Text {
 
 // Says what became of the lost gear, or else whether the clock keeps the rate wanted. It ends with
 // a blank line.
-fn verdict(lost_gear: Gear?, wanted: Wanted, reading: Reading) -> Text {
-  proved require if reading.count is none {
-    reading.is_fixed(wanted.subject)
-  } else {
+fn verdict(lost_gear: LostGear?, wanted: Wanted, reading: Reading) -> Text {
+  proved require if reading.has_counts() {
     lost_gear is not none
+  } else {
+    reading.is_fixed(wanted.subject)
   }
 
   claim is_verdict(result, lost_gear, wanted, reading)
 
   gear = lost_gear else return comparison(wanted, reading)
-  if reading.count is some(count) {
+  if reading.sets is [[some(count)], ..] {
     return "Solved: {gear.name} needs {teeth_text(Fraction.whole(count))}.\n\n"
   }
 
@@ -49,7 +50,7 @@ fn comparison(wanted: Wanted, reading: Reading) -> Text {
   claim is_comparison(result, wanted, reading)
 
   subject = subject_text(wanted.subject)
-  actual = reading.rate_of(wanted.subject).value(none) else never
+  actual = reading.rate_of(wanted.subject).scale
   if actual.equals(wanted.per_hour) { return "The {subject} is the one wanted.\n\n" }
   "The {subject} is {actual} per hour, and not the {wanted.per_hour} wanted.\n\n"
 }

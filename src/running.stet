@@ -1,28 +1,29 @@
 // What it means for a train to run, which is what the claims hold the program to. Nothing here is
 // ever worked out, and none of it knows how the program finds its answers.
+import ./counts { Counts }
 import ./ratio { Ratio, multiply_sides }
 import ./train { Direction, Gear, Subject, Train }
 
 pub spec data Turning { direction: Direction, turns_per_hour: Ratio }
 
-// One way that a train might run: a count for the lost gear, which may be a fraction, and how each
+// One way that a train might run: counts for the lost gears, which may be fractions, and how each
 // arbor turns.
-pub spec data Run { count: Ratio, arbors: List<Turning> }
+pub spec data Run { counts: Counts, arbors: List<Turning> }
 
 pub spec fn Turning.equals(self, other: Turning) -> Bool {
   @direction == other.direction and @turns_per_hour.equals(other.turns_per_hour)
 }
 
-// How many teeth of a gear on this arbor pass in an hour, if the lost gear has `count` teeth.
-pub spec fn Turning.passing(self, gear: Gear, count: Ratio) -> Ratio {
-  @turns_per_hour.times(gear.teeth.at(count))
+// How many teeth of a gear on this arbor pass in an hour, if the lost gears have these counts.
+pub spec fn Turning.passing(self, gear: Gear, counts: Counts) -> Ratio {
+  @turns_per_hour.times(gear.teeth.at(counts))
 }
 
-pub proof fn Turning.passes_alike(self, other: Turning, gear: Gear, count: Ratio) {
+pub proof fn Turning.passes_alike(self, other: Turning, gear: Gear, counts: Counts) {
   claim @turns_per_hour.equals(other.turns_per_hour)
-    == @passing(gear, count).equals(other.passing(gear, count))
+    == @passing(gear, counts).equals(other.passing(gear, counts))
 
-  teeth = gear.teeth.at(count)
+  teeth = gear.teeth.at(counts)
   multiply_sides(@turns_per_hour, other.turns_per_hour, teeth, teeth)
 }
 
@@ -31,7 +32,7 @@ pub spec fn Run.lets_mesh(self, one: Gear, other: Gear) -> Bool {
   first = @arbors.get(one.arbor) else return false
   second = @arbors.get(other.arbor) else return false
   first.direction != second.direction
-    and first.passing(one, @count).equals(second.passing(other, @count))
+    and first.passing(one, @counts).equals(second.passing(other, @counts))
 }
 
 // The driven arbor turns as the repairer said.
@@ -55,7 +56,7 @@ pub spec fn Run.rate_of(self, train: Train, subject: Subject) -> Ratio {
 
   wheel = train.escape_wheel
   match subject {
-    :beats => @arbors[wheel.arbor].passing(wheel, @count).times(Ratio.whole(2))
+    :beats => @arbors[wheel.arbor].passing(wheel, @counts).times(Ratio.whole(2))
     :hand(hand) => @arbors[hand.arbor].turns_per_hour
   }
 }
@@ -70,48 +71,72 @@ pub spec fn Run.fits(self, train: Train) -> Bool {
     }
 }
 
-pub spec fn runs_with(train: Train, count: Ratio) -> Bool {
+pub spec fn runs_with(train: Train, counts: Counts) -> Bool {
   opaque
-  any run: Run { run.count == count and run.suits(train) }
+  any run: Run { run.counts == counts and run.suits(train) }
 }
 
-pub spec fn fits_with(train: Train, count: Ratio) -> Bool {
+pub spec fn fits_with(train: Train, counts: Counts) -> Bool {
   opaque
 
   require train.is_well_formed()
 
-  any run: Run { run.count == count and run.fits(train) }
+  any run: Run { run.counts == counts and run.fits(train) }
 }
 
-// The train runs with this many teeth, and jams with any other number.
+// Each count is whole, and within its gear's range.
+pub spec fn are_in_range(train: Train, counts: Counts) -> Bool {
+  every gear, lost in train.lost_gears { lost.admits(counts.at(gear)) }
+}
+
+pub spec fn are_whole(train: Train, counts: Counts) -> Bool {
+  every gear, _ in train.lost_gears { counts.at(gear).is_whole() }
+}
+
+// The train has one lost gear. It runs with this many teeth, and jams with any other number.
 pub spec fn runs_only_with(train: Train, teeth: Ratio) -> Bool {
-  every count: Ratio { runs_with(train, count) == count.equals(teeth) }
+  train.lost_gears.size == 1
+    and every counts: Counts { runs_with(train, counts) == counts.at(0).equals(teeth) }
 }
 
-// The train keeps the rate wanted with this many teeth, and with no other number.
+// The train has one lost gear. It keeps the rate wanted with this many teeth, and with no other
+// number.
 pub spec fn fits_only_with(train: Train, teeth: Ratio) -> Bool {
   require train.is_well_formed()
 
-  every count: Ratio { fits_with(train, count) == count.equals(teeth) }
+  train.lost_gears.size == 1
+    and every counts: Counts { fits_with(train, counts) == counts.at(0).equals(teeth) }
 }
 
-// The train runs with every whole count of the lost gear, and they all give the same rate.
-pub spec fn has_no_effect(train: Train, subject: Subject) -> Bool {
+// The train runs with some whole counts. Changing this gear's alone, to any whole number, neither
+// jams it nor changes a rate wanted.
+pub spec fn has_no_effect(train: Train, gear: Size) -> Bool {
   opaque
 
-  require train.is_well_formed(), subject.belongs(train.arbors.size)
+  require train.is_well_formed()
 
-  (every count: Ratio {
-    if count.is_whole() { runs_with(train, count) }
-  })
-    and every one: Run, other: Run {
-      if one.count.is_whole()
-          and other.count.is_whole()
-          and one.suits(train)
-          and other.suits(train) {
-        one.rate_of(train, subject).equals(other.rate_of(train, subject))
+  (any counts: Counts { are_whole(train, counts) and runs_with(train, counts) })
+    and every counts: Counts, teeth: Ratio {
+      if are_whole(train, counts) and teeth.is_whole() and runs_with(train, counts) {
+        runs_with(train, counts.changed(gear, teeth))
+          and give_same_rates(train, counts, counts.changed(gear, teeth))
       }
     }
+}
+
+// However the train runs with the two lots of counts, a rate that's wanted is the same with both.
+pub spec fn give_same_rates(train: Train, before: Counts, after: Counts) -> Bool {
+  opaque
+
+  require train.is_well_formed()
+
+  every one: Run, other: Run {
+    if one.counts == before and other.counts == after and one.suits(train) and other.suits(train) {
+      if train.wanted is some(wanted) {
+        one.rate_of(train, wanted.subject).equals(other.rate_of(train, wanted.subject))
+      }
+    }
+  }
 }
 
 pub spec fn is_all_joined(train: Train) -> Bool {

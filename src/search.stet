@@ -64,10 +64,13 @@ fn Search.keep_if_met(self, set: CountSet) -> List<CountSet> {
 
 // Orders sets by their first counts, then their second, and so on.
 fn comes_before(one: [Positive?], other: [Positive?]) -> Bool {
+  require one.size == other.size
+
   for gear, count in one {
-    (some(mine), some(some(theirs))) = (count, other.get(gear)) else continue
-    order = mine.compare(theirs)
-    if order != 0 { return order < 0 }
+    if count is some(mine) and other[gear] is some(theirs) {
+      order = mine.compare(theirs)
+      if order != 0 { return order < 0 }
+    }
   }
 
   false

@@ -4,7 +4,7 @@ part of motion
 // No chain of meshes joins this arbor to the driven one.
 pub data Undriven { arbor: Text }
 
-// Gives each arbor the motion that `search` finds, so `check_meshes` has the last word on a ring.
+// Gives each arbor the motion that `search` finds, so `needs_of_rings` has the last word on a ring.
 pub fn spread(train: Train) -> List<Motion> {
   proved require train.is_well_formed()
   claim if succeeds {
@@ -88,7 +88,8 @@ fn drive_motion(train: Train) -> Motion {
   claim is_forced(train, train.drive.arbor, result)
 
   drive = train.drive
-  Motion { direction: drive.direction, turns_per_hour: Rate { scale: drive.turns_per_hour } }
+  speed = Rate { scale: drive.turns_per_hour, product: Product.one(train.lost_gears.size) }
+  Motion { direction: drive.direction, turns_per_hour: speed }
 }
 
 // For each arbor, lists its meshes as one of its own gears and then the other arbor's.
@@ -115,47 +116,49 @@ fn meshes_by_arbor(train: Train) -> List<List<(Gear, Gear)>> {
 
 // Returns the motion of the arbor that `driven` is on, given that of `driver`'s.
 fn Motion.across(self, driver: Gear, driven: Gear) -> Motion {
-  proved require @can_carry(driver),
-    driven.teeth is not :lost
-      or (driver.teeth is not :lost and @turns_per_hour.dependence is :fixed)
-  claim every count: Ratio {
-    result.at(count).passing(driven, count).equals(@at(count).passing(driver, count))
+  proved require @can_carry(driver)
+  proved require if driven.teeth is :lost(lost) {
+    lost < @turns_per_hour.gear_count() and @turns_per_hour.power(lost) >= 0
+  }
+
+  claim every counts: Counts {
+    result.at(counts).passing(driven, counts).equals(@at(counts).passing(driver, counts))
   }
 
   passing = @teeth_per_hour(driver)
   motion = Motion { direction: @direction.reversed(), turns_per_hour: passing.over(driven.teeth) }
-  prove every count: Ratio {
-    motion.at(count).passing(driven, count).equals(@at(count).passing(driver, count))
+  prove every counts: Counts {
+    motion.at(counts).passing(driven, counts).equals(@at(counts).passing(driver, counts))
   } by {
     substitute(
-      passing.at(count),
-      @at(count).passing(driver, count),
-      motion.at(count).passing(driven, count),
+      passing.at(counts),
+      @at(counts).passing(driver, counts),
+      motion.at(counts).passing(driven, counts),
     )
   }
 
   motion
 }
 
-// The search reaches the lost gear's arbor only once, and no rate depends on the count until then.
-// If it comes in through the lost gear, the count can only divide rates. Otherwise it can only
-// multiply those of other arbors.
+// The search reaches a lost gear's arbor only once, and no rate depends on its count until then.
+// If it comes in through that gear, the count can only divide rates. Otherwise it can only multiply
+// those of other arbors.
 spec fn crosses_once(train: Train, found: [Motion?]) -> Bool {
-  spec own = if train.lost_gear is some(gear) and found.get(gear.arbor) is some(some(motion)) {
-    some(motion.turns_per_hour.dependence)
-  } else {
-    none
-  }
-
-  own is not some(:proportional) and every entry in found {
+  every entry in found {
     if entry is some(motion) {
-      match motion.turns_per_hour.dependence {
-        :fixed => true
-        :proportional => own is some(:fixed)
-        :inverse => own is some(:inverse)
-      }
+      motion.turns_per_hour.gear_count() == train.lost_gears.size
+        and every gear, lost in train.lost_gears {
+          may_have_power(found.get(lost.arbor) else none, gear, motion.turns_per_hour.power(gear))
+        }
     }
   }
+}
+
+// `own` is the motion of the lost gear's own arbor, if that's been found.
+spec fn may_have_power(own: Motion?, gear: Int, power: Int) -> Bool {
+  motion = own else return power == 0
+  own_power = motion.turns_per_hour.power(gear)
+  own_power <= 0 and own_power <= power <= own_power + 1
 }
 
 spec fn all_forced(train: Train, found: [Motion?]) -> Bool {
@@ -172,8 +175,8 @@ spec fn all_found(pairs: [(Gear, Gear)], found: [Motion?]) -> Bool {
 proof fn mesh_forces(train: Train, driver: Gear, driven: Gear, motion: Motion, next: Motion) {
   require train.has_mesh(driver, driven), is_forced(train, driver.arbor, motion)
   require next.direction != motion.direction
-  require every count: Ratio {
-    next.at(count).passing(driven, count).equals(motion.at(count).passing(driver, count))
+  require every counts: Counts {
+    next.at(counts).passing(driven, counts).equals(motion.at(counts).passing(driver, counts))
   }
 
   claim is_forced(train, driven.arbor, next)
@@ -182,18 +185,18 @@ proof fn mesh_forces(train: Train, driver: Gear, driven: Gear, motion: Motion, n
   unfold is_forced(train, driven.arbor, next)
   prove every run: Run {
     if run.suits(train) {
-      run.arbors.get(driven.arbor) is some(actual) and actual.equals(next.at(run.count))
+      run.arbors.get(driven.arbor) is some(actual) and actual.equals(next.at(run.counts))
     }
   } by {
     prove run.lets_mesh(driver, driven)
-    (from, to, count) = (run.arbors[driver.arbor], run.arbors[driven.arbor], run.count)
-    from.passes_alike(motion.at(count), driver, count)
-    to.passes_alike(next.at(count), driven, count)
+    (from, to, counts) = (run.arbors[driver.arbor], run.arbors[driven.arbor], run.counts)
+    from.passes_alike(motion.at(counts), driver, counts)
+    to.passes_alike(next.at(counts), driven, counts)
     substitute_both(
-      from.passing(driver, count),
-      motion.at(count).passing(driver, count),
-      to.passing(driven, count),
-      next.at(count).passing(driven, count),
+      from.passing(driver, counts),
+      motion.at(counts).passing(driver, counts),
+      to.passing(driven, counts),
+      next.at(counts).passing(driven, counts),
     )
   }
 }

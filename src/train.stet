@@ -1,5 +1,6 @@
 // A clock's gearing, as the repairer describes it. An arbor is known by its position in `arbors`.
 import ./fraction { Fraction }
+import ./lost { LostGear, has_one_unbounded_at_most }
 import ./rate { Teeth }
 
 pub type Direction = clockwise | anticlockwise
@@ -27,18 +28,19 @@ pub data Train {
   drive: Drive,
   escape_wheel: Gear,
   hands: List<Hand>,
-  lost_gear: Gear? = none,
+  lost_gears: List<LostGear> = [],
   wanted: Wanted? = none,
 }
 
-// All that the train mentions is on one of its arbors, and only `lost_gear` has no count.
+// All that the train mentions is on one of its arbors, and only the `lost_gears` have no counts.
 pub spec fn Train.is_well_formed(self) -> Bool {
   size = @arbors.size
   @drive.arbor < size
-    and @escape_wheel.belongs(size, @lost_gear)
-    and (every mesh in @meshes { mesh.belongs(size, @lost_gear) })
+    and @escape_wheel.belongs(size, @lost_gears)
+    and (every mesh in @meshes { mesh.belongs(size, @lost_gears) })
+    and has_one_unbounded_at_most(@lost_gears)
     and (every hand in @hands { hand.arbor < size })
-    and if @wanted is some(wanted) { wanted.subject.belongs(size) } else { @lost_gear is none }
+    and if @wanted is some(wanted) { wanted.subject.belongs(size) } else { @lost_gears.is_empty() }
 }
 
 pub spec fn Train.has_mesh(self, one: Gear, other: Gear) -> Bool {
@@ -47,12 +49,13 @@ pub spec fn Train.has_mesh(self, one: Gear, other: Gear) -> Bool {
   }
 }
 
-pub spec fn Gear.belongs(self, arbor_count: Int, lost_gear: Gear?) -> Bool {
-  @arbor < arbor_count and if @teeth is :lost { lost_gear == self }
+pub spec fn Gear.belongs(self, arbor_count: Int, lost_gears: [LostGear]) -> Bool {
+  @arbor < arbor_count
+    and if @teeth is :lost(gear) { lost_gears.get(gear) is some(lost) and lost.arbor == @arbor }
 }
 
-pub spec fn Mesh.belongs(self, arbor_count: Int, lost_gear: Gear?) -> Bool {
-  @first.belongs(arbor_count, lost_gear) and @second.belongs(arbor_count, lost_gear)
+pub spec fn Mesh.belongs(self, arbor_count: Int, lost_gears: [LostGear]) -> Bool {
+  @first.belongs(arbor_count, lost_gears) and @second.belongs(arbor_count, lost_gears)
 }
 
 pub spec fn Subject.belongs(self, arbor_count: Int) -> Bool {

@@ -1,11 +1,12 @@
 // What the program's words have to be, for the claims of report.stet and main.stet.
 import unicode
 import ./fraction { Fraction }
+import ./lost { LostGear }
 import ./quantity { Unit }
 import ./rate { Rate }
 import ./ratio { Ratio }
 import ./reading { Reading }
-import ./train { Gear, Hand, Subject, Train, Wanted }
+import ./train { Hand, Subject, Train, Wanted }
 
 // The text is the whole report: any verdict, the beat rate, and a table of any hands.
 pub spec fn is_report(text: [u8], train: Train, reading: Reading) -> Bool {
@@ -13,7 +14,7 @@ pub spec fn is_report(text: [u8], train: Train, reading: Reading) -> Bool {
   any verdict: Text, beats: Text, hands: Text {
     text == verdict + "Beats per hour: " + beats + "\n" + hands
       and (if train.wanted is some(wanted) {
-        is_verdict(verdict, train.lost_gear, wanted, reading)
+        is_verdict(verdict, train.lost_gears.first(), wanted, reading)
       } else {
         verdict == ""
       })
@@ -26,9 +27,9 @@ pub spec fn is_report(text: [u8], train: Train, reading: Reading) -> Bool {
   }
 }
 
-pub spec fn is_verdict(text: [u8], lost_gear: Gear?, wanted: Wanted, reading: Reading) -> Bool {
+pub spec fn is_verdict(text: [u8], lost_gear: LostGear?, wanted: Wanted, reading: Reading) -> Bool {
   opaque
-  match (lost_gear, reading.count) {
+  match (lost_gear, if reading.sets is [[only], ..] { only } else { none }) {
     (some(gear), some(count)) => any teeth: Fraction {
       teeth.exact() == Ratio.whole(count.value())
         and text == "Solved: " + gear.name + " needs " + count_of_teeth(teeth) + ".\n\n"
@@ -52,7 +53,7 @@ pub spec fn is_comparison(text: [u8], wanted: Wanted, reading: Reading) -> Bool 
   opaque
   any rate: Rate {
     reading.has_rate(wanted.subject, rate)
-      and rate.dependence is :fixed
+      and rate.product.is_one()
       and text
         == "The "
           + rate_name(wanted.subject)
@@ -120,7 +121,7 @@ pub spec fn figure(number: Fraction) -> [u8] {
   number.written() + if number.is_mixed() { " (" + number.written_mixed() + ")" } else { "" }
 }
 
-pub spec fn needs_fraction(gear: Gear, teeth: Fraction) -> [u8] {
+pub spec fn needs_fraction(gear: LostGear, teeth: Fraction) -> [u8] {
   "no whole number fits: " + gear.name + " would need " + count_of_teeth(teeth)
 }
 
