@@ -7,10 +7,10 @@ import system
 import ./fraction { Fraction }
 import ./motion { Jam, Undriven }
 import ./notation { read_train }
-import ./reading { NotWhole, Reading, RingConflict, evaluate }
-import ./report { report, teeth_text }
+import ./reading { NotWhole, NothingFits, Reading, RingConflict, evaluate }
+import ./report { report, shortfall, teeth_text }
 import ./train { Train }
-import ./wording { is_report, needs_fraction }
+import ./wording { is_report, is_shortfall, needs_fraction }
 
 // The report is all that goes to standard output, apart from the help.
 claim never uses Stdout except [run, cli.read, cli.report]
@@ -54,6 +54,10 @@ fn evaluate_or_stop(train: Train) -> Reading {
     }
   }
 
+  claim every evaluate(_) failed refusal {
+    if refusal is NothingFits(found) { fails stop and is_shortfall(stop.message, train, found) }
+  }
+
   evaluate(train) catch refusal {
     message = match refusal {
       Undriven(undriven) => "no meshes join the arbor {undriven.arbor} to the driven one"
@@ -61,6 +65,7 @@ fn evaluate_or_stop(train: Train) -> Reading {
       NotWhole(found) =>
         "no whole number fits: {lost_name(train)} would need {teeth_text(found.teeth)}"
       RingConflict(ring) => "no whole number fits: {lost_name(train)} is in a ring that needs it to have {teeth_text(Fraction.whole(ring.count))}, which doesn't give the rate wanted"
+      NothingFits(found) => shortfall(train, found)
     }
 
     fail Stop { exit: :refused, message }
@@ -88,7 +93,7 @@ fn run(options: Options) {
 }
 
 fn lost_name(train: Train) -> Str {
-  proved require train.lost_gears.size == 1
+  proved require train.has_lone_count()
 
   train.lost_gears[0].name
 }

@@ -233,3 +233,36 @@ test "a ring that jams with every count isn't said to need a fraction" with scen
       == stopped(1, "the train jams: b.wheel and c.wheel close a ring of gears that can't all turn")
   })
 }
+
+test "each rate wanted is compared, in the order written" with scenarios {
+  wanted = "want hour hand 1 turn per day\nwant 3600 beats per hour\n"
+  compared = """
+    The hour hand's rate is 1/12 per hour, and not the 1/24 wanted.
+    The beat rate is the one wanted.
+
+    {longcase_report}
+    """
+  with_tool(() => {
+    expect run_on(longcase() + wanted) == CommandResult { stdout: compared }
+    expect run_on(longcase().replace("wheel 96", "wheel ?") + wanted) == CommandResult {
+      stdout: "Unsolved: barrel.wheel has no effect on the rates wanted.\n{compared}",
+    }
+  })
+}
+
+test "a lost count has to give every rate wanted" with scenarios {
+  input = losing("wheel 56", "3600 beats per hour")
+  with_tool(() => {
+    expect run_on(input + "want second hand 1 turn per minute\nwant minute hand 1 turn per hour")
+      == CommandResult { stdout: "Solved: third.wheel needs 56 teeth.\n\n{longcase_report}" }
+    expect run_on(input + "want second hand 61 turns per hour\nwant minute hand 1 turn per hour")
+      == stopped(
+        1,
+        "no whole number fits: third.wheel would need 56 teeth for the beat rate; third.wheel would need 854/15 (56 14/15) teeth for the second hand's rate; the minute hand's rate is the one wanted",
+      )
+    expect run_on(input + "want hour hand 1 turn per day") == stopped(
+      1,
+      "no whole number fits: third.wheel would need 56 teeth for the beat rate; the hour hand's rate is 1/12 per hour, and not the 1/24 wanted",
+    )
+  })
+}

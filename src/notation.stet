@@ -19,7 +19,7 @@ type Draft {
   drive: Drive? = none,
   escape_wheel: Gear? = none,
   lost_gears: List<LostGear> = [],
-  wanted: Wanted? = none,
+  wanted: Map<Text, Wanted> = Map(),
 }
   claim every _, arbor in @arbors { arbor < @arbors.size }
   claim every _, gear in @gears { gear.belongs(@arbors.size, @lost_gears) }
@@ -28,7 +28,7 @@ type Draft {
   claim if @drive is some(drive) { drive.arbor < @arbors.size }
   claim if @escape_wheel is some(wheel) { wheel.belongs(@arbors.size, @lost_gears) }
   claim has_one_unbounded_at_most(@lost_gears)
-  claim if @wanted is some(wanted) { wanted.subject.belongs(@arbors.size) }
+  claim every _, wanted in @wanted { wanted.subject.belongs(@arbors.size) }
 
 pub fn read_train(text: Str) -> Train {
   claim if succeeds { result.is_well_formed() }
@@ -80,7 +80,7 @@ fn Draft.add_statement(edit self, statement: Str) {
     (:escape, [gear]) => @set_escape_wheel(gear)
     (:hand, [name, "on", arbor]) => @add_hand(name, arbor)
     (:drive, [arbor, direction, ..]) => @set_drive(arbor, direction, words[3..])
-    (:want, _) => @set_wanted(words[1..])
+    (:want, _) => @add_wanted(words[1..])
     else => fail keyword.misused()
   }
 }
@@ -146,15 +146,18 @@ fn Draft.set_drive(edit self, arbor: Str, direction: Str, speed: [Str]) {
   }
 }
 
-fn Draft.set_wanted(edit self, words: [Str]) {
-  if @wanted is not none { fail misread("only one rate can be wanted") }
-  @wanted = match words {
+fn Draft.add_wanted(edit self, words: [Str]) {
+  wanted = match words {
     [name, "hand", ..] => Wanted {
       subject: :hand(@hand(name)),
       per_hour: read_rate(words[2..], "turn"),
     }
     else => Wanted { subject: :beats, per_hour: read_rate(words, "beat") }
   }
+
+  name = wanted.subject.rate_name()
+  if @wanted.has(name) { fail misread("there's already a want for the {name}") }
+  @wanted[name] = wanted
 }
 
 fn Draft.arbor(self, name: Str) -> Size {
@@ -174,7 +177,7 @@ fn Draft.gear(self, name: Str) -> Gear {
 }
 
 fn Draft.finish(self) -> Train {
-  if @lost_gears.first() is some(gear) and @wanted is none {
+  if @lost_gears.first() is some(gear) and @wanted.is_empty() {
     fail misread(
       "{gear.name} can't be solved without a rate; add a line like '{Keyword.want.example}'"
     )
@@ -188,7 +191,7 @@ fn Draft.finish(self) -> Train {
       else fail misread("no escape wheel is named; add a line like '{Keyword.escape.example}'"),
     hands: @hands.values(),
     lost_gears: @lost_gears,
-    wanted: @wanted,
+    wanted: @wanted.values(),
   }
 }
 

@@ -141,7 +141,9 @@ test complaint {
   "drive b clockwise 1 turn per hour" => "8: only one arbor's speed can be given"
   "arbor c: wheel ?, pinion ?"        => "4: only one count can be unknown, and c.wheel's already is"
   "arbor c: wheel ?"                  => "0: c.wheel can't be solved without a rate; add a line like 'want 3600 beats per hour'"
-  "want 1 beat per second\nwant 2 beats per second" => "5: only one rate can be wanted"
+  "want 1 beat per second\nwant 2 beats per second" => "5: there's already a want for the beat rate"
+  "hand h on a\nwant h hand 1 turn per day\nwant h hand 1 turn per day" => "6: there's already a want for the h hand's rate"
+  "hand h on a\nhand i on a\nwant h hand 1 turn per day\nwant i hand 1 turn per day" => "accepted"
   "want hour hand 1 turn per day"     => "4: there's no hand named 'hour' above this line"
   "want 3600"                         => "4: expected a rate, such as '60 beats per hour' or '1 beat per 2 seconds'"
 }

@@ -8,7 +8,7 @@ import ./motion {
   Jam, Motion, Undriven, all_turn, are_forced, carries, depends_one_way, follows_drive,
   names_unjoined, needs_of_rings, run_at, runs_if_all_turn, spread, turns_if_it_runs,
 }
-import ./need { Need, all_hold }
+import ./need { Need, all_hold, are_sized }
 import ./rate { Rate }
 import ./ratio { Ratio, multiply_sides, substitute, substitute_both }
 import ./running {
@@ -94,7 +94,7 @@ pub spec fn Reading.describes(self, train: Train) -> Bool {
   }
 }
 
-// The sets and the rates are for this train's lost gears. If there are no counts, the rate that's
+// The sets and the rates are for this train's lost gears. If there are no counts, the rates
 // wanted can still be worked out.
 pub spec fn Reading.is_reportable(self, train: Train) -> Bool {
   gear_count = train.lost_gears.size
@@ -102,7 +102,7 @@ pub spec fn Reading.is_reportable(self, train: Train) -> Bool {
     and @has_sets_of(gear_count)
     and @beats_per_hour.gear_count() == gear_count
     and (every motion in @motions { motion.turns_per_hour.gear_count() == gear_count })
-    and if not @has_counts() and train.wanted is some(wanted) { @is_fixed(wanted.subject) }
+    and (@has_counts() or every wanted in train.wanted { @is_fixed(wanted.subject) })
 }
 
 pub spec fn Reading.is_fixed(self, subject: Subject) -> Bool {
@@ -118,6 +118,35 @@ pub data NotWhole { teeth: Fraction }
 
 // A ring turns only if a lone ? has this many teeth, and they don't give the rate wanted.
 pub data RingConflict { count: Positive }
+
+// No set of counts fits. `rates` has the train's own rate for each that's wanted.
+pub data NothingFits { rates: List<Rate>, rings: List<Need> }
+
+// The train runs with just the counts that its rings need, and then it has these rates.
+pub spec fn NothingFits.describes(self, train: Train) -> Bool {
+  require train.is_well_formed()
+
+  @is_reportable(train)
+    and (every counts: Counts { runs_with(train, counts) == all_hold(@rings, counts) })
+    and every index, wanted in train.wanted { is_rate_of(train, wanted.subject, @rates[index]) }
+}
+
+pub spec fn NothingFits.is_reportable(self, train: Train) -> Bool {
+  @rates.size == train.wanted.size
+    and (every rate in @rates { rate.gear_count() == train.lost_gears.size })
+    and are_sized(@rings, train.lost_gears.size)
+}
+
+// However the train runs, the beats or the hand have this rate.
+pub spec fn is_rate_of(train: Train, subject: Subject, rate: Rate) -> Bool {
+  opaque
+
+  require train.is_well_formed(), subject.belongs(train.arbors.size)
+
+  every run: Run {
+    if run.suits(train) { run.rate_of(train, subject).equals(rate.at(run.counts)) }
+  }
+}
 
 pub fn evaluate(train: Train) -> Reading {
   proved require train.is_well_formed()
@@ -153,6 +182,8 @@ pub fn evaluate(train: Train) -> Reading {
       and every counts: Counts { not fits_with(train, counts) }
   }
 
+  claim if fails NothingFits(refusal) { refusal.describes(train) }
+
   // Whatever the reason, a clock that could be mended is never turned away.
   claim every counts: Counts {
     if is_all_joined(train) and are_in_range(train, counts) and fits_with(train, counts) {
@@ -173,29 +204,27 @@ pub fn evaluate(train: Train) -> Reading {
   }
 
   claim if succeeds { result.is_reportable(train) }
-  claim if fails NotWhole { .. } or fails RingConflict { .. } { train.lost_gears.size == 1 }
+  claim if fails NotWhole { .. } or fails RingConflict { .. } { train.has_lone_count() }
 
   motions = spread(train)
   rings = needs_of_rings(train, motions)
   beats_per_hour = beat_rate(train.escape_wheel, motions)
   var reading = Reading { motions, beats_per_hour, sets: [] }
   proof reading.describes_runs(train)
-  var needs = List<Need>()
-  if train.wanted is some(wanted) {
-    needs.push(reading.rate_of(wanted.subject).need(wanted.per_hour))
-  }
-
+  rates = train.wanted.map(wanted => reading.rate_of(wanted.subject))
+  var needs = List.filled_by(rates.size, index => rates[index].need(train.wanted[index].per_hour))
   needs.extend(rings)
 
-  // If no count could change a rate, the report only says whether it's the one wanted.
+  // If no count could change a rate, the report only says whether each is the one wanted.
   if needs.all(need => need.product.is_one()) {
     reading.sets = [List<Positive?>.filled(train.lost_gears.size, none)]
     return reading
   }
 
   reading.sets = sets_that_meet(needs, train.lost_gears)
-  if reading.sets.is_empty() { refuse_lone_count(rings.first() else needs[0]) }
-  reading
+  if not reading.sets.is_empty() { return reading }
+  if train.has_lone_count() { refuse_lone_count(rings.first() else needs[0]) }
+  fail NothingFits { rates, rings }
 }
 
 // `need` is the ring's if there is one, and otherwise the rate's. A whole count that only the rate

@@ -241,6 +241,7 @@ test "the model bears out each count and each refusal" (sketch: Sketch, beats: F
             and sketch.beats_with(lost, count) is some(rate)
             and (rate == "{beats}" or sketch.model((lost, count.by(2, 1))) is :jams)
         }
+        NothingFits(_) => panic("a lone ? gets a shorter refusal")
         RingConflict(ring) => {
           count = signed_of(Fraction.whole(ring.count))
           expect sketch.beats_with(lost, count) is some(rate) and rate != "{beats}"

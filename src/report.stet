@@ -1,67 +1,150 @@
 // Puts a reading into words.
 import unicode
-import ./fraction { Fraction }
+import ./fraction { Fraction, Positive }
 import ./lost { LostGear }
+import ./need { Need }
+import ./product { Dependence, Product }
 import ./quantity { Unit }
+import ./rate { Rate }
 import ./ratio { multiply_sides, substitute }
-import ./reading { Reading }
-import ./train { Hand, Subject, Train, Wanted }
+import ./reading { NothingFits, Reading }
+import ./train { Hand, Train, Wanted }
 import ./wording {
   count_of_teeth, figure, is_one_turn, is_period, length_of_time, are_hand_rows, is_beat_rate,
-  is_comparison, is_hand_row, is_hands_table, is_report, is_verdict, rate_name,
+  is_hand_row, is_hands_table, is_rate_clause, is_report, is_shortfall, is_verdict,
+  lines_of_comparison, lines_of_solved, lines_of_unsolved, names_on_side, what_is_needed,
+  whether_met,
 }
 
 pub fn report(train: Train, reading: Reading) -> Text {
   proved require train.is_well_formed(), reading.is_reportable(train)
   claim is_report(result, train, reading)
 
-  opening: Text = if train.wanted is some(wanted) {
-    verdict(train.lost_gears.first(), wanted, reading)
-  } else {
-    ""
-  }
-
+  opening: Text = if train.wanted.is_empty() { "" } else { verdict(train, reading) }
   beats = beats_text(reading)
   hands: Text = if train.hands.is_empty() { "" } else { hands_table(train.hands, reading) }
   "{opening}Beats per hour: {beats}\n{hands}"
 }
 
-// Says what became of the lost gear, or else whether the clock keeps the rate wanted. It ends with
-// a blank line.
-fn verdict(lost_gear: LostGear?, wanted: Wanted, reading: Reading) -> Text {
-  proved require if reading.has_counts() {
-    lost_gear is not none
+// Says what became of the lost gears, or else whether the clock keeps the rates wanted. It ends
+// with a blank line.
+fn verdict(train: Train, reading: Reading) -> Text {
+  proved require train.is_well_formed(), reading.is_reportable(train)
+  claim is_verdict(result, train, reading)
+
+  first = reading.sets[0]
+  outcome = if first.all(count => count is none) {
+    comparisons(train.wanted, reading)
   } else {
-    reading.is_fixed(wanted.subject)
+    solved_lines(train.lost_gears, first)
   }
 
-  claim is_verdict(result, lost_gear, wanted, reading)
-
-  gear = lost_gear else return comparison(wanted, reading)
-  if reading.sets is [[some(count)], ..] {
-    return "Solved: {gear.name} needs {teeth_text(Fraction.whole(count))}.\n\n"
-  }
-
-  "Unsolved: {gear.name} has no effect on the {subject_text(wanted.subject)}.\n{comparison(wanted, reading)}"
+  "{unsolved_lines(train, first)}{outcome}\n"
 }
 
-fn comparison(wanted: Wanted, reading: Reading) -> Text {
-  proved require reading.is_fixed(wanted.subject)
-  claim is_comparison(result, wanted, reading)
+fn unsolved_lines(train: Train, set: [Positive?]) -> Text {
+  proved require set.size == train.lost_gears.size
+  claim result == lines_of_unsolved(train, set, set.size)
 
-  subject = subject_text(wanted.subject)
-  actual = reading.rate_of(wanted.subject).scale
-  if actual.equals(wanted.per_hour) { return "The {subject} is the one wanted.\n\n" }
-  "The {subject} is {actual} per hour, and not the {wanted.per_hour} wanted.\n\n"
+  rates: Text = if train.wanted is [only] { only.subject.rate_name() } else { "rates wanted" }
+  var lines = ""
+  for index, gear in train.lost_gears {
+    if set[index] is none {
+      lines.add("Unsolved: {gear.name} has no effect on the {rates}.\n")
+    }
+  }
+
+  lines
 }
 
-fn subject_text(subject: Subject) -> Text {
-  claim result == rate_name(subject)
+fn solved_lines(gears: [LostGear], set: [Positive?]) -> Text {
+  proved require set.size == gears.size
+  claim result == lines_of_solved(gears, set, set.size)
 
-  match subject {
-    :beats => "beat rate"
-    :hand(hand) => "{hand.name} hand's rate"
+  var lines = ""
+  for index, gear in gears {
+    if set[index] is some(count) {
+      lines.add("Solved: {gear.name} needs {teeth_text(Fraction.whole(count))}.\n")
+    }
   }
+
+  lines
+}
+
+fn comparisons(all_wanted: [Wanted], reading: Reading) -> Text {
+  proved require every wanted in all_wanted { reading.is_fixed(wanted.subject) }
+  claim result == lines_of_comparison(all_wanted, reading)
+
+  var lines = ""
+  for wanted in all_wanted {
+    lines.add("The {comparison(wanted, reading.rate_of(wanted.subject).scale)}.\n")
+  }
+
+  lines
+}
+
+fn comparison(wanted: Wanted, actual: Fraction) -> Text {
+  claim result == whether_met(wanted, actual)
+
+  subject = wanted.subject.rate_name()
+  if actual.equals(wanted.per_hour) { return "{subject} is the one wanted" }
+  "{subject} is {actual} per hour, and not the {wanted.per_hour} wanted"
+}
+
+// Says what the lost counts would have to make for each rate wanted, and then for the rings.
+pub fn shortfall(train: Train, refusal: NothingFits) -> Text {
+  proved require refusal.is_reportable(train)
+  claim is_shortfall(result, train, refusal)
+
+  gears = train.lost_gears
+  var clauses = List<Text>()
+  for index, wanted in train.wanted {
+    clauses.push(rate_clause(gears, wanted, refusal.rates[index]))
+  }
+
+  for need in refusal.rings { clauses.push("{need_text(gears, need)} for a ring to turn") }
+
+  "no whole number fits: {clauses.join("; ")}"
+}
+
+fn rate_clause(gears: [LostGear], wanted: Wanted, rate: Rate) -> Text {
+  proved require rate.gear_count() == gears.size
+  claim is_rate_clause(result, gears, wanted, rate)
+
+  if rate.product.is_one() { return "the {comparison(wanted, rate.scale)}" }
+  need = rate.need(wanted.per_hour).upright()
+  "{need_text(gears, need)} for the {wanted.subject.rate_name()}"
+}
+
+fn need_text(gears: [LostGear], need: Need) -> Text {
+  proved require need.product.dependences.size == gears.size
+  claim result == what_is_needed(gears, need)
+
+  above = gear_names(gears, need.product, :proportional)
+  below = gear_names(gears, need.product, :inverse)
+  if above.size == 1 and below.is_empty() {
+    return "{above[0]} would need {teeth_text(need.value)}"
+  }
+
+  bottom: Text = match below {
+    [] => ""
+    [only] => " / {only}"
+    else => " / ({below.join(" * ")})"
+  }
+
+  "{above.join(" * ")}{bottom} would need to be {need.value}"
+}
+
+fn gear_names(gears: [LostGear], product: Product, side: Dependence) -> List<Text> {
+  proved require product.dependences.size == gears.size
+  claim result == names_on_side(gears, product, side, gears.size)
+
+  var names = List<Text>()
+  for index, gear in gears {
+    if product.dependences[index] == side { names.push(gear.name) }
+  }
+
+  names
 }
 
 fn beats_text(reading: Reading) -> Text {

@@ -61,14 +61,13 @@ pub spec fn Run.rate_of(self, train: Train, subject: Subject) -> Ratio {
   }
 }
 
-// The train can run this way, and then keeps any rate that's wanted.
+// The train can run this way, and then keeps every rate that's wanted.
 pub spec fn Run.fits(self, train: Train) -> Bool {
   require train.is_well_formed()
 
-  @suits(train)
-    and if train.wanted is some(wanted) {
-      @rate_of(train, wanted.subject).equals(wanted.per_hour.exact())
-    }
+  @suits(train) and every wanted in train.wanted {
+    @rate_of(train, wanted.subject).equals(wanted.per_hour.exact())
+  }
 }
 
 pub spec fn runs_with(train: Train, counts: Counts) -> Bool {
@@ -99,7 +98,7 @@ pub spec fn runs_only_with(train: Train, teeth: Ratio) -> Bool {
     and every counts: Counts { runs_with(train, counts) == counts.at(0).equals(teeth) }
 }
 
-// The train has one lost gear. It keeps the rate wanted with this many teeth, and with no other
+// The train has one lost gear. It keeps the rates wanted with this many teeth, and with no other
 // number.
 pub spec fn fits_only_with(train: Train, teeth: Ratio) -> Bool {
   require train.is_well_formed()
@@ -124,7 +123,7 @@ pub spec fn has_no_effect(train: Train, gear: Size) -> Bool {
     }
 }
 
-// However the train runs with the two lots of counts, a rate that's wanted is the same with both.
+// However the train runs with the two lots of counts, each rate wanted is the same with both.
 pub spec fn give_same_rates(train: Train, before: Counts, after: Counts) -> Bool {
   opaque
 
@@ -132,7 +131,7 @@ pub spec fn give_same_rates(train: Train, before: Counts, after: Counts) -> Bool
 
   every one: Run, other: Run {
     if one.counts == before and other.counts == after and one.suits(train) and other.suits(train) {
-      if train.wanted is some(wanted) {
+      every wanted in train.wanted {
         one.rate_of(train, wanted.subject).equals(other.rate_of(train, wanted.subject))
       }
     }

@@ -2,6 +2,7 @@
 import ./fraction { Fraction }
 import ./lost { LostGear, has_one_unbounded_at_most }
 import ./rate { Teeth }
+import ./wording
 
 pub type Direction = clockwise | anticlockwise
 
@@ -22,6 +23,15 @@ pub data Drive { arbor: Size, direction: Direction, turns_per_hour: Fraction }
 pub type Subject = beats | hand(Hand)
 pub data Wanted { subject: Subject, per_hour: Fraction }
 
+pub fn Subject.rate_name(self) -> Text {
+  claim result == wording.rate_name(self)
+
+  match self {
+    :beats => "beat rate"
+    :hand(hand) => "{hand.name} hand's rate"
+  }
+}
+
 pub data Train {
   arbors: List<Text>,
   meshes: List<Mesh>,
@@ -29,7 +39,7 @@ pub data Train {
   escape_wheel: Gear,
   hands: List<Hand>,
   lost_gears: List<LostGear> = [],
-  wanted: Wanted? = none,
+  wanted: List<Wanted> = [],
 }
 
 // All that the train mentions is on one of its arbors, and only the `lost_gears` have no counts.
@@ -40,7 +50,13 @@ pub spec fn Train.is_well_formed(self) -> Bool {
     and (every mesh in @meshes { mesh.belongs(size, @lost_gears) })
     and has_one_unbounded_at_most(@lost_gears)
     and (every hand in @hands { hand.arbor < size })
-    and if @wanted is some(wanted) { wanted.subject.belongs(size) } else { @lost_gears.is_empty() }
+    and (every wanted in @wanted { wanted.subject.belongs(size) })
+    and (@lost_gears.is_empty() or not @wanted.is_empty())
+}
+
+// One rate is wanted, and the only lost count is a ?. Such a train's refusals are shorter.
+pub fn Train.has_lone_count(self) -> Bool {
+  @wanted.size == 1 and @lost_gears is [gear] and gear.range is none
 }
 
 pub spec fn Train.has_mesh(self, one: Gear, other: Gear) -> Bool {

@@ -1,11 +1,14 @@
 // What the program's words have to be, for the claims of report.stet and main.stet.
 import unicode
-import ./fraction { Fraction }
+import ./counts { Counts }
+import ./fraction { Fraction, Positive }
 import ./lost { LostGear }
+import ./need { Need }
+import ./product { Dependence, Product }
 import ./quantity { Unit }
 import ./rate { Rate }
 import ./ratio { Ratio }
-import ./reading { Reading }
+import ./reading { NothingFits, Reading }
 import ./train { Hand, Subject, Train, Wanted }
 
 // The text is the whole report: any verdict, the beat rate, and a table of any hands.
@@ -13,10 +16,10 @@ pub spec fn is_report(text: [u8], train: Train, reading: Reading) -> Bool {
   opaque
   any verdict: Text, beats: Text, hands: Text {
     text == verdict + "Beats per hour: " + beats + "\n" + hands
-      and (if train.wanted is some(wanted) {
-        is_verdict(verdict, train.lost_gears.first(), wanted, reading)
-      } else {
+      and (if train.wanted.is_empty() {
         verdict == ""
+      } else {
+        is_verdict(verdict, train, reading)
       })
       and is_beat_rate(beats, reading)
       and (if train.hands.is_empty() {
@@ -27,46 +30,114 @@ pub spec fn is_report(text: [u8], train: Train, reading: Reading) -> Bool {
   }
 }
 
-pub spec fn is_verdict(text: [u8], lost_gear: LostGear?, wanted: Wanted, reading: Reading) -> Bool {
+pub spec fn is_verdict(text: [u8], train: Train, reading: Reading) -> Bool {
   opaque
-  match (lost_gear, if reading.sets is [[only], ..] { only } else { none }) {
-    (some(gear), some(count)) => any teeth: Fraction {
-      teeth.exact() == Ratio.whole(count.value())
-        and text == "Solved: " + gear.name + " needs " + count_of_teeth(teeth) + ".\n\n"
+  set = reading.sets.first() else return false
+  outcome = if reading.has_counts() {
+    lines_of_solved(train.lost_gears, set, set.size)
+  } else {
+    lines_of_comparison(train.wanted, reading)
+  }
+
+  text == lines_of_unsolved(train, set, set.size) + outcome + "\n"
+}
+
+// A line for each gear before `end` that has no count.
+pub spec fn lines_of_unsolved(train: Train, set: [Positive?], end: Int) -> [u8] {
+  gear = train.lost_gears.get(end - 1) else return ""
+  earlier = lines_of_unsolved(train, set, end - 1)
+  if set.get(end - 1) is not some(none) { return earlier }
+  rates = if train.wanted is [only] { rate_name(only.subject) } else { "rates wanted" }
+  earlier + "Unsolved: " + gear.name + " has no effect on the " + rates + ".\n"
+}
+
+// A line for each gear before `end` that has a count.
+pub spec fn lines_of_solved(gears: [LostGear], set: [Positive?], end: Int) -> [u8] {
+  gear = gears.get(end - 1) else return ""
+  earlier = lines_of_solved(gears, set, end - 1)
+  some(some(count)) = set.get(end - 1) else return earlier
+  noun = if count.value() == 1 { " tooth" } else { " teeth" }
+  earlier + "Solved: " + gear.name + " needs " + decimal(count.value()) + noun + ".\n"
+}
+
+// A line for each rate wanted. None of them depends on a lost gear.
+pub spec fn lines_of_comparison(all_wanted: [Wanted], reading: Reading) -> [u8] {
+  wanted = all_wanted.last() else return ""
+  found = match wanted.subject {
+    :beats => some(reading.beats_per_hour)
+    :hand(hand) => reading.motions.get(hand.arbor)?.turns_per_hour
+  }
+
+  rate = found else return ""
+  lines_of_comparison(all_wanted[..all_wanted.size - 1], reading)
+    + "The "
+    + whether_met(wanted, rate.scale)
+    + ".\n"
+}
+
+pub spec fn whether_met(wanted: Wanted, actual: Fraction) -> [u8] {
+  opaque
+  rate_name(wanted.subject)
+    + if actual.exact().equals(wanted.per_hour.exact()) {
+      " is the one wanted"
+    } else {
+      " is " + actual.written() + " per hour, and not the " + wanted.per_hour.written() + " wanted"
     }
-    (some(gear), none) => any comparison: Text {
-      is_comparison(comparison, wanted, reading)
-        and text
-          == "Unsolved: "
-            + gear.name
-            + " has no effect on the "
-            + rate_name(wanted.subject)
-            + ".\n"
-            + comparison
-    }
-    (none, _) => is_comparison(text, wanted, reading)
+}
+
+// The text has a clause for each rate wanted, and then one for each ring's need.
+pub spec fn is_shortfall(text: [u8], train: Train, refusal: NothingFits) -> Bool {
+  opaque
+  (gears, rates, rings) = (train.lost_gears, refusal.rates, refusal.rings)
+  rates.size == train.wanted.size and any clauses: List<Text> {
+    text == "no whole number fits: " + clauses.join("; ")
+      and clauses.size == rates.size + rings.size
+      and (every index, rate in rates {
+        is_rate_clause(clauses[index], gears, train.wanted[index], rate)
+      })
+      and every index, need in rings {
+        clauses[rates.size + index] == what_is_needed(gears, need) + " for a ring to turn"
+      }
   }
 }
 
-// Says whether a rate that doesn't depend on the lost gear is the one wanted.
-pub spec fn is_comparison(text: [u8], wanted: Wanted, reading: Reading) -> Bool {
+// Says exactly which counts would give the rate wanted or, if none affect it, whether it's met.
+pub spec fn is_rate_clause(text: [u8], gears: [LostGear], wanted: Wanted, rate: Rate) -> Bool {
   opaque
-  any rate: Rate {
-    reading.has_rate(wanted.subject, rate)
-      and rate.product.is_one()
-      and text
-        == "The "
-          + rate_name(wanted.subject)
-          + if rate.scale.exact().equals(wanted.per_hour.exact()) {
-            " is the one wanted.\n\n"
-          } else {
-            " is "
-              + rate.scale.written()
-              + " per hour, and not the "
-              + wanted.per_hour.written()
-              + " wanted.\n\n"
-          }
+  if rate.product.is_one() { return text == "the " + whether_met(wanted, rate.scale) }
+  any need: Need {
+    (every counts: Counts {
+      need.holds(counts) == rate.at(counts).equals(wanted.per_hour.exact())
+    }) and text == what_is_needed(gears, need) + " for the " + rate_name(wanted.subject)
   }
+}
+
+// "a.wheel would need 56 teeth", or "a.wheel / (a.pinion * b.pinion) would need to be 7/8".
+pub spec fn what_is_needed(gears: [LostGear], need: Need) -> [u8] {
+  opaque
+  above = names_on_side(gears, need.product, :proportional, gears.size)
+  below = names_on_side(gears, need.product, :inverse, gears.size)
+  if above.size == 1 and below.size == 0 {
+    return above[0] + " would need " + count_of_teeth(need.value)
+  }
+
+  bottom = if below.size == 1 { below[0] } else { "(" + below.join(" * ") + ")" }
+  above.join(" * ")
+    + (if below.size == 0 { "" } else { " / " + bottom })
+    + " would need to be "
+    + need.value.written()
+}
+
+// The names of the gears before `end` that are on one side of the product.
+pub spec fn names_on_side(
+  gears: [LostGear],
+  product: Product,
+  side: Dependence,
+  end: Int,
+) -> [Text] {
+  gear = gears.get(end - 1) else return []
+  earlier = names_on_side(gears, product, side, end - 1)
+  if product.dependences.get(end - 1) == side { earlier + [gear.name] } else { earlier }
 }
 
 pub spec fn rate_name(subject: Subject) -> [u8] {

@@ -36,7 +36,7 @@ proof fn Reading.gives_rate(self, train: Train, subject: Subject, rate: Rate, ru
 proof fn Reading.fits_if_met(self, train: Train, wanted: Wanted, rate: Rate, counts: Counts) {
   require train.is_well_formed(),
     @describes(train),
-    train.wanted == wanted,
+    train.wanted == [wanted],
     @has_rate(wanted.subject, rate)
   claim fits_with(train, counts)
     == (runs_with(train, counts) and rate.at(counts).equals(wanted.per_hour.exact()))
