@@ -266,3 +266,70 @@ test "a lost count has to give every rate wanted" with scenarios {
     )
   })
 }
+
+const lost_arbor_file: [u8] = embed "../examples/lost-arbor.train"
+
+fn lost_arbor() -> Text { lost_arbor_file.utf8_lossy() }
+
+test "every set of counts that fits is listed" with scenarios {
+  expected = """
+    6 sets of counts fit.
+
+    third.pinion  third.wheel
+    6             42
+    7             49
+    8             56
+    9             63
+    10            70
+    11            77
+
+    Beats per hour: 3600
+
+    Hand    Direction  Turns per hour  One turn takes
+    minute  clockwise  1               1 hour
+    second  clockwise  60              1 minute
+
+    """
+  with_tool(() => {
+    scenarios.write_file("clock.train", lost_arbor())
+    expect run_command("clock.train") == CommandResult { stdout: expected }
+  })
+}
+
+test "a search that's too large is a mistake" with scenarios {
+  input = lost_arbor().replace("6..12", "1..101").replace("40..80", "100..10000")
+  with_tool(() => {
+    expect run_on(input)
+      == stopped(2, "line 3: the ranges' sizes multiply to 1000001, and the limit is 1,000,000")
+  })
+}
+
+test "a figure that differs between the sets is unknown" with scenarios {
+  input = """
+    arbor centre: wheel 64
+    arbor third: pinion 8, wheel 60
+    arbor scape: wheel ?, pinion 6..12
+    mesh centre.wheel third.pinion
+    mesh third.wheel scape.pinion
+    escape scape.wheel
+    hand minute on centre
+    hand second on scape
+    drive centre clockwise 1 turn per hour
+    want 3600 beats per hour
+    """
+  expected = """
+    2 sets of counts fit.
+
+    scape.wheel  scape.pinion
+    30           8
+    45           12
+
+    Beats per hour: 3600
+
+    Hand    Direction  Turns per hour  One turn takes
+    minute  clockwise  1               1 hour
+    second  clockwise  unknown         unknown
+
+    """
+  with_tool(() => { expect run_on(input) == CommandResult { stdout: expected } })
+}

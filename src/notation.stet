@@ -1,11 +1,15 @@
 // Reads the notation that README.md describes. Each line is one statement, which may only name
 // the arbors, gears and hands above it.
+import big { Nat }
 import unicode
 import ./fraction { Positive }
-import ./lost { LostGear, has_one_unbounded_at_most }
+import ./lost { LostGear, Range, has_one_unbounded_at_most }
 import ./quantity { misread, read_rate, read_whole }
 import ./rate { Teeth }
 import ./train { Direction, Drive, Gear, Hand, Mesh, Train, Wanted }
+
+// The most that the ranges' sizes may come to, multiplied together.
+const max_combinations = 1_000_000
 
 // `line` is none if the mistake is that a line is missing.
 pub data Mistake { line: Int?, message: Text }
@@ -19,6 +23,7 @@ type Draft {
   drive: Drive? = none,
   escape_wheel: Gear? = none,
   lost_gears: List<LostGear> = [],
+  combinations: Nat = Nat.from_u64(1),
   wanted: Map<Text, Wanted> = Map(),
 }
   claim every _, arbor in @arbors { arbor < @arbors.size }
@@ -100,7 +105,7 @@ fn Draft.add_arbor(edit self, statement: Str) {
     if @gears.has(name) { fail misread("there's already a gear named {name}") }
     teeth: Teeth = match read_count(count) {
       :known(number) => :known(number)
-      :lost => :lost(@add_lost_gear(LostGear { name, arbor, range: none }))
+      :lost(range) => :lost(@add_lost_gear(LostGear { name, arbor, range }))
     }
 
     @gears[name] = Gear { name, arbor, teeth }
@@ -109,8 +114,17 @@ fn Draft.add_arbor(edit self, statement: Str) {
 
 // Returns its position among the lost gears.
 fn Draft.add_lost_gear(edit self, gear: LostGear) -> Size {
-  if @lost_gears.first() is some(earlier) {
-    fail misread("only one count can be unknown, and {earlier.name}'s already is")
+  if gear.range is some(range) {
+    @combinations = @combinations.mul(range.size())
+    if @combinations.compare(Nat.from_u64(max_combinations)) > 0 {
+      fail misread(
+        "the ranges' sizes multiply to {@combinations}, and the limit is {Int(max_combinations).with_commas()}"
+      )
+    }
+  } else if @lost_gears.first_where(lost => lost.range is none) is some(earlier) {
+    fail misread(
+      "only one count can be ?, and {earlier.name}'s already is; give {gear.name} a range, such as 6..12"
+    )
   }
 
   @lost_gears.push(gear)
@@ -209,17 +223,38 @@ fn is_name_character(c: Char) -> Bool {
 }
 
 // A gear's count, as it's written.
-type Count = known(Positive) | lost
+type Count = known(Positive) | lost(Range?)
 
 fn read_count(word: Str) -> Count {
-  claim if succeeds { (result is :lost) == (word == "?") }
+  claim if succeeds { (result is :lost(none)) == (word == "?") }
   claim if succeeds and result is :known(count) { count.value() == value_of_digits(word, 10) }
+  claim if succeeds and result is :lost(some(range)) { spells_range(word, range) }
 
-  if word == "?" { return :lost }
+  if word == "?" { return :lost(none) }
+  if word.contains("..") { return :lost(read_range(word)) }
   :known(
     read_whole(word)
       else fail misread("a tooth count is a whole number above zero or ?, but found '{word}'")
   )
+}
+
+spec fn spells_range(word: Str, range: Range) -> Bool {
+  word.cut_text("..") is (low, some(high))
+    and range.low.value() == value_of_digits(low, 10)
+    and range.high.value() == value_of_digits(high, 10)
+}
+
+fn read_range(word: Str) -> Range {
+  claim if succeeds { spells_range(word, result) }
+
+  (first, second) = word.cut_text("..")
+  (some(low), some(high)) = (read_whole(first), read_whole(second else ""))
+    else fail misread("a range is two whole numbers above zero, such as 6..12, but found '{word}'")
+  if low.compare(high) > 0 {
+    fail misread("a range has its lower end first, but found '{word}'")
+  }
+
+  Range { low, high }
 }
 
 fn read_direction(word: Str) -> Direction {

@@ -115,37 +115,51 @@ fn complaint(line: Str) -> Text {
 }
 
 test complaint {
-  "gear c"                            => "4: a line begins with one of arbor, mesh, escape, hand, drive, want, but found 'gear'"
-  "Arbor c: wheel 8"                  => "4: a line begins with one of arbor, mesh, escape, hand, drive, want, but found 'Arbor'"
-  "hand hour on A"                    => "4: there's no arbor named 'A' above this line"
-  "hand hour on c\ngear c"            => "4: there's no arbor named 'c' above this line"
-  "arbor c wheel 8"                   => "4: expected a line like 'arbor centre: pinion 8, wheel 60'"
-  "arbor c: wheel 8 pinion 6"         => "4: expected a line like 'arbor centre: pinion 8, wheel 60'"
-  "arbor c d: wheel 8"                => "4: expected a line like 'arbor centre: pinion 8, wheel 60'"
-  "arbor c:"                          => "4: expected a line like 'arbor centre: pinion 8, wheel 60'"
-  "arbor a: wheel 8"                  => "4: there's already an arbor named a"
-  "arbor c: wheel 8, wheel 9"         => "4: there's already a gear named c.wheel"
-  "arbor c.d: wheel 8"                => "4: a name has only letters, digits, _ and -, but found 'c.d'"
-  "arbor c: wheel 0"                  => "4: a tooth count is a whole number above zero or ?, but found '0'"
-  "arbor c: wheel -8"                 => "4: a tooth count is a whole number above zero or ?, but found '-8'"
-  "arbor c: wheel 7.5"                => "4: a tooth count is a whole number above zero or ?, but found '7.5'"
-  "mesh a.wheel"                      => "4: expected a line like 'mesh centre.wheel third.pinion'"
-  "mesh a b"                          => "4: expected an arbor and its gear, such as centre.wheel, but found 'a'"
-  "mesh a.wheel c.pinion"             => "4: there's no arbor named 'c' above this line"
-  "mesh a.pinion b.wheel"             => "4: the arbor a has no gear named 'pinion'"
-  "mesh b.pinion b.wheel"             => "4: b.pinion and b.wheel are on one arbor, so they can't mesh"
-  "escape a.wheel"                    => "6: the escape wheel is already a.wheel"
-  "hand hour a"                       => "4: expected a line like 'hand minute on centre'"
-  "hand minute on b"                  => "7: there's already a hand named minute"
-  "drive a left 1 turn per hour"      => "4: expected clockwise or anticlockwise, but found 'left'"
-  "drive b clockwise 1 turn per hour" => "8: only one arbor's speed can be given"
-  "arbor c: wheel ?, pinion ?"        => "4: only one count can be unknown, and c.wheel's already is"
-  "arbor c: wheel ?"                  => "0: c.wheel can't be solved without a rate; add a line like 'want 3600 beats per hour'"
+  "gear c"                                   => "4: a line begins with one of arbor, mesh, escape, hand, drive, want, but found 'gear'"
+  "Arbor c: wheel 8"                         => "4: a line begins with one of arbor, mesh, escape, hand, drive, want, but found 'Arbor'"
+  "hand hour on A"                           => "4: there's no arbor named 'A' above this line"
+  "hand hour on c\ngear c"                   => "4: there's no arbor named 'c' above this line"
+  "arbor c wheel 8"                          => "4: expected a line like 'arbor centre: pinion 8, wheel 60'"
+  "arbor c: wheel 8 pinion 6"                => "4: expected a line like 'arbor centre: pinion 8, wheel 60'"
+  "arbor c d: wheel 8"                       => "4: expected a line like 'arbor centre: pinion 8, wheel 60'"
+  "arbor c:"                                 => "4: expected a line like 'arbor centre: pinion 8, wheel 60'"
+  "arbor a: wheel 8"                         => "4: there's already an arbor named a"
+  "arbor c: wheel 8, wheel 9"                => "4: there's already a gear named c.wheel"
+  "arbor c.d: wheel 8"                       => "4: a name has only letters, digits, _ and -, but found 'c.d'"
+  "arbor c: wheel 0"                         => "4: a tooth count is a whole number above zero or ?, but found '0'"
+  "arbor c: wheel -8"                        => "4: a tooth count is a whole number above zero or ?, but found '-8'"
+  "arbor c: wheel 7.5"                       => "4: a tooth count is a whole number above zero or ?, but found '7.5'"
+  "mesh a.wheel"                             => "4: expected a line like 'mesh centre.wheel third.pinion'"
+  "mesh a b"                                 => "4: expected an arbor and its gear, such as centre.wheel, but found 'a'"
+  "mesh a.wheel c.pinion"                    => "4: there's no arbor named 'c' above this line"
+  "mesh a.pinion b.wheel"                    => "4: the arbor a has no gear named 'pinion'"
+  "mesh b.pinion b.wheel"                    => "4: b.pinion and b.wheel are on one arbor, so they can't mesh"
+  "escape a.wheel"                           => "6: the escape wheel is already a.wheel"
+  "hand hour a"                              => "4: expected a line like 'hand minute on centre'"
+  "hand minute on b"                         => "7: there's already a hand named minute"
+  "drive a left 1 turn per hour"             => "4: expected clockwise or anticlockwise, but found 'left'"
+  "drive b clockwise 1 turn per hour"        => "8: only one arbor's speed can be given"
+  "arbor c: wheel ?, pinion ?"               => "4: only one count can be ?, and c.wheel's already is; give c.pinion a range, such as 6..12"
+  "arbor c: a 6..12, b ?, c 8..9, d ?"       => "4: only one count can be ?, and c.b's already is; give c.d a range, such as 6..12"
+  "arbor c: wheel 6..12"                     => "0: c.wheel can't be solved without a rate; add a line like 'want 3600 beats per hour'"
+  "arbor c: wheel 12..6"                     => "4: a range has its lower end first, but found '12..6'"
+  "arbor c: wheel 6 .. 12"                   => "4: expected a line like 'arbor centre: pinion 8, wheel 60'"
+  "arbor c: a 1..100, b 101..10100, c 8..8, d ?\nwant 1 beat per hour" => "accepted"
+  "arbor c: a 1..101\narbor d: b 100..10000" => "5: the ranges' sizes multiply to 1000001, and the limit is 1,000,000"
+  "arbor c: a 1..18446744073709551617"       => "4: the ranges' sizes multiply to 18446744073709551617, and the limit is 1,000,000"
+  "arbor c: wheel ?"                         => "0: c.wheel can't be solved without a rate; add a line like 'want 3600 beats per hour'"
   "want 1 beat per second\nwant 2 beats per second" => "5: there's already a want for the beat rate"
   "hand h on a\nwant h hand 1 turn per day\nwant h hand 1 turn per day" => "6: there's already a want for the h hand's rate"
   "hand h on a\nhand i on a\nwant h hand 1 turn per day\nwant i hand 1 turn per day" => "accepted"
-  "want hour hand 1 turn per day"     => "4: there's no hand named 'hour' above this line"
-  "want 3600"                         => "4: expected a rate, such as '60 beats per hour' or '1 beat per 2 seconds'"
+  "want hour hand 1 turn per day"            => "4: there's no hand named 'hour' above this line"
+  "want 3600"                                => "4: expected a rate, such as '60 beats per hour' or '1 beat per 2 seconds'"
+}
+
+test "both ends of a range are whole numbers above zero" {
+  word =
+    each("0..8", "6..0", "6..", "..12", "..", "6...12", "6..9..12", "6.5..12", "6..?", "-6..12")
+  expect complaint("arbor c: wheel {word}")
+    == "4: a range is two whole numbers above zero, such as 6..12, but found '{word}'"
 }
 
 test "a train needs a drive and an escape wheel" {

@@ -1,5 +1,6 @@
 // Puts a reading into words.
 import unicode
+import ./counts { CountSet }
 import ./fraction { Fraction, Positive }
 import ./lost { LostGear }
 import ./need { Need }
@@ -11,9 +12,9 @@ import ./reading { NothingFits, Reading }
 import ./train { Hand, Train, Wanted }
 import ./wording {
   count_of_teeth, figure, is_one_turn, is_period, length_of_time, are_hand_rows, is_beat_rate,
-  is_hand_row, is_hands_table, is_rate_clause, is_report, is_shortfall, is_verdict,
-  lines_of_comparison, lines_of_solved, lines_of_unsolved, names_on_side, what_is_needed,
-  whether_met,
+  is_hand_row, is_hands_table, is_rate_clause, is_report, is_set_row, is_sets_table,
+  names_with_counts, is_shortfall, is_verdict, lines_of_comparison, lines_of_solved,
+  lines_of_unsolved, names_on_side, what_is_needed, whether_met,
 }
 
 pub fn report(train: Train, reading: Reading) -> Text {
@@ -35,8 +36,10 @@ fn verdict(train: Train, reading: Reading) -> Text {
   first = reading.sets[0]
   outcome = if first.all(count => count is none) {
     comparisons(train.wanted, reading)
-  } else {
+  } else if reading.sets.size == 1 {
     solved_lines(train.lost_gears, first)
+  } else {
+    sets_table(train.lost_gears, reading.sets)
   }
 
   "{unsolved_lines(train, first)}{outcome}\n"
@@ -69,6 +72,40 @@ fn solved_lines(gears: [LostGear], set: [Positive?]) -> Text {
   }
 
   lines
+}
+
+// It begins with the number of sets. A gear that's unsolved has no column.
+fn sets_table(gears: [LostGear], sets: [CountSet]) -> Text {
+  proved require sets.size > 0 and sets[0].size == gears.size
+  claim is_sets_table(result, gears, sets)
+
+  var rows = [solved_names(gears, sets[0])].list()
+  for set in sets { rows.push(set_row(set)) }
+
+  "{sets.size} sets of counts fit.\n\n{unicode.format_table(rows, [])}"
+}
+
+fn solved_names(gears: [LostGear], set: [Positive?]) -> List<Text> {
+  proved require set.size == gears.size
+  claim result == names_with_counts(gears, set, set.size)
+
+  var names = List<Text>()
+  for index, gear in gears {
+    if set[index] is not none { names.push(gear.name) }
+  }
+
+  names
+}
+
+fn set_row(set: [Positive?]) -> List<Text> {
+  claim is_set_row(result, set)
+
+  var row = List<Text>()
+  for count in set {
+    if count is some(teeth) { row.push("{teeth}") }
+  }
+
+  row
 }
 
 fn comparisons(all_wanted: [Wanted], reading: Reading) -> Text {

@@ -1,6 +1,6 @@
 // What the program's words have to be, for the claims of report.stet and main.stet.
 import unicode
-import ./counts { Counts }
+import ./counts { CountSet, Counts }
 import ./fraction { Fraction, Positive }
 import ./lost { LostGear }
 import ./need { Need }
@@ -33,13 +33,16 @@ pub spec fn is_report(text: [u8], train: Train, reading: Reading) -> Bool {
 pub spec fn is_verdict(text: [u8], train: Train, reading: Reading) -> Bool {
   opaque
   set = reading.sets.first() else return false
-  outcome = if reading.has_counts() {
-    lines_of_solved(train.lost_gears, set, set.size)
-  } else {
-    lines_of_comparison(train.wanted, reading)
+  any outcome: Text {
+    text == lines_of_unsolved(train, set, set.size) + outcome + "\n"
+      and if not reading.has_counts() {
+        outcome == lines_of_comparison(train.wanted, reading)
+      } else if reading.sets.size == 1 {
+        outcome == lines_of_solved(train.lost_gears, set, set.size)
+      } else {
+        is_sets_table(outcome, train.lost_gears, reading.sets)
+      }
   }
-
-  text == lines_of_unsolved(train, set, set.size) + outcome + "\n"
 }
 
 // A line for each gear before `end` that has no count.
@@ -58,6 +61,33 @@ pub spec fn lines_of_solved(gears: [LostGear], set: [Positive?], end: Int) -> [u
   some(some(count)) = set.get(end - 1) else return earlier
   noun = if count.value() == 1 { " tooth" } else { " teeth" }
   earlier + "Solved: " + gear.name + " needs " + decimal(count.value()) + noun + ".\n"
+}
+
+pub spec fn is_sets_table(text: [u8], gears: [LostGear], sets: [CountSet]) -> Bool {
+  opaque
+  first = sets.first() else return false
+  any rows: List<List<Text>> {
+    rows.size == 1 + sets.size
+      and rows[0] == names_with_counts(gears, first, first.size)
+      and (every index, set in sets { is_set_row(rows[1 + index], set) })
+      and unicode.format_table(rows, []) returns _
+      and text == decimal(sets.size) + " sets of counts fit.\n\n" + unicode.format_table(rows, [])
+  }
+}
+
+// The names of the gears before `end` that have counts.
+pub spec fn names_with_counts(gears: [LostGear], set: [Positive?], end: Int) -> [Text] {
+  gear = gears.get(end - 1) else return []
+  earlier = names_with_counts(gears, set, end - 1)
+  if set.get(end - 1) is some(some(_)) { earlier + [gear.name] } else { earlier }
+}
+
+// The row has a cell for each count in the set, in order.
+pub spec fn is_set_row(row: [Text], set: [Positive?]) -> Bool {
+  last = set.last() else return row.size == 0
+  count = last else return is_set_row(row, set[..set.size - 1])
+  cell = row.last() else return false
+  cell == decimal(count.value()) and is_set_row(row[..row.size - 1], set[..set.size - 1])
 }
 
 // A line for each rate wanted. None of them depends on a lost gear.
