@@ -333,3 +333,214 @@ test "a figure that differs between the sets is unknown" with scenarios {
     """
   with_tool(() => { expect run_on(input) == CommandResult { stdout: expected } })
 }
+
+test "a second rate wanted narrows the sets to one" with scenarios {
+  input = """
+    arbor centre: wheel 64
+    arbor third: pinion 8, wheel 60
+    arbor scape: wheel ?, pinion 6..12
+    mesh centre.wheel third.pinion
+    mesh third.wheel scape.pinion
+    escape scape.wheel
+    hand minute on centre
+    hand second on scape
+    drive centre clockwise 1 turn per hour
+    want 3600 beats per hour
+    want second hand 1 turn per minute
+    """
+  expected = """
+    Solved: scape.wheel needs 30 teeth.
+    Solved: scape.pinion needs 8 teeth.
+
+    Beats per hour: 3600
+
+    Hand    Direction  Turns per hour  One turn takes
+    minute  clockwise  1               1 hour
+    second  clockwise  60              1 minute
+
+    """
+  with_tool(() => { expect run_on(input) == CommandResult { stdout: expected } })
+}
+
+test "some gears are solved while another has no effect" with scenarios {
+  input = """
+    arbor centre: wheel 60, cannon 36
+    arbor third: pinion 8, wheel 56
+    arbor scape: pinion 7, wheel 25..35
+    mesh centre.wheel third.pinion
+    mesh third.wheel scape.pinion
+    escape scape.wheel
+    hand minute on centre
+    hand second on scape
+    arbor motion: wheel 30..40, pinion 6..8
+    arbor pipe: wheel 72
+    mesh centre.cannon motion.wheel
+    mesh motion.pinion pipe.wheel
+    hand hour on pipe
+    drive centre clockwise 1 turn per hour
+    want hour hand 1 turn per 12 hours
+    """
+  expected = """
+    Unsolved: scape.wheel has no effect on the hour hand's rate.
+    Solved: motion.wheel needs 36 teeth.
+    Solved: motion.pinion needs 6 teeth.
+
+    Beats per hour: unknown
+
+    Hand    Direction  Turns per hour  One turn takes
+    minute  clockwise  1               1 hour
+    second  clockwise  60              1 minute
+    hour    clockwise  1/12            12 hours
+
+    """
+  with_tool(() => { expect run_on(input) == CommandResult { stdout: expected } })
+}
+
+test "each set lets a ring turn" with scenarios {
+  input = """
+    arbor centre: wheel 60
+    arbor third: pinion 6..12, wheel 40..80, extra 70
+    arbor scape: pinion 7, wheel 30, extra 6..12
+    mesh centre.wheel third.pinion
+    mesh third.wheel scape.pinion
+    escape scape.wheel
+    hand minute on centre
+    hand second on scape
+    mesh third.extra scape.extra
+    drive centre clockwise 1 turn per hour
+    want 3600 beats per hour
+    """
+  expected = """
+    2 sets of counts fit.
+
+    third.pinion  third.wheel  scape.extra
+    7             49           10
+    10            70           7
+
+    Beats per hour: 3600
+
+    Hand    Direction  Turns per hour  One turn takes
+    minute  clockwise  1               1 hour
+    second  clockwise  60              1 minute
+
+    """
+  with_tool(() => { expect run_on(input) == CommandResult { stdout: expected } })
+}
+
+test "if no range has an effect, each rate wanted is compared" with scenarios {
+  input = """
+    arbor centre: wheel 60, cannon 36
+    arbor third: pinion 8, wheel 56
+    arbor scape: pinion 7, wheel 32
+    mesh centre.wheel third.pinion
+    mesh third.wheel scape.pinion
+    escape scape.wheel
+    hand minute on centre
+    hand second on scape
+    arbor idler: wheel 20..50
+    arbor repeater: wheel 36
+    mesh centre.cannon idler.wheel
+    mesh idler.wheel repeater.wheel
+    hand outer on repeater
+    drive centre clockwise 1 turn per hour
+    want outer hand 1 turn per hour
+    want 3600 beats per hour
+    """
+  expected = """
+    Unsolved: idler.wheel has no effect on the rates wanted.
+    The outer hand's rate is the one wanted.
+    The beat rate is 3840 per hour, and not the 3600 wanted.
+
+    Beats per hour: 3840
+
+    Hand    Direction  Turns per hour  One turn takes
+    minute  clockwise  1               1 hour
+    second  clockwise  60              1 minute
+    outer   clockwise  1               1 hour
+
+    """
+  with_tool(() => { expect run_on(input) == CommandResult { stdout: expected } })
+}
+
+fn nothing_fits(reasons: Str) -> CommandResult { stopped(1, "no whole number fits: {reasons}") }
+
+test "if nothing fits, the refusal shows what the counts would have to make" with scenarios {
+  (pinion, wheel, last, needed) = each(
+    ("6..12", "40..80", "7", "third.wheel / third.pinion would need to be 847/120"),
+    ("6..12", "56", "6..8", "third.pinion * scape.pinion would need to be 6720/121"),
+    ("6..12", "?", "7..7", "third.wheel / (third.pinion * scape.pinion) would need to be 121/120"),
+    ("8", "40..80", "7", "third.wheel would need 847/15 (56 7/15) teeth"),
+    ("120", "40..80", "7", "third.wheel would need 847 teeth"),
+  )
+  input = lost_arbor()
+    .replace("pinion 7", "pinion {last}")
+    .replace("6..12, wheel 40..80", "{pinion}, wheel {wheel}")
+    .replace("3600", "3630")
+  with_tool(() => {
+    expect run_on(input) == nothing_fits("{needed} for the beat rate")
+  })
+}
+
+test "no set fits if a rate that no lost gear affects is wrong" with scenarios {
+  with_tool(() => {
+    expect run_on(lost_arbor() + "want minute hand 2 turns per hour") == nothing_fits(
+      "third.wheel / third.pinion would need to be 7 for the beat rate; the minute hand's rate is 1 per hour, and not the 2 wanted"
+    )
+  })
+}
+
+test "a refusal says what a ring needs too" with scenarios {
+  ring = "arbor bypass: pinion 9, wheel 56\nmesh centre.wheel bypass.pinion\nmesh bypass.wheel scape.pinion\n"
+  input = losing("wheel 56", "1 turn per hour").replace("want", "want minute hand") + ring
+  met = "the minute hand's rate is the one wanted"
+  needed = "third.wheel would need 448/9 (49 7/9) teeth for a ring to turn"
+  with_tool(() => {
+    expect run_on(input.replace("?", "40..80")) == nothing_fits("{met}; {needed}")
+    expect run_on(input + "want hour hand 1 turn per 12 hours")
+      == nothing_fits("{met}; the hour hand's rate is the one wanted; {needed}")
+  })
+}
+
+test "a train with ranges is still refused if it's unjoined, or if no counts at all would turn it"
+    with scenarios {
+  // b and c have to turn at one speed, and b twice as fast as a. The last mesh makes c's three
+  // times.
+  rings = """
+    arbor a: wheel 30, two 20, three 30
+    arbor b: lost 5..30, wheel 10, pinion 10
+    arbor c: lost 5..30, wheel 10, pinion 10
+    arbor d: wheel 10
+    mesh a.wheel b.lost
+    mesh a.wheel c.lost
+    mesh b.wheel d.wheel
+    mesh c.wheel d.wheel
+    mesh a.two b.pinion
+    escape a.wheel
+    drive a clockwise 1 turn per hour
+    want 60 beats per hour
+
+    """
+  with_tool(() => {
+    expect run_on(lost_arbor() + "arbor spare: wheel 20..30")
+      == stopped(1, "no meshes join the arbor spare to the driven one")
+    expect run_on(rings).stdout
+      == "Solved: b.lost needs 15 teeth.\nSolved: c.lost needs 15 teeth.\n\nBeats per hour: 60\n"
+    expect run_on(rings + "mesh a.three c.pinion") == stopped(
+      1,
+      "the train jams: a.three and c.pinion close a ring of gears that can't all turn",
+    )
+  })
+}
+
+test "a range may be one count, or counts of any size" with scenarios {
+  zeros = "0".repeat(30)
+  input = lost_arbor()
+    .replace("6..12, wheel 40..80", "1{zeros}..1{zeros}, wheel 6{"9".repeat(30)}..7{zeros}")
+  with_tool(() => {
+    expect run_on(input).stdout.starts_with(
+      "Solved: third.pinion needs 1{zeros} teeth.\nSolved: third.wheel needs 7{zeros} teeth.\n\n"
+    )
+    expect run_on(losing("wheel 96", "3600 beats per hour").replace("?", "96..96"))
+      == run_on(losing("wheel 96", "3600 beats per hour"))
+  })
+}
