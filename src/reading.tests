@@ -84,8 +84,14 @@ fn Sketch.meshes(self) -> List<(Int, Int)> {
 fn gear_name(gear: Int) -> Text { "a{gear / 2}.g{gear % 2}" }
 
 fn Sketch.notation(self, lost: Int?) -> Text {
-  counts: List<Text> =
-    List.filled_by(@teeth.size, gear => if lost == gear { "?" } else { "{@teeth[gear]}" })
+  @notation_with(List.filled_by(@teeth.size, gear => if lost == gear {
+    "?"
+  } else {
+    "{@teeth[gear]}"
+  }))
+}
+
+fn Sketch.notation_with(self, counts: [Text]) -> Text {
   var text = ""
   for arbor in 0..arbor_count {
     text.add("arbor a{arbor}: g0 {counts[2 * arbor]}, g1 {counts[2 * arbor + 1]}\n")
@@ -105,6 +111,10 @@ type Outcome = runs(Running) | undriven | jams
 fn Sketch.model(self, replaced: (Int, Signed)?) -> Outcome {
   var teeth = @teeth.map(count => signed(count, 1))
   if replaced is some((gear, count)) { teeth[gear] = count }
+  @model_with(teeth)
+}
+
+fn Sketch.model_with(self, teeth: [Signed]) -> Outcome {
   var speeds = List<Signed?>.filled(arbor_count, none), jams = false
   speeds[@drive] =
     signed(if @is_clockwise { @turns } else { -@turns }, @length).by(@per.in_a_day, 24)
@@ -262,4 +272,147 @@ test "the model bears out each count and each refusal" (sketch: Sketch, beats: F
         and sketch.beats_with(lost, signed(2, 1)) == rate
     }
   }
+}
+
+// How one gear's count is written. A range has the sketch's own count at one end.
+type Guess = known | up_to(Few) | unbounded
+
+// Which rates are wanted: the beats, and those of some hands.
+type Subjects = List<ArborIndex?> where 1 <= it.size <= 3
+
+// The counts to try for each gear. A second ? is ignored.
+fn Sketch.candidates(self, guesses: [(GearIndex, Guess)]) -> (List<Text>, List<List<Int>>) {
+  var words: List<Text> = @teeth.map(count => "{count}")
+  var tried: List<List<Int>> = @teeth.map(count => [count])
+  for (gear, guess) in guesses {
+    if guess is :up_to(end) {
+      (low, high) = (min(@teeth[gear], end), max(@teeth[gear], end))
+      words[gear] = "{low}..{high}"
+      tried[gear] = List.filled_by(high - low + 1, step => low + step)
+    } else if guess is :unbounded and not words.has("?") {
+      // A count that fits is made of the others, and a ring has at most six of them on top.
+      words[gear] = "?"
+      tried[gear] = List.filled_by(4096, n => n + 1).filter(n => (4096 * 729) % n == 0)
+    }
+  }
+
+  (words, tried)
+}
+
+// Every way to pick one from each list, in rising order.
+fn combinations(lists: [List<Int>]) -> List<List<Signed>> {
+  var found: List<List<Signed>> = [[]]
+  for list in lists {
+    found = found.flat_map(start => list.map(count => start + [signed(count, 1)]))
+  }
+
+  found
+}
+
+fn doubled(teeth: [Signed], gear: Int) -> List<Signed> {
+  List.filled_by(teeth.size, at => teeth[at].by(if at == gear { 2 } else { 1 }, 1))
+}
+
+// The rates that are wanted, as they'd be with these counts, or none if the train wouldn't run.
+fn Sketch.rates_with(self, teeth: [Signed], subjects: [ArborIndex?]) -> List<Text>? {
+  :runs(running) = @model_with(teeth) else return none
+  subjects.map(subject => running.rate(subject))
+}
+
+fn model_rate_name(subject: ArborIndex?) -> Text {
+  if subject is some(arbor) { "h{arbor} hand's rate" } else { "beat rate" }
+}
+
+// The report's lines as the ticket describes them, or none if the train is refused.
+fn Sketch.model_report(
+  self,
+  words: [Text],
+  tried: [List<Int>],
+  subjects: [ArborIndex?],
+  wanted: [Text],
+) -> List<Text>? {
+  runnable = combinations(tried).filter(teeth => @model_with(teeth) is :runs(_))
+  sample = try runnable.first()
+  rates = try @rates_with(sample, subjects)
+  lost = List.filled_by(words.size, gear => gear).filter(gear => words[gear].to_int() is none)
+  unsolved = lost.filter(gear => @rates_with(doubled(sample, gear), subjects) == rates)
+  solved = lost.filter(gear => not unsolved.has(gear))
+  fitting = runnable.filter(
+    teeth => unsolved.all(gear => teeth[gear] == sample[gear])
+      and (solved.is_empty() or @rates_with(teeth, subjects) == copy wanted)
+  )
+  first = try fitting.first()
+
+  about: Text = if subjects is [only] { model_rate_name(only) } else { "rates wanted" }
+  var lines: List<Text> =
+    unsolved.map(gear => "Unsolved: {gear_name(gear)} has no effect on the {about}.")
+  if solved.is_empty() {
+    for index, subject in subjects {
+      verdict: Text = if rates[index] == wanted[index] {
+        "the one wanted"
+      } else {
+        "{rates[index]} per hour, and not the {wanted[index]} wanted"
+      }
+
+      lines.push("The {model_rate_name(subject)} is {verdict}.")
+    }
+  } else if fitting.size == 1 {
+    for gear in solved {
+      lines.push("Solved: {gear_name(gear)} needs {teeth_words(first[gear])}.")
+    }
+  } else {
+    lines.extend(["{fitting.size} sets of counts fit.", "", solved.map(gear_name).join("|")])
+    for teeth in fitting {
+      lines.push(solved.map(gear => teeth[gear].unsigned()).join("|"))
+    }
+  }
+
+  lines + [""] + @figures(first, fitting + unsolved.map(gear => doubled(first, gear)))
+}
+
+// The lines from the beat rate on. A figure is unknown if it differs with any of the other counts.
+fn Sketch.figures(self, teeth: [Signed], others: [List<Signed>]) -> List<Text> {
+  :runs(running) = @model_with(teeth) else panic("these counts fit")
+  var differing = copy running
+  for counts in others {
+    :runs(other) = @model_with(counts) else panic("these counts fit too")
+    if other.beats != running.beats { differing.beats = other.beats }
+    for arbor, speed in other.speeds {
+      if speed != running.speeds[arbor] { differing.speeds[arbor] = speed }
+    }
+  }
+
+  running.lines(differing)
+}
+
+// The rates wanted are the sketch's own without its rings, after any gear in `mistaken` is doubled.
+test "the sets are the ones that trying every count finds" (
+  sketch: Sketch,
+  guesses: [(GearIndex, Guess); 3],
+  chosen: Subjects,
+  mistaken: GearIndex?,
+) {
+  set_time_limit(120s)
+  joined = Sketch { ..sketch, fills_gaps: true }
+  var subjects = List<ArborIndex?>()
+  for subject in chosen { subjects.push_unique(subject) }
+  own = doubled(joined.teeth.map(count => signed(count, 1)), mistaken else -1)
+  wanted =
+    Sketch { ..joined, extra_meshes: [] }.rates_with(own, subjects) else panic("it has no rings")
+
+  (words, tried) = joined.candidates(guesses)
+  var text = joined.notation_with(words)
+  for index, subject in subjects {
+    text.add(
+      if subject is some(arbor) {
+        "want h{arbor} hand {wanted[index]} turns per hour\n"
+      } else {
+        "want {wanted[index]} beats per hour\n"
+      }
+    )
+  }
+
+  train = read_train(text)
+  found: List<Text>? = some(lines_in(report(train, evaluate(train)))) catch _ { none }
+  expect found == joined.model_report(words, tried, subjects, wanted)
 }
