@@ -22,7 +22,9 @@ pub fn needs_of_rings(train: Train, motions: [Motion]) -> List<Need> {
   var needs = List<Need>()
   for mesh in train.meshes {
     if not are_opposed(mesh, motions) { fail Jam { mesh } }
-    need = beyond(needs, need_of_mesh(mesh, motions))
+    (one, other) = passing_rates(mesh, motions)
+    if one == other { continue }
+    need = beyond(needs, one.need_to_match(other))
     if not need.product.is_one() {
       needs.push(need.upright())
     } else if not need.value.equals(Fraction.of(1)) {
@@ -50,11 +52,12 @@ fn beyond(earlier: [Need], take need: Need) -> Need {
   rest
 }
 
-// Both sides of a mesh have to pass the same number of teeth in an hour.
-fn need_of_mesh(mesh: Mesh, motions: [Motion]) -> Need {
+// How many teeth pass in an hour, on each side of a mesh.
+fn passing_rates(mesh: Mesh, motions: [Motion]) -> (Rate, Rate) {
   proved require carries(motions, mesh.first), carries(motions, mesh.second)
   claim every counts: Counts {
-    turns_together(mesh, motions, counts) == (are_opposed(mesh, motions) and result.holds(counts))
+    turns_together(mesh, motions, counts)
+      == (are_opposed(mesh, motions) and result.0.at(counts).equals(result.1.at(counts)))
   }
 
   first = motions[mesh.first.arbor]
@@ -73,7 +76,7 @@ fn need_of_mesh(mesh: Mesh, motions: [Motion]) -> Need {
     )
   }
 
-  one.need_to_match(other)
+  (one, other)
 }
 
 fn are_opposed(mesh: Mesh, motions: [Motion]) -> Bool {

@@ -26,8 +26,10 @@ pub fn depend_on(needs: [Need], gear: Int) -> Bool { needs.any(need => need.prod
 fn Need.sides(self, set: [Positive?]) -> (Positive, Positive) {
   proved require set.size == @product.dependences.size
 
-  (top, bottom) = @product.terms(set)
-  (top.mul(@value.bottom), bottom.mul(@value.top))
+  (
+    @product.multiply(:proportional, set, @value.bottom),
+    @product.multiply(:inverse, set, @value.top),
+  )
 }
 
 pub fn Need.is_met(self, set: [Positive?]) -> Bool {

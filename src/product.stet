@@ -104,17 +104,27 @@ pub spec fn Product.is_quotient(self, top: Product, bottom: Product) -> Bool {
     }
 }
 
-// The product's top and bottom with these counts, not cancelled. It skips a gear that has none.
-pub fn Product.terms(self, set: [Positive?]) -> (Positive, Positive) {
-  proved require set.size == @dependences.size
-  claim @at(counts_in(set)) == Ratio { top: result.0.value(), bottom: result.1.value() }
+// The product's top, or its bottom, not cancelled.
+pub spec fn Product.term(self, side: Dependence, counts: Counts) -> Int {
+  if side is :proportional { @at(counts).top } else { @at(counts).bottom }
+}
 
-  var top: Positive = Nat.from_u64(1), bottom: Positive = Nat.from_u64(1)
+// Multiplies `factor` by the counts on one side of the product. It skips a gear that has none.
+pub fn Product.multiply(self, side: Dependence, set: [Positive?], factor: Positive) -> Positive {
+  proved require set.size == @dependences.size, side is not :fixed
+  claim result.value() == factor.value() * @term(side, counts_in(set))
+
+  // This is the search's inner loop, so counts are gathered in `small` for as long as they fit.
+  var large = copy factor, small: u64 = 1
   for gear, dependence in @dependences {
-    count = set[gear] else continue
-    if dependence is :proportional { top = top.mul(count) }
-    if dependence is :inverse { bottom = bottom.mul(count) }
+    if dependence == side and set[gear] is some(count) {
+      if count.to_u64() is some(number) and small.checked_mul(number) is some(gathered) {
+        small = gathered
+      } else {
+        large = large.mul(count)
+      }
+    }
   }
 
-  (top, bottom)
+  large.mul(Nat.from_u64(small))
 }

@@ -1,7 +1,8 @@
 import ./helpers { product, set_of }
 
 fn terms(signs: Str, counts: [u64]) -> Text {
-  (top, bottom) = product(signs).terms(set_of(counts))
+  top = product(signs).multiply(:proportional, set_of(counts), Nat.from_u64(1))
+  bottom = product(signs).multiply(:inverse, set_of(counts), Nat.from_u64(1))
   "{top}/{bottom}"
 }
 

@@ -1,4 +1,5 @@
 // Rates that may depend on the lost gears' tooth counts.
+import big { Nat }
 import ./counts { Counts, allows }
 import ./fraction { Fraction, Positive }
 import ./need { Need }
@@ -77,7 +78,8 @@ pub fn Rate.value(self, set: [Positive?]) -> Fraction {
     if allows(set, counts) { result.exact().equals(@at(counts)) }
   }
 
-  (top, bottom) = @product.terms(set)
+  top = @product.multiply(:proportional, set, Nat.from_u64(1))
+  bottom = @product.multiply(:inverse, set, Nat.from_u64(1))
   @scale.times(Fraction(top, bottom))
 }
 

@@ -1,4 +1,3 @@
-import big { Nat }
 import ./helpers { need, product, set_of }
 
 fn known(number: u64) -> Teeth {

@@ -25,14 +25,18 @@ pub data Reading { motions: List<Motion>, beats_per_hour: Rate, sets: List<Count
 // Returns none if the value depends on an unsolved gear, or differs between the sets.
 pub fn Reading.value_of(self, rate: Rate) -> Fraction? {
   proved require @has_sets_of(rate.gear_count())
-  claim if result is some(value) { @gives(rate, value) }
-  claim (result is none) == @leaves_unknown(rate)
+  claim @has_value(rate, result)
 
   if rate.product.is_one() { return rate.scale }
   if rate.is_unsolved(@sets[0]) { return none }
   value = rate.value(@sets[0])
   need = rate.need(value)
   if @sets[1..].all(set => need.is_met(set)) { value } else { none }
+}
+
+pub spec fn Reading.has_value(self, rate: Rate, found: Fraction?) -> Bool {
+  opaque
+  (found is none) == @leaves_unknown(rate) and if found is some(value) { @gives(rate, value) }
 }
 
 // There's at least one set, and they all have counts for the same ones of this many lost gears.

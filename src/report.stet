@@ -101,6 +101,7 @@ fn set_row(set: [Positive?]) -> List<Text> {
   claim is_set_row(result, set)
 
   var row = List<Text>()
+  row.reserve(set.size)
   for count in set {
     if count is some(teeth) { row.push("{teeth}") }
   }
@@ -203,17 +204,23 @@ fn hands_table(hands: [Hand], reading: Reading) -> Text {
   claim is_hands_table(result, hands, reading)
 
   var rows: List<List<Text>> = [["Hand", "Direction", "Turns per hour", "One turn takes"]]
-  for hand in hands { rows.push(hand_row(hand, reading)) }
+  var speeds = Map<Size, Fraction?>()  // Each is worked out once, since it looks at every set.
+  for hand in hands {
+    motion = reading.motions[hand.arbor]
+    if not speeds.has(hand.arbor) { speeds[hand.arbor] = reading.value_of(motion.turns_per_hour) }
+    rows.push(hand_row(hand, reading, speeds[hand.arbor]))
+  }
 
   "\n{unicode.format_table(rows, [])}"
 }
 
-fn hand_row(hand: Hand, reading: Reading) -> List<Text> {
+fn hand_row(hand: Hand, reading: Reading, turns_per_hour: Fraction?) -> List<Text> {
   proved require hand.arbor < reading.motions.size
+  proved require reading.has_value(reading.motions[hand.arbor].turns_per_hour, turns_per_hour)
   claim is_hand_row(result, hand, reading)
 
   motion = reading.motions[hand.arbor]
-  match reading.value_of(motion.turns_per_hour) {
+  match turns_per_hour {
     some(speed) => [hand.name, motion.direction.name, "{speed}", period_text(speed)]
     none => [hand.name, motion.direction.name, "unknown", "unknown"]
   }

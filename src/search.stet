@@ -10,7 +10,8 @@ import ./need { Need, are_sized, depend_on }
 pub fn sets_that_meet(needs: [Need], gears: [LostGear]) -> List<CountSet> {
   proved require are_sized(needs, gears.size), has_one_unbounded_at_most(gears)
 
-  var search = Search { needs, ranges: [], unbounded: none }
+  // Hands that turn together have the same need, which is only worth testing once.
+  var search = Search { needs: Set.of(needs).keys(), ranges: [], unbounded: none }
   for gear, lost in gears {
     need = needs.first_where(need => need.product.has(gear))
     search.ranges.push(if need is none { none } else { lost.range })
@@ -24,7 +25,7 @@ pub fn sets_that_meet(needs: [Need], gears: [LostGear]) -> List<CountSet> {
 }
 
 type Search {
-  needs: [Need],
+  needs: List<Need>,
   ranges: List<Range?>,      // For each gear, the counts to try.
   unbounded: (Size, Need)?,  // The gear whose count is worked out, and a need that depends on it.
 }
