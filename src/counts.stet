@@ -43,3 +43,21 @@ pub spec fn teeth_or_one(count: Positive?) -> Int {
 
   if count is some(teeth) { teeth.value() } else { 1 }
 }
+
+// One of the sets agrees with the counts.
+pub spec fn is_listed(sets: [CountSet], counts: Counts) -> Bool {
+  any set in sets { allows(set, counts) }
+}
+
+pub spec fn are_distinct(sets: [CountSet]) -> Bool {
+  every first, one in sets {
+    every second, other in sets { first == second or differ(one, other) }
+  }
+}
+
+// Some gear has one count in one set, and another count in the other.
+pub spec fn differ(one: [Positive?], other: [Positive?]) -> Bool {
+  any gear, count in one {
+    count is some(mine) and other.get(gear) is some(some(theirs)) and mine.value() != theirs.value()
+  }
+}

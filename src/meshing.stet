@@ -8,26 +8,35 @@ pub data Jam { mesh: Mesh }
 // need, leaving out whatever follows from the rest. Fails if no counts would do.
 pub fn needs_of_rings(train: Train, motions: [Motion]) -> List<Need> {
   proved require train.is_well_formed(), depends_one_way(train, motions)
-  claim every counts: Counts {
-    all_turn(train, motions, counts) == (succeeds and all_hold(result, counts))
-  }
-
-  claim if succeeds { are_sized(result, train.lost_gears.size) }
   claim if succeeds {
-    every need in result { not need.product.is_one() }
+    every counts: Counts { all_turn(train, motions, counts) == all_hold(result, counts) }
   }
 
-  claim if fails Jam { mesh } { train.meshes.has(mesh) }
+  claim if succeeds { are_ring_needs(result, train.lost_gears.size) }
+  claim if fails Jam { mesh } {
+    train.meshes.has(mesh) and every counts: Counts { not all_turn(train, motions, counts) }
+  }
 
   var needs = List<Need>()
-  for mesh in train.meshes {
+  for done, mesh in train.meshes {
+    invariant are_ring_needs(needs, train.lost_gears.size)
+    invariant every counts: Counts {
+      all_hold(needs, counts)
+        == every earlier in train.meshes[..done] { turns_together(earlier, motions, counts) }
+    }
+
+    proof carries_one_way(train, motions, mesh.first, mesh.second)
     if not are_opposed(mesh, motions) { fail Jam { mesh } }
     (one, other) = passing_rates(mesh, motions)
     if one == other { continue }
     need = beyond(needs, one.need_to_match(other))
+    prove every counts: Counts {
+      if all_hold(needs, counts) { turns_together(mesh, motions, counts) == need.holds(counts) }
+    }
+
     if not need.product.is_one() {
       needs.push(need.upright())
-    } else if not need.value.equals(Fraction.of(1)) {
+    } else if not need.is_always_met() {
       fail Jam { mesh }
     }
   }
@@ -35,16 +44,31 @@ pub fn needs_of_rings(train: Train, motions: [Motion]) -> List<Need> {
   needs
 }
 
+// Each need has some lost count in it. If just one gear is lost, there's one need at most.
+pub spec fn are_ring_needs(needs: [Need], gear_count: Int) -> Bool {
+  are_sized(needs, gear_count)
+    and (every need in needs { not need.product.is_one() })
+    and if gear_count == 1 { needs.size <= 1 }
+}
+
 // What's left of a ring's need, once the earlier ones are met.
-fn beyond(earlier: [Need], take need: Need) -> Need {
-  proved require are_sized(earlier, need.product.dependences.size)
-  claim result.product.dependences.size == (old need).product.dependences.size
+fn beyond(earlier: [Need], need: Need) -> Need {
+  spec gear_count = need.product.dependences.size
+  proved require are_ring_needs(earlier, gear_count)
+  claim result.product.dependences.size == gear_count
+  claim if gear_count == 1 and not earlier.is_empty() { result.product.is_one() }
   claim every counts: Counts {
-    if all_hold(earlier, counts) { result.holds(counts) == (old need).holds(counts) }
+    if all_hold(earlier, counts) { result.holds(counts) == need.holds(counts) }
   }
 
   var rest = need
-  for known in earlier {
+  for done, known in earlier {
+    invariant rest.product.dependences.size == gear_count
+    invariant if gear_count == 1 and done > 0 { not rest.product.has(0) }
+    invariant every counts: Counts {
+      if all_hold(earlier, counts) { rest.holds(counts) == need.holds(counts) }
+    }
+
     // Cancelling a gear that two rings share leaves another ring, which crosses each gear once.
     rest = rest.given(known) else panic("no ring has a count squared")
   }
@@ -55,6 +79,8 @@ fn beyond(earlier: [Need], take need: Need) -> Need {
 // How many teeth pass in an hour, on each side of a mesh.
 fn passing_rates(mesh: Mesh, motions: [Motion]) -> (Rate, Rate) {
   proved require carries(motions, mesh.first), carries(motions, mesh.second)
+  claim motions[mesh.first.arbor].has_passing_powers(mesh.first, result.0)
+  claim motions[mesh.second.arbor].has_passing_powers(mesh.second, result.1)
   claim every counts: Counts {
     turns_together(mesh, motions, counts)
       == (are_opposed(mesh, motions) and result.0.at(counts).equals(result.1.at(counts)))

@@ -2,7 +2,6 @@
 part spreading, meshing
 
 import ./counts { Counts }
-import ./fraction { Fraction }
 import ./need { Need, all_hold, are_sized }
 import ./product { Product }
 import ./rate { Rate }
@@ -28,11 +27,7 @@ pub spec fn Motion.at(self, counts: Counts) -> Turning {
 
 pub fn Motion.teeth_per_hour(self, gear: Gear) -> Rate {
   proved require @can_carry(gear)
-  claim result.gear_count() == @turns_per_hour.gear_count()
-  claim every lost in 0..result.gear_count() {
-    result.power(lost) == @turns_per_hour.power(lost) + gear.teeth.power(lost)
-  }
-
+  claim @has_passing_powers(gear, result)
   claim every counts: Counts { result.at(counts).equals(@at(counts).passing(gear, counts)) }
 
   @turns_per_hour.times(gear.teeth)
@@ -66,6 +61,32 @@ pub spec fn are_forced(train: Train, motions: [Motion]) -> Bool {
 // There's a motion for each arbor, and no count multiplies one rate and divides another.
 pub spec fn depends_one_way(train: Train, motions: [Motion]) -> Bool {
   motions.size == train.arbors.size and crosses_once(train, motions.map(motion => some(motion)))
+}
+
+// So each gear can be carried, and no mesh has a count multiplying one side and dividing the other.
+pub proof fn carries_one_way(train: Train, motions: [Motion], one: Gear, other: Gear) {
+  require depends_one_way(train, motions)
+  require one.belongs(motions.size, train.lost_gears), other.belongs(motions.size, train.lost_gears)
+  claim carries(motions, one), carries(motions, other)
+  claim every motion in motions { motion.turns_per_hour.gear_count() == train.lost_gears.size }
+  claim every gear, _ in train.lost_gears {
+    motions[one.arbor].passing_power(one, gear) * motions[other.arbor].passing_power(other, gear)
+      >= 0
+  }
+
+  found = motions.map(motion => some(motion))
+  unfold crosses_once(train, found)
+  prove every arbor, motion in motions { found[arbor] == motion }
+}
+
+// The power of one lost count in the number of this gear's teeth that pass.
+pub spec fn Motion.passing_power(self, gear: Gear, lost: Int) -> Int {
+  @turns_per_hour.power(lost) + gear.teeth.power(lost)
+}
+
+pub spec fn Motion.has_passing_powers(self, gear: Gear, passing: Rate) -> Bool {
+  passing.gear_count() == @turns_per_hour.gear_count()
+    and every lost in 0..passing.gear_count() { passing.power(lost) == @passing_power(gear, lost) }
 }
 
 // The driven arbor turns as the repairer said, whatever the lost gears' counts.

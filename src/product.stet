@@ -1,8 +1,13 @@
 // Some of the lost counts multiplied together and divided by others, as in wheel / pinion.
+part proofs/product
+
 import big { Nat }
-import ./counts { Counts, counts_in }
+import ./counts { Counts, counts_in, teeth_or_one }
 import ./fraction { Positive }
-import ./ratio { Ratio }
+import ./ratio {
+  Ratio, equal_together, multiply_crosswise, multiply_quotients, multiply_sides, multiply_within,
+  substitute,
+}
 
 // How a rate changes with one lost gear's count. A path through a train crosses that gear's arbor
 // at most once, so the count can multiply a rate, divide it, or do both and cancel out.
@@ -43,19 +48,38 @@ pub fn Dependence.over(self, other: Dependence) -> Dependence? {
 // It has a dependence for each lost gear.
 pub data Product { dependences: List<Dependence> }
 
-pub spec fn Product.at(self, counts: Counts) -> Ratio { @up_to(@dependences.size, counts) }
+pub spec fn Product.at(self, counts: Counts) -> Ratio {
+  opaque
+  @up_to(@dependences.size, counts)
+}
 
 // The product over just the gears before `end`.
 pub spec fn Product.up_to(self, end: Int, counts: Counts) -> Ratio {
   require 0 <= end <= @dependences.size
 
   if end == 0 { return Ratio.whole(1) }
-  @up_to(end - 1, counts).times(@dependences[end - 1].at(counts.at(end - 1)))
+  @up_to(end - 1, counts).times(@factor(end - 1, counts))
+}
+
+pub spec fn Product.factor(self, gear: Int, counts: Counts) -> Ratio {
+  require 0 <= gear < @dependences.size
+
+  @dependences[gear].at(counts.at(gear))
+}
+
+// The counts are equal for each gear that the product has, apart from `except`.
+pub spec fn Product.sees_alike(self, one: Counts, other: Counts, except: Size?) -> Bool {
+  every gear, dependence in @dependences {
+    dependence is :fixed or except == gear or one.at(gear).equals(other.at(gear))
+  }
 }
 
 // The product of none of the counts.
 pub fn Product.one(gear_count: Size) -> Product {
   claim result.dependences.size == gear_count and result.is_one()
+  claim every counts: Counts { result.at(counts) == Ratio.whole(1) } by {
+    result.is_always_one(counts)
+  }
 
   Product { dependences: List.filled(gear_count, Dependence.fixed) }
 }
@@ -80,6 +104,21 @@ pub fn Product.divided(self, gear: Size, by: Dependence) -> Product {
 
   var quotient = self
   quotient.dependences[gear] = @dependences[gear].over(by) else never
+  prove every counts: Counts {
+    quotient.at(counts).equals(@at(counts).over(by.at(counts.at(gear))))
+  } by {
+    differ_by_factor(quotient, counts, self, counts, gear, @dependences.size)
+    unfold quotient.at(counts)
+    unfold @at(counts)
+    divide_factor(
+      quotient.at(counts),
+      @at(counts),
+      quotient.factor(gear, counts),
+      @factor(gear, counts),
+      by.at(counts.at(gear)),
+    )
+  }
+
   quotient
 }
 
@@ -90,6 +129,15 @@ pub fn Product.over(self, other: Product) -> Product? {
     == any gear, mine in @dependences { mine.power() * other.dependences[gear].power() < 0 }
 
   claim if result is some(quotient) { quotient.is_quotient(self, other) }
+  claim every counts: Counts {
+    if result is some(quotient) {
+      quotient.at(counts).equals(@at(counts).over(other.at(counts)))
+    }
+  } by {
+    if result is some(quotient) {
+      quotient.is_quotient_up_to(self, other, @dependences.size, counts)
+    }
+  }
 
   var dependences = List<Dependence>()
   for gear, mine in @dependences { dependences.push(try mine.over(other.dependences[gear])) }
@@ -104,19 +152,23 @@ pub spec fn Product.is_quotient(self, top: Product, bottom: Product) -> Bool {
     }
 }
 
-// The product's top, or its bottom, not cancelled.
-pub spec fn Product.term(self, side: Dependence, counts: Counts) -> Int {
-  if side is :proportional { @at(counts).top } else { @at(counts).bottom }
+// The top, for the counts that multiply, or the bottom, for those that divide.
+pub spec fn term(ratio: Ratio, side: Dependence) -> Int {
+  if side is :proportional { ratio.top } else { ratio.bottom }
 }
 
 // Multiplies `factor` by the counts on one side of the product. It skips a gear that has none.
 pub fn Product.multiply(self, side: Dependence, set: [Positive?], factor: Positive) -> Positive {
   proved require set.size == @dependences.size, side is not :fixed
-  claim result.value() == factor.value() * @term(side, counts_in(set))
+  claim result.value() == factor.value() * term(@at(counts_in(set)), side)
 
   // This is the search's inner loop, so counts are gathered in `small` for as long as they fit.
   var large = copy factor, small: u64 = 1
   for gear, dependence in @dependences {
+    invariant small > 0
+    invariant large.value() * small == factor.value() * term(@up_to(gear, counts_in(set)), side)
+
+    proof @term_grows(side, set, gear)
     if dependence == side and set[gear] is some(count) {
       if count.to_u64() is some(number) and small.checked_mul(number) is some(gathered) {
         small = gathered

@@ -1,10 +1,10 @@
 // Rates that may depend on the lost gears' tooth counts.
 import big { Nat }
-import ./counts { Counts, allows }
+import ./counts { Counts, allows, counts_in }
 import ./fraction { Fraction, Positive }
 import ./need { Need }
 import ./product { Product }
-import ./ratio { Ratio }
+import ./ratio { Ratio, divide_sides, multiply_sides, substitute, substitute_both }
 
 // A lost count is known by its gear's position among the lost gears.
 pub type Teeth = known(Positive) | lost(Size)
@@ -80,7 +80,18 @@ pub fn Rate.value(self, set: [Positive?]) -> Fraction {
 
   top = @product.multiply(:proportional, set, Nat.from_u64(1))
   bottom = @product.multiply(:inverse, set, Nat.from_u64(1))
-  @scale.times(Fraction(top, bottom))
+  made = Fraction(top, bottom)
+  value = @scale.times(made)
+  prove every counts: Counts {
+    if allows(set, counts) { value.exact().equals(@at(counts)) }
+  } by {
+    @product.same_with(counts_in(set), counts)
+    substitute(made.exact(), @product.at(counts_in(set)), @product.at(counts))
+    multiply_sides(made.exact(), @product.at(counts), @scale.exact(), @scale.exact())
+    substitute(value.exact(), @scale.exact().times(made.exact()), @at(counts))
+  }
+
+  value
 }
 
 // What the lost counts have to make for the rate to be the one wanted.
@@ -88,7 +99,12 @@ pub fn Rate.need(self, wanted: Fraction) -> Need {
   claim result.product == @product
   claim every counts: Counts { result.holds(counts) == @at(counts).equals(wanted.exact()) }
 
-  Need { product: @product, value: wanted.over(@scale) }
+  need = Need { product: @product, value: wanted.over(@scale) }
+  prove every counts: Counts { need.holds(counts) == @at(counts).equals(wanted.exact()) } by {
+    substitute(need.value.exact(), wanted.exact().over(@scale.exact()), @product.at(counts))
+  }
+
+  need
 }
 
 // What the lost counts have to make for two rates to be equal.
@@ -98,5 +114,15 @@ pub fn Rate.need_to_match(self, other: Rate) -> Need {
   claim result.product.dependences.size == @gear_count()
   claim every counts: Counts { result.holds(counts) == @at(counts).equals(other.at(counts)) }
 
-  Need { product: @product.over(other.product) else never, value: other.scale.over(@scale) }
+  need = Need { product: @product.over(other.product) else never, value: other.scale.over(@scale) }
+  prove every counts: Counts { need.holds(counts) == @at(counts).equals(other.at(counts)) } by {
+    substitute_both(
+      need.product.at(counts),
+      need.value.exact(),
+      @product.at(counts).over(other.product.at(counts)),
+      other.scale.exact().over(@scale.exact()),
+    )
+  }
+
+  need
 }

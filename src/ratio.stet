@@ -21,6 +21,13 @@ pub spec fn Ratio.equals(self, other: Ratio) -> Bool { @top * other.bottom == ot
 
 pub spec fn Ratio.is_whole(self) -> Bool { @top % @bottom == 0 }
 
+pub spec fn Ratio.whole_part(self) -> Int { @top / @bottom }
+
+pub proof fn Ratio.is_its_whole_part(self, number: Int) {
+  require @is_whole(), number > 0
+  claim @equals(Ratio.whole(number)) == (@whole_part() == number)
+}
+
 // Equal numbers are equal to the same others.
 pub proof fn substitute(one: Ratio, same: Ratio, other: Ratio) {
   require one.equals(same)
@@ -38,6 +45,43 @@ pub proof fn multiply_sides(left: Ratio, right: Ratio, factor: Ratio, same: Rati
   claim left.equals(right) == left.times(factor).equals(right.times(same))
 
   cancel(left.top * right.bottom, right.top * left.bottom, factor.top * same.bottom)
+}
+
+// The same, with a factor that goes in the middle of each side.
+pub proof fn multiply_within(a: Ratio, b: Ratio, c: Ratio, d: Ratio, factor: Ratio, same: Ratio) {
+  require a.times(b).equals(c.times(d)), factor.equals(same)
+  claim a.times(factor).times(b).equals(c.times(same).times(d))
+
+  multiply_sides(a.times(b), c.times(d), factor, same)
+}
+
+pub proof fn multiply_crosswise(left: Ratio, right: Ratio, one: Ratio, other: Ratio) {
+  require left.equals(right)
+  claim left.times(one).times(other).equals(right.times(other).times(one))
+}
+
+pub proof fn multiply_quotients(one: Ratio, a: Ratio, b: Ratio, other: Ratio, c: Ratio, d: Ratio) {
+  require one.equals(a.over(b)), other.equals(c.over(d))
+  claim one.times(other).equals(a.times(c).over(b.times(d)))
+
+  multiply_sides(one, a.over(b), other, c.over(d))
+}
+
+// Dividing both sides by equal numbers keeps an equation true, or keeps it false.
+pub proof fn divide_sides(left: Ratio, right: Ratio, divisor: Ratio, same: Ratio) {
+  require divisor.equals(same)
+  claim left.equals(right) == left.over(divisor).equals(right.over(same))
+
+  cancel(left.top * right.bottom, right.top * left.bottom, divisor.bottom * same.top)
+}
+
+// If a is to b as c is to d, then one pair is equal just when the other is.
+pub proof fn equal_together(a: Ratio, b: Ratio, c: Ratio, d: Ratio) {
+  require a.times(d).equals(b.times(c))
+  claim a.equals(b) == c.equals(d)
+
+  if a.equals(b) { multiply_sides(d, c, a, b) }
+  if c.equals(d) { multiply_sides(a, b, d, c) }
 }
 
 proof fn cancel(left: Int, right: Int, factor: Int) {

@@ -1,22 +1,24 @@
 // Evaluates a train. The claims of `evaluate` are the rules in NOTES.md.
-part proofs/reading
+part proofs/reading, proofs/fitting
 
 import big { Nat }
-import ./counts { CountSet, Counts, allows, counts_in }
+import ./counts { CountSet, Counts, allows, are_distinct, counts_in, is_listed }
 import ./fraction { Fraction, Positive }
+import ./lost { are_in_range }
 import ./motion {
-  Jam, Motion, Undriven, all_turn, are_forced, carries, depends_one_way, follows_drive,
-  names_unjoined, needs_of_rings, run_at, runs_if_all_turn, spread, turns_if_it_runs,
+  Jam, Motion, Undriven, all_turn, are_forced, are_ring_needs, carries, carries_one_way,
+  depends_one_way, follows_drive, names_unjoined, needs_of_rings, run_at, runs_if_all_turn, spread,
+  turns_if_it_runs,
 }
-import ./need { Need, all_hold, are_sized }
+import ./need { Need, all_hold, are_sized, depend_on, hold_alike }
 import ./rate { Rate }
 import ./ratio { Ratio, multiply_sides, substitute, substitute_both }
 import ./running {
-  Run, are_in_range, fits_only_with, fits_with, has_no_effect, is_all_joined, runs_only_with,
-  runs_with,
+  Run, are_whole, give_same_rates, fits_only_with, fits_with, has_no_effect, is_all_joined,
+  runs_only_with, runs_with,
 }
-import ./search { sets_that_meet }
-import ./train { Gear, Subject, Train, Wanted }
+import ./search { is_solution, sets_that_meet }
+import ./train { Gear, Subject, Train }
 
 // `sets` has every set of counts that fits. If no lost gear has an effect, or none is lost, it has
 // one set, with no counts in it.
@@ -27,10 +29,12 @@ pub fn Reading.value_of(self, rate: Rate) -> Fraction? {
   proved require @has_sets_of(rate.gear_count())
   claim @has_value(rate, result)
 
+  proof if rate.product.is_one() { @has_fixed_value(rate) }
   if rate.product.is_one() { return rate.scale }
   if rate.is_unsolved(@sets[0]) { return none }
   value = rate.value(@sets[0])
   need = rate.need(value)
+  proof @has_value_if_met(rate, value, need)
   if @sets[1..].all(set => need.is_met(set)) { value } else { none }
 }
 
@@ -120,25 +124,40 @@ pub spec fn Reading.is_fixed(self, subject: Subject) -> Bool {
 // A lone ? would need this many teeth.
 pub data NotWhole { teeth: Fraction }
 
+// The fraction is the one that the rate wanted needs, or else the one that a ring does.
+pub spec fn is_fraction_needed(train: Train, teeth: Fraction) -> Bool {
+  require train.is_well_formed()
+
+  not teeth.exact().is_whole()
+    and (fits_only_with(train, teeth.exact()) or runs_only_with(train, teeth.exact()))
+}
+
 // A ring turns only if a lone ? has this many teeth, and they don't give the rate wanted.
 pub data RingConflict { count: Positive }
+
+pub spec fn conflicts(train: Train, count: Positive) -> Bool {
+  require train.is_well_formed()
+
+  runs_only_with(train, Ratio.whole(count.value()))
+    and every counts: Counts { not fits_with(train, counts) }
+}
 
 // No set of counts fits. `rates` has the train's own rate for each that's wanted.
 pub data NothingFits { rates: List<Rate>, rings: List<Need> }
 
-// The train runs with just the counts that its rings need, and then it has these rates.
-pub spec fn NothingFits.describes(self, train: Train) -> Bool {
+// The train runs with just the counts that these rings need, and then it has these rates.
+pub spec fn describe(train: Train, rates: [Rate], rings: [Need]) -> Bool {
   require train.is_well_formed()
 
-  @is_reportable(train)
-    and (every counts: Counts { runs_with(train, counts) == all_hold(@rings, counts) })
-    and every index, wanted in train.wanted { is_rate_of(train, wanted.subject, @rates[index]) }
+  are_reportable(train, rates, rings)
+    and (every counts: Counts { runs_with(train, counts) == all_hold(rings, counts) })
+    and every index, wanted in train.wanted { is_rate_of(train, wanted.subject, rates[index]) }
 }
 
-pub spec fn NothingFits.is_reportable(self, train: Train) -> Bool {
-  @rates.size == train.wanted.size
-    and (every rate in @rates { rate.gear_count() == train.lost_gears.size })
-    and are_sized(@rings, train.lost_gears.size)
+pub spec fn are_reportable(train: Train, rates: [Rate], rings: [Need]) -> Bool {
+  rates.size == train.wanted.size
+    and (every rate in rates { rate.gear_count() == train.lost_gears.size })
+    and are_sized(rings, train.lost_gears.size)
 }
 
 // However the train runs, the beats or the hand have this rate.
@@ -150,6 +169,21 @@ pub spec fn is_rate_of(train: Train, subject: Subject, rate: Rate) -> Bool {
   every run: Run {
     if run.suits(train) { run.rate_of(train, subject).equals(rate.at(run.counts)) }
   }
+}
+
+// Each of the set's counts is within its gear's range. Whatever the unsolved gears have, the train
+// runs with them, and keeps every rate wanted.
+pub spec fn fits_and_is_in_range(train: Train, set: [Positive?]) -> Bool {
+  opaque
+
+  require train.is_well_formed()
+
+  (every gear, lost in train.lost_gears {
+    if set.get(gear) is some(some(count)) and lost.range is some(range) { range.has(count.value()) }
+  })
+    and every counts: Counts {
+      if allows(set, counts) { fits_with(train, counts) }
+    }
 }
 
 pub fn evaluate(train: Train) -> Reading {
@@ -170,30 +204,32 @@ pub fn evaluate(train: Train) -> Reading {
     train.meshes.has(mesh) and every counts: Counts { not runs_with(train, counts) }
   }
 
-  // Rule 4. If just one gear is lost, no other number of teeth would do, whole or not.
+  // Rule 4. A set's counts are whole by their type.
+  claim if succeeds and result.has_counts() {
+    every set in result.sets { fits_and_is_in_range(train, set) }
+  }
+
+  // If just one gear is lost, no other number of teeth would do, whole or not.
   claim if succeeds and result.sets is [[some(count)], ..] {
     fits_only_with(train, Ratio.whole(count.value()))
   }
 
-  // Rule 5. The fraction is the one that the rate wanted needs, or else the one that a ring does.
-  claim if fails NotWhole { teeth } {
-    not teeth.exact().is_whole()
-      and (fits_only_with(train, teeth.exact()) or runs_only_with(train, teeth.exact()))
-  }
-
-  claim if fails RingConflict { count: teeth } {
-    runs_only_with(train, Ratio.whole(teeth.value()))
-      and every counts: Counts { not fits_with(train, counts) }
-  }
-
-  claim if fails NothingFits(refusal) { refusal.describes(train) }
-
-  // Whatever the reason, a clock that could be mended is never turned away.
+  // Rule 5. No set is left out or repeated, and a clock that could be mended is never turned away.
   claim every counts: Counts {
-    if is_all_joined(train) and are_in_range(train, counts) and fits_with(train, counts) {
-      succeeds
+    if are_in_range(train.lost_gears, counts) and fits_with(train, counts) {
+      if succeeds {
+        is_listed(result.sets, counts)
+      } else {
+        fails Undriven { .. } and not is_all_joined(train)
+      }
     }
   }
+
+  claim if succeeds { are_distinct(result.sets) }
+  claim if fails NothingFits(refusal) { describe(train, refusal.rates, refusal.rings) }
+
+  claim if fails NotWhole { teeth } { is_fraction_needed(train, teeth) }
+  claim if fails RingConflict { count } { conflicts(train, count) }
 
   // Rule 6. A gear that has no effect gets no count and no refusal, and no other gear is left
   // unsolved.
@@ -211,32 +247,83 @@ pub fn evaluate(train: Train) -> Reading {
   claim if fails NotWhole { .. } or fails RingConflict { .. } { train.has_lone_count() }
 
   motions = spread(train)
+  proof carries_one_way(train, motions, train.escape_wheel, train.escape_wheel)
+  prove every counts: Counts {
+    runs_with(train, counts) == all_turn(train, motions, counts)
+      and runs_with(train, counts) == run_at(motions, counts).suits(train)
+  } by {
+    runs_if_all_turn(train, motions, counts)
+  }
+
+  proof runs_if_no_effect(train)
   rings = needs_of_rings(train, motions)
   beats_per_hour = beat_rate(train.escape_wheel, motions)
   var reading = Reading { motions, beats_per_hour, sets: [] }
   proof reading.describes_runs(train)
-  rates = train.wanted.map(wanted => reading.rate_of(wanted.subject))
-  var needs = List.filled_by(rates.size, index => rates[index].need(train.wanted[index].per_hour))
-  needs.extend(rings)
-
-  // If no count could change a rate, the report only says whether each is the one wanted.
-  if needs.all(need => need.product.is_one()) {
-    reading.sets = [List<Positive?>.filled(train.lost_gears.size, none)]
-    return reading
-  }
-
-  reading.sets = sets_that_meet(needs, train.lost_gears)
-  if not reading.sets.is_empty() { return reading }
-  if train.has_lone_count() { refuse_lone_count(rings.first() else needs[0]) }
-  fail NothingFits { rates, rings }
+  rates = reading.rates_wanted(train)
+  reading.sets = sets_that_fit(train, rates, rings)
+  reading
 }
 
-// `need` is the ring's if there is one, and otherwise the rate's. A whole count that only the rate
-// needed would have fitted.
-fn refuse_lone_count(need: Need) {
-  teeth = need.upright().value
-  count = teeth.to_whole() else fail NotWhole { teeth }
+fn Reading.rates_wanted(self, train: Train) -> List<Rate> {
+  proved require train.is_well_formed(), @describes(train)
+  claim result.size == train.wanted.size
+  claim every index, wanted in train.wanted {
+    @has_rate(wanted.subject, result[index]) and is_rate_of(train, wanted.subject, result[index])
+  } by {
+    @gives_rate(train, wanted.subject, result[index])
+  }
+
+  train.wanted.map(wanted => @rate_of(wanted.subject))
+}
+
+// If no count could change a rate or jam a ring, it returns one set with no counts in it, whether
+// or not the rates are the ones wanted.
+fn sets_that_fit(train: Train, rates: [Rate], rings: [Need]) -> List<CountSet> {
+  proved require train.is_well_formed(), describe(train, rates, rings)
+  proved require are_ring_needs(rings, train.lost_gears.size)
+  claim if succeeds { are_answers(train, rates, result) }
+  claim if fails { has_effect(train) and nothing_fits(train) }
+  claim if fails NothingFits(refusal) { refusal.rates == rates and refusal.rings == rings }
+  claim if fails NotWhole { teeth } { train.has_lone_count() and is_fraction_needed(train, teeth) }
+  claim if fails RingConflict { count } { train.has_lone_count() and conflicts(train, count) }
+
+  needs = all_needs(train, rates, rings)
+  if needs.all(need => need.product.is_one()) {
+    unsolved = List<Positive?>.filled(train.lost_gears.size, none)
+    proof answer_without_counts(train, rates, rings, needs, unsolved)
+    return [unsolved]
+  }
+
+  sets = sets_that_meet(needs, train.lost_gears)
+  proof answer_with_counts(train, rates, rings, needs, sets)
+  if not sets.is_empty() { return sets }
+  if not train.has_lone_count() { fail NothingFits { rates, rings } }
+
+  // A whole count that only the rate needed would have fitted.
+  need = (rings.first() else needs[0]).upright()
+  proof lone_count_is_needed(train, rates, rings, needs, need)
+  count = need.value.to_whole() else fail NotWhole { teeth: need.value }
+  proof lone_count_conflicts(train, need.value.exact(), count)
   fail RingConflict { count }
+}
+
+// What each rate wanted needs, and then the rings.
+fn all_needs(train: Train, rates: [Rate], rings: [Need]) -> List<Need> {
+  proved require are_reportable(train, rates, rings)
+  claim are_needs(result, train, rates, rings)
+
+  var needs = List<Need>()
+  for index, rate in rates {
+    invariant needs.size == index
+    invariant every done, need in needs {
+      is_need_of(need, rates[done], train.wanted[done].per_hour)
+    }
+
+    needs.push(rate.need(train.wanted[index].per_hour))
+  }
+
+  needs + rings
 }
 
 // The beat rate is 2 × the wheel's teeth × its arbor's speed, if the lost gears have these counts.

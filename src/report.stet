@@ -8,11 +8,11 @@ import ./product { Dependence, Product }
 import ./quantity { Unit }
 import ./rate { Rate }
 import ./ratio { multiply_sides, substitute }
-import ./reading { NothingFits, Reading }
+import ./reading { NothingFits, Reading, are_reportable }
 import ./train { Hand, Train, Wanted }
 import ./wording {
   count_of_teeth, figure, is_one_turn, is_period, length_of_time, are_hand_rows, is_beat_rate,
-  is_hand_row, is_hands_table, is_rate_clause, is_report, is_set_row, is_sets_table,
+  is_hand_row, is_hands_table, is_outcome, is_rate_clause, is_report, is_set_row, is_sets_table,
   names_with_counts, is_shortfall, is_verdict, lines_of_comparison, lines_of_solved,
   lines_of_unsolved, names_on_side, what_is_needed, whether_met,
 }
@@ -33,16 +33,17 @@ fn verdict(train: Train, reading: Reading) -> Text {
   proved require train.is_well_formed(), reading.is_reportable(train)
   claim is_verdict(result, train, reading)
 
-  first = reading.sets[0]
-  outcome = if first.all(count => count is none) {
-    comparisons(train.wanted, reading)
-  } else if reading.sets.size == 1 {
-    solved_lines(train.lost_gears, first)
-  } else {
-    sets_table(train.lost_gears, reading.sets)
-  }
+  "{unsolved_lines(train, reading.sets[0])}{outcome(train, reading)}\n"
+}
 
-  "{unsolved_lines(train, first)}{outcome}\n"
+fn outcome(train: Train, reading: Reading) -> Text {
+  proved require train.is_well_formed(), reading.is_reportable(train)
+  claim is_outcome(result, train, reading)
+
+  first = reading.sets[0]
+  if first.all(count => count is none) { return comparisons(train.wanted, reading) }
+  if reading.sets.size == 1 { return solved_lines(train.lost_gears, first) }
+  sets_table(train.lost_gears, reading.sets)
 }
 
 fn unsolved_lines(train: Train, set: [Positive?]) -> Text {
@@ -131,7 +132,7 @@ fn comparison(wanted: Wanted, actual: Fraction) -> Text {
 
 // Says what the lost counts would have to make for each rate wanted, and then for the rings.
 pub fn shortfall(train: Train, refusal: NothingFits) -> Text {
-  proved require refusal.is_reportable(train)
+  proved require are_reportable(train, refusal.rates, refusal.rings)
   claim is_shortfall(result, train, refusal)
 
   gears = train.lost_gears
@@ -186,6 +187,7 @@ fn gear_names(gears: [LostGear], product: Product, side: Dependence) -> List<Tex
 }
 
 fn beats_text(reading: Reading) -> Text {
+  proved require reading.has_sets_of(reading.beats_per_hour.gear_count())
   claim is_beat_rate(result, reading)
 
   beats = reading.value_of(reading.beats_per_hour) else return "unknown"
@@ -201,11 +203,20 @@ pub fn teeth_text(teeth: Fraction) -> Text {
 // It begins with a blank line.
 fn hands_table(hands: [Hand], reading: Reading) -> Text {
   proved require every hand in hands { hand.arbor < reading.motions.size }
+  proved require every motion in reading.motions {
+    reading.has_sets_of(motion.turns_per_hour.gear_count())
+  }
+
   claim is_hands_table(result, hands, reading)
 
   var rows: List<List<Text>> = [["Hand", "Direction", "Turns per hour", "One turn takes"]]
   var speeds = Map<Size, Fraction?>()  // Each is worked out once, since it looks at every set.
-  for hand in hands {
+  for done, hand in hands {
+    invariant are_hand_rows(rows, hands[..done], reading)
+    invariant every arbor, speed in speeds {
+      reading.motions.get(arbor) is some(known) and reading.has_value(known.turns_per_hour, speed)
+    }
+
     motion = reading.motions[hand.arbor]
     if not speeds.has(hand.arbor) { speeds[hand.arbor] = reading.value_of(motion.turns_per_hour) }
     rows.push(hand_row(hand, reading, speeds[hand.arbor]))

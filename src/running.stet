@@ -83,11 +83,6 @@ pub spec fn fits_with(train: Train, counts: Counts) -> Bool {
   any run: Run { run.counts == counts and run.fits(train) }
 }
 
-// Each count is whole, and within its gear's range.
-pub spec fn are_in_range(train: Train, counts: Counts) -> Bool {
-  every gear, lost in train.lost_gears { lost.admits(counts.at(gear)) }
-}
-
 pub spec fn are_whole(train: Train, counts: Counts) -> Bool {
   every gear, _ in train.lost_gears { counts.at(gear).is_whole() }
 }

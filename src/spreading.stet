@@ -74,7 +74,9 @@ fn search(train: Train) -> List<Motion?> {
       }
 
       if found[driven.arbor] is not none { continue }
+      proof can_cross(train, found, driver, driven, motion)
       next = motion.across(driver, driven)
+      proof still_crosses_once(train, found, driver, driven, motion, next)
       proof mesh_forces(train, driver, driven, motion, next)
       found[driven.arbor] = next
       waiting.push(driven.arbor)
@@ -86,6 +88,13 @@ fn search(train: Train) -> List<Motion?> {
 
 fn drive_motion(train: Train) -> Motion {
   claim is_forced(train, train.drive.arbor, result)
+  claim result.direction == train.drive.direction
+  claim every counts: Counts {
+    result.turns_per_hour.at(counts) == train.drive.turns_per_hour.exact()
+  }
+
+  claim result.turns_per_hour.gear_count() == train.lost_gears.size
+    and result.turns_per_hour.product.is_one()
 
   drive = train.drive
   speed = Rate { scale: drive.turns_per_hour, product: Product.one(train.lost_gears.size) }
@@ -121,6 +130,13 @@ fn Motion.across(self, driver: Gear, driven: Gear) -> Motion {
     lost < @turns_per_hour.gear_count() and @turns_per_hour.power(lost) >= 0
   }
 
+  claim result.direction != @direction
+  claim result.turns_per_hour.gear_count() == @turns_per_hour.gear_count()
+  claim every lost in 0..@turns_per_hour.gear_count() {
+    result.turns_per_hour.power(lost)
+      == @turns_per_hour.power(lost) + driver.teeth.power(lost) - driven.teeth.power(lost)
+  }
+
   claim every counts: Counts {
     result.at(counts).passing(driven, counts).equals(@at(counts).passing(driver, counts))
   }
@@ -144,6 +160,7 @@ fn Motion.across(self, driver: Gear, driven: Gear) -> Motion {
 // If it comes in through that gear, the count can only divide rates. Otherwise it can only multiply
 // those of other arbors.
 spec fn crosses_once(train: Train, found: [Motion?]) -> Bool {
+  opaque
   every entry in found {
     if entry is some(motion) {
       motion.turns_per_hour.gear_count() == train.lost_gears.size
@@ -169,6 +186,45 @@ spec fn all_forced(train: Train, found: [Motion?]) -> Bool {
 
 spec fn all_found(pairs: [(Gear, Gear)], found: [Motion?]) -> Bool {
   every pair in pairs { found.get(pair.1.arbor) is some(some(_)) }
+}
+
+proof fn can_cross(train: Train, found: [Motion?], driver: Gear, driven: Gear, motion: Motion) {
+  require train.is_well_formed(), train.has_mesh(driver, driven), found.size == train.arbors.size
+  require crosses_once(train, found), found[driver.arbor] == motion, found[driven.arbor] is none
+  claim motion.turns_per_hour.gear_count() == train.lost_gears.size and motion.can_carry(driver)
+  claim if driven.teeth is :lost(lost) {
+    lost < train.lost_gears.size and motion.turns_per_hour.power(lost) == 0
+  }
+
+  unfold crosses_once(train, found)
+}
+
+proof fn still_crosses_once(
+  train: Train,
+  found: [Motion?],
+  driver: Gear,
+  driven: Gear,
+  motion: Motion,
+  next: Motion,
+) {
+  require train.is_well_formed(), train.has_mesh(driver, driven), found.size == train.arbors.size
+  require crosses_once(train, found), found[driver.arbor] == motion, found[driven.arbor] is none
+  require next.turns_per_hour.gear_count() == train.lost_gears.size
+  require every lost, _ in train.lost_gears {
+    next.turns_per_hour.power(lost)
+      == motion.turns_per_hour.power(lost) + driver.teeth.power(lost) - driven.teeth.power(lost)
+  }
+
+  claim crosses_once(train, found.with_item_at(driven.arbor, next))
+
+  after = found.with_item_at(driven.arbor, next)
+  unfold crosses_once(train, found)
+  unfold crosses_once(train, after)
+  prove driver.belongs(found.size, train.lost_gears)
+    and driven.belongs(found.size, train.lost_gears)
+  prove every gear, lost in train.lost_gears {
+    may_have_power(after.get(lost.arbor) else none, gear, next.turns_per_hour.power(gear))
+  }
 }
 
 // A gear has no choice but to follow one that it meshes with.

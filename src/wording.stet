@@ -34,15 +34,19 @@ pub spec fn is_verdict(text: [u8], train: Train, reading: Reading) -> Bool {
   opaque
   set = reading.sets.first() else return false
   any outcome: Text {
-    text == lines_of_unsolved(train, set, set.size) + outcome + "\n"
-      and if not reading.has_counts() {
-        outcome == lines_of_comparison(train.wanted, reading)
-      } else if reading.sets.size == 1 {
-        outcome == lines_of_solved(train.lost_gears, set, set.size)
-      } else {
-        is_sets_table(outcome, train.lost_gears, reading.sets)
-      }
+    is_outcome(outcome, train, reading)
+      and text == lines_of_unsolved(train, set, set.size) + outcome + "\n"
   }
+}
+
+pub spec fn is_outcome(text: [u8], train: Train, reading: Reading) -> Bool {
+  opaque
+  if not reading.has_counts() { return text == lines_of_comparison(train.wanted, reading) }
+  if reading.sets is [only] {
+    return text == lines_of_solved(train.lost_gears, only, only.size)
+  }
+
+  is_sets_table(text, train.lost_gears, reading.sets)
 }
 
 // A line for each gear before `end` that has no count.

@@ -26,27 +26,53 @@ proof fn Reading.describes_runs(self, train: Train) {
   }
 }
 
-proof fn Reading.gives_rate(self, train: Train, subject: Subject, rate: Rate, run: Run) {
-  require train.is_well_formed(), @describes(train), @has_rate(subject, rate), run.suits(train)
-  claim run.rate_of(train, subject).equals(rate.at(run.counts))
-
-  turns_if_it_runs(train, @motions, run)
-}
-
-proof fn Reading.fits_if_met(self, train: Train, wanted: Wanted, rate: Rate, counts: Counts) {
-  require train.is_well_formed(),
-    @describes(train),
-    train.wanted == [wanted],
-    @has_rate(wanted.subject, rate)
-  claim fits_with(train, counts)
-    == (runs_with(train, counts) and rate.at(counts).equals(wanted.per_hour.exact()))
+proof fn Reading.gives_rate(self, train: Train, subject: Subject, rate: Rate) {
+  require train.is_well_formed(), @describes(train), @has_rate(subject, rate)
+  claim is_rate_of(train, subject, rate)
 
   prove every run: Run {
-    if run.suits(train) {
-      run.fits(train) == rate.at(run.counts).equals(wanted.per_hour.exact())
+    if run.suits(train) { run.rate_of(train, subject).equals(rate.at(run.counts)) }
+  } by {
+    turns_if_it_runs(train, @motions, run)
+  }
+}
+
+proof fn Reading.has_fixed_value(self, rate: Rate) {
+  require @sets.size > 0, rate.product.is_one()
+  claim @has_value(rate, rate.scale)
+
+  prove every counts: Counts { rate.at(counts) == rate.scale.exact() } by {
+    rate.product.is_always_one(counts)
+  }
+}
+
+// `value` is the rate's with the first set, and `need` is for it to stay so.
+proof fn Reading.has_value_if_met(self, rate: Rate, value: Fraction, need: Need) {
+  require @has_sets_of(rate.gear_count()), is_need_of(need, rate, value)
+  require every gear, count in @sets[0] { count is not none or not rate.product.has(gear) }
+  require every counts: Counts {
+    if allows(@sets[0], counts) { value.exact().equals(rate.at(counts)) }
+  }
+
+  claim if every set in @sets[1..] { need.holds(counts_in(set)) } {
+    @has_value(rate, value)
+  } else {
+    @has_value(rate, none)
+  }
+
+  first = counts_in(@sets[0])
+  prove allows(@sets[0], first)
+  prove every set in @sets {
+    need.holds(counts_in(set)) == rate.at(counts_in(set)).equals(rate.at(first))
+  } by {
+    substitute(value.exact(), rate.at(first), rate.at(counts_in(set)))
+  }
+
+  prove every set in @sets {
+    every counts: Counts {
+      if allows(set, counts) { need.holds(counts) == need.holds(counts_in(set)) }
     }
   } by {
-    @gives_rate(train, wanted.subject, rate, run)
-    substitute(run.rate_of(train, wanted.subject), rate.at(run.counts), wanted.per_hour.exact())
+    need.same_with(counts, counts_in(set))
   }
 }

@@ -1,0 +1,125 @@
+// How a product's value follows from its factors.
+part of product
+
+pub proof fn Product.is_always_one(self, counts: Counts) {
+  require @is_one()
+  claim @at(counts) == Ratio.whole(1)
+
+  @is_one_up_to(@dependences.size, counts)
+}
+
+proof fn Product.is_one_up_to(self, end: Int, counts: Counts) {
+  require @is_one(), 0 <= end <= @dependences.size
+  claim @up_to(end, counts) == Ratio.whole(1)
+
+  if end > 0 { @is_one_up_to(end - 1, counts) }
+}
+
+// Counts that the product doesn't have make no difference to it.
+pub proof fn Product.same_with(self, one: Counts, other: Counts) {
+  require @sees_alike(one, other, none)
+  claim @at(one).equals(@at(other))
+
+  have_same_factors(self, one, self, other, @dependences.size)
+}
+
+// If just one count changes, the product changes by just that factor.
+pub proof fn Product.changes_by(self, one: Counts, other: Counts, gear: Size) {
+  require gear < @dependences.size, @sees_alike(one, other, gear)
+  claim @at(one).times(@factor(gear, other)).equals(@at(other).times(@factor(gear, one)))
+  claim @at(one).equals(@at(other)) == (not @has(gear) or one.at(gear).equals(other.at(gear)))
+
+  differ_by_factor(self, one, self, other, gear, @dependences.size)
+  equal_together(@at(one), @at(other), @factor(gear, one), @factor(gear, other))
+}
+
+proof fn Product.term_grows(self, side: Dependence, set: [Positive?], gear: Size) {
+  require gear < set.size == @dependences.size, side is not :fixed
+  claim term(@up_to(gear + 1, counts_in(set)), side)
+    == term(@up_to(gear, counts_in(set)), side)
+      * if @dependences[gear] == side { teeth_or_one(set[gear]) } else { 1 }
+}
+
+proof fn have_same_factors(one: Product, first: Counts, other: Product, second: Counts, end: Int) {
+  require 0 <= end <= one.dependences.size == other.dependences.size
+  require every gear in 0..end { one.factor(gear, first).equals(other.factor(gear, second)) }
+  claim one.up_to(end, first).equals(other.up_to(end, second))
+
+  if end > 0 {
+    last = end - 1
+    have_same_factors(one, first, other, second, last)
+    multiply_sides(
+      one.up_to(last, first),
+      other.up_to(last, second),
+      one.factor(last, first),
+      other.factor(last, second),
+    )
+  }
+}
+
+proof fn differ_by_factor(
+  one: Product,
+  first: Counts,
+  other: Product,
+  second: Counts,
+  gear: Size,
+  end: Int,
+) {
+  require gear < end <= one.dependences.size == other.dependences.size
+  require every rest in 0..end {
+    rest == gear or one.factor(rest, first).equals(other.factor(rest, second))
+  }
+
+  claim one.up_to(end, first)
+    .times(other.factor(gear, second))
+    .equals(other.up_to(end, second).times(one.factor(gear, first)))
+
+  last = end - 1
+  (left, right) = (one.up_to(last, first), other.up_to(last, second))
+  (mine, theirs) = (one.factor(gear, first), other.factor(gear, second))
+  prove one.up_to(end, first) == left.times(one.factor(last, first))
+  prove other.up_to(end, second) == right.times(other.factor(last, second))
+  if last == gear {
+    have_same_factors(one, first, other, second, last)
+    multiply_crosswise(left, right, mine, theirs)
+  } else {
+    differ_by_factor(one, first, other, second, gear, last)
+    multiply_within(left, theirs, right, mine, one.factor(last, first), other.factor(last, second))
+  }
+}
+
+proof fn Product.is_quotient_up_to(self, top: Product, bottom: Product, end: Int, counts: Counts) {
+  require @is_quotient(top, bottom), 0 <= end <= @dependences.size
+  claim @up_to(end, counts).equals(top.up_to(end, counts).over(bottom.up_to(end, counts)))
+
+  if end > 0 {
+    last = end - 1
+    @is_quotient_up_to(top, bottom, last, counts)
+    (above, below) = (top.factor(last, counts), bottom.factor(last, counts))
+    prove @factor(last, counts).equals(above.over(below))
+    multiply_quotients(
+      @up_to(last, counts),
+      top.up_to(last, counts),
+      bottom.up_to(last, counts),
+      @factor(last, counts),
+      above,
+      below,
+    )
+  }
+}
+
+proof fn divide_factor(
+  after: Ratio,
+  before: Ratio,
+  new_factor: Ratio,
+  factor: Ratio,
+  divisor: Ratio,
+) {
+  require after.times(factor).equals(before.times(new_factor)),
+    new_factor.equals(factor.over(divisor))
+  claim after.equals(before.over(divisor))
+
+  multiply_sides(before, before, new_factor, factor.over(divisor))
+  substitute(after.times(factor), before.times(new_factor), before.times(factor.over(divisor)))
+  multiply_sides(after, before.over(divisor), factor, factor)
+}
