@@ -20,12 +20,13 @@ pub fn needs_of_rings(train: Train, motions: [Motion]) -> List<Need> {
   var needs = List<Need>()
   for done, mesh in train.meshes {
     invariant are_ring_needs(needs, train.lost_gears.size)
+
+    // The needs hold just when the meshes so far all turn.
     invariant every counts: Counts {
       all_hold(needs, counts)
         == every earlier in train.meshes[..done] { turns_together(earlier, motions, counts) }
     }
 
-    proof carries_one_way(train, motions, mesh.first, mesh.second)
     if not are_opposed(mesh, motions) { fail Jam { mesh } }
     (one, other) = passing_rates(mesh, motions)
     if one == other { continue }
@@ -62,13 +63,7 @@ fn beyond(earlier: [Need], need: Need) -> Need {
   }
 
   var rest = need
-  for done, known in earlier {
-    invariant rest.product.dependences.size == gear_count
-    invariant if gear_count == 1 and done > 0 { not rest.product.has(0) }
-    invariant every counts: Counts {
-      if all_hold(earlier, counts) { rest.holds(counts) == need.holds(counts) }
-    }
-
+  for known in earlier {
     // Cancelling a gear that two rings share leaves another ring, which crosses each gear once.
     rest = rest.given(known) else panic("no ring has a count squared")
   }

@@ -63,22 +63,6 @@ pub spec fn depends_one_way(train: Train, motions: [Motion]) -> Bool {
   motions.size == train.arbors.size and crosses_once(train, motions.map(motion => some(motion)))
 }
 
-// So each gear can be carried, and no mesh has a count multiplying one side and dividing the other.
-pub proof fn carries_one_way(train: Train, motions: [Motion], one: Gear, other: Gear) {
-  require depends_one_way(train, motions)
-  require one.belongs(motions.size, train.lost_gears), other.belongs(motions.size, train.lost_gears)
-  claim carries(motions, one), carries(motions, other)
-  claim every motion in motions { motion.turns_per_hour.gear_count() == train.lost_gears.size }
-  claim every gear, _ in train.lost_gears {
-    motions[one.arbor].passing_power(one, gear) * motions[other.arbor].passing_power(other, gear)
-      >= 0
-  }
-
-  found = motions.map(motion => some(motion))
-  unfold crosses_once(train, found)
-  prove every arbor, motion in motions { found[arbor] == motion }
-}
-
 // The power of one lost count in the number of this gear's teeth that pass.
 pub spec fn Motion.passing_power(self, gear: Gear, lost: Int) -> Int {
   @turns_per_hour.power(lost) + gear.teeth.power(lost)

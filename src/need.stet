@@ -2,7 +2,7 @@
 import ./counts { Counts, allows, counts_in }
 import ./fraction { Fraction, Positive }
 import ./product { Product }
-import ./ratio { Ratio, divide_sides, substitute, substitute_both }
+import ./ratio { Ratio, divide_sides, substitute }
 
 pub data Need { product: Product, value: Fraction }
 
@@ -29,7 +29,6 @@ pub proof fn Need.same_with(self, one: Counts, other: Counts) {
   claim @holds(one) == @holds(other)
 
   @product.same_with(one, other)
-  substitute(@product.at(one), @product.at(other), @value.exact())
 }
 
 // It doesn't matter what the gears that no need depends on have.
@@ -47,7 +46,6 @@ pub proof fn Need.fixes(self, one: Counts, other: Counts, gear: Size) {
   claim @holds(other) == one.at(gear).equals(other.at(gear))
 
   @product.changes_by(one, other, gear)
-  substitute(@product.at(one), @value.exact(), @product.at(other))
 }
 
 // The equation's two sides, multiplied out. That's quicker than cancelling them.
@@ -109,7 +107,6 @@ pub fn Need.solve(self, gear: Size, set: [Positive?]) -> Positive? {
     (rest, factor) = (@product.at(counts_in(set)), @product.factor(gear, counts))
     prove @product.at(counts).equals(rest.times(factor))
     substitute(@product.at(counts), @value.exact(), rest.times(factor))
-    prove factor.equals(@value.exact().over(rest))
   }
 
   prove every teeth: Ratio {
@@ -186,12 +183,6 @@ fn Need.over(self, known: Need) -> Need? {
   } by {
     (mine, theirs) = (@product.at(counts), known.product.at(counts))
     divide_sides(mine, @value.exact(), theirs, known.value.exact())
-    substitute_both(
-      quotient.product.at(counts),
-      quotient.value.exact(),
-      mine.over(theirs),
-      @value.exact().over(known.value.exact()),
-    )
   }
 
   quotient

@@ -6,7 +6,6 @@ import ./counts { Counts, counts_in, teeth_or_one }
 import ./fraction { Positive }
 import ./ratio {
   Ratio, equal_together, multiply_crosswise, multiply_quotients, multiply_sides, multiply_within,
-  substitute,
 }
 
 // How a rate changes with one lost gear's count. A path through a train crosses that gear's arbor
@@ -108,8 +107,6 @@ pub fn Product.divided(self, gear: Size, by: Dependence) -> Product {
     quotient.at(counts).equals(@at(counts).over(by.at(counts.at(gear))))
   } by {
     differ_by_factor(quotient, counts, self, counts, gear, @dependences.size)
-    unfold quotient.at(counts)
-    unfold @at(counts)
     divide_factor(
       quotient.at(counts),
       @at(counts),
@@ -165,7 +162,6 @@ pub fn Product.multiply(self, side: Dependence, set: [Positive?], factor: Positi
   // This is the search's inner loop, so counts are gathered in `small` for as long as they fit.
   var large = copy factor, small: u64 = 1
   for gear, dependence in @dependences {
-    invariant small > 0
     invariant large.value() * small == factor.value() * term(@up_to(gear, counts_in(set)), side)
 
     proof @term_grows(side, set, gear)

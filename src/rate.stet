@@ -4,7 +4,7 @@ import ./counts { Counts, allows, counts_in }
 import ./fraction { Fraction, Positive }
 import ./need { Need }
 import ./product { Product }
-import ./ratio { Ratio, divide_sides, multiply_sides, substitute, substitute_both }
+import ./ratio { Ratio, multiply_sides, substitute, substitute_both }
 
 // A lost count is known by its gear's position among the lost gears.
 pub type Teeth = known(Positive) | lost(Size)
@@ -88,7 +88,6 @@ pub fn Rate.value(self, set: [Positive?]) -> Fraction {
     @product.same_with(counts_in(set), counts)
     substitute(made.exact(), @product.at(counts_in(set)), @product.at(counts))
     multiply_sides(made.exact(), @product.at(counts), @scale.exact(), @scale.exact())
-    substitute(value.exact(), @scale.exact().times(made.exact()), @at(counts))
   }
 
   value

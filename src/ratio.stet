@@ -23,11 +23,6 @@ pub spec fn Ratio.is_whole(self) -> Bool { @top % @bottom == 0 }
 
 pub spec fn Ratio.whole_part(self) -> Int { @top / @bottom }
 
-pub proof fn Ratio.is_its_whole_part(self, number: Int) {
-  require @is_whole(), number > 0
-  claim @equals(Ratio.whole(number)) == (@whole_part() == number)
-}
-
 // Equal numbers are equal to the same others.
 pub proof fn substitute(one: Ratio, same: Ratio, other: Ratio) {
   require one.equals(same)
@@ -51,8 +46,6 @@ pub proof fn multiply_sides(left: Ratio, right: Ratio, factor: Ratio, same: Rati
 pub proof fn multiply_within(a: Ratio, b: Ratio, c: Ratio, d: Ratio, factor: Ratio, same: Ratio) {
   require a.times(b).equals(c.times(d)), factor.equals(same)
   claim a.times(factor).times(b).equals(c.times(same).times(d))
-
-  multiply_sides(a.times(b), c.times(d), factor, same)
 }
 
 pub proof fn multiply_crosswise(left: Ratio, right: Ratio, one: Ratio, other: Ratio) {
@@ -63,8 +56,6 @@ pub proof fn multiply_crosswise(left: Ratio, right: Ratio, one: Ratio, other: Ra
 pub proof fn multiply_quotients(one: Ratio, a: Ratio, b: Ratio, other: Ratio, c: Ratio, d: Ratio) {
   require one.equals(a.over(b)), other.equals(c.over(d))
   claim one.times(other).equals(a.times(c).over(b.times(d)))
-
-  multiply_sides(one, a.over(b), other, c.over(d))
 }
 
 // Dividing both sides by equal numbers keeps an equation true, or keeps it false.
@@ -81,7 +72,6 @@ pub proof fn equal_together(a: Ratio, b: Ratio, c: Ratio, d: Ratio) {
   claim a.equals(b) == c.equals(d)
 
   if a.equals(b) { multiply_sides(d, c, a, b) }
-  if c.equals(d) { multiply_sides(a, b, d, c) }
 }
 
 proof fn cancel(left: Int, right: Int, factor: Int) {

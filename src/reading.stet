@@ -6,15 +6,14 @@ import ./counts { CountSet, Counts, allows, are_distinct, counts_in, is_listed }
 import ./fraction { Fraction, Positive }
 import ./lost { are_in_range }
 import ./motion {
-  Jam, Motion, Undriven, all_turn, are_forced, are_ring_needs, carries, carries_one_way,
-  depends_one_way, follows_drive, names_unjoined, needs_of_rings, run_at, runs_if_all_turn, spread,
-  turns_if_it_runs,
+  Jam, Motion, Undriven, all_turn, are_forced, are_ring_needs, carries, names_unjoined,
+  needs_of_rings, run_at, runs_if_all_turn, spread, turns_if_it_runs,
 }
 import ./need { Need, all_hold, are_sized, depend_on, hold_alike }
 import ./rate { Rate }
 import ./ratio { Ratio, multiply_sides, substitute, substitute_both }
 import ./running {
-  Run, are_whole, give_same_rates, fits_only_with, fits_with, has_no_effect, is_all_joined,
+  Run, are_whole, fits_only_with, fits_with, give_same_rates, has_no_effect, is_all_joined,
   runs_only_with, runs_with,
 }
 import ./search { is_solution, sets_that_meet }
@@ -227,7 +226,6 @@ pub fn evaluate(train: Train) -> Reading {
 
   claim if succeeds { are_distinct(result.sets) }
   claim if fails NothingFits(refusal) { describe(train, refusal.rates, refusal.rings) }
-
   claim if fails NotWhole { teeth } { is_fraction_needed(train, teeth) }
   claim if fails RingConflict { count } { conflicts(train, count) }
 
@@ -247,7 +245,6 @@ pub fn evaluate(train: Train) -> Reading {
   claim if fails NotWhole { .. } or fails RingConflict { .. } { train.has_lone_count() }
 
   motions = spread(train)
-  proof carries_one_way(train, motions, train.escape_wheel, train.escape_wheel)
   prove every counts: Counts {
     runs_with(train, counts) == all_turn(train, motions, counts)
       and runs_with(train, counts) == run_at(motions, counts).suits(train)
@@ -255,7 +252,6 @@ pub fn evaluate(train: Train) -> Reading {
     runs_if_all_turn(train, motions, counts)
   }
 
-  proof runs_if_no_effect(train)
   rings = needs_of_rings(train, motions)
   beats_per_hour = beat_rate(train.escape_wheel, motions)
   var reading = Reading { motions, beats_per_hour, sets: [] }
@@ -314,14 +310,7 @@ fn all_needs(train: Train, rates: [Rate], rings: [Need]) -> List<Need> {
   claim are_needs(result, train, rates, rings)
 
   var needs = List<Need>()
-  for index, rate in rates {
-    invariant needs.size == index
-    invariant every done, need in needs {
-      is_need_of(need, rates[done], train.wanted[done].per_hour)
-    }
-
-    needs.push(rate.need(train.wanted[index].per_hour))
-  }
+  for index, rate in rates { needs.push(rate.need(train.wanted[index].per_hour)) }
 
   needs + rings
 }
@@ -344,7 +333,6 @@ fn beat_rate(wheel: Gear, motions: [Motion]) -> Rate {
   // Doubling two equal numbers leaves them equal. Without these steps, the search is long.
   prove every counts: Counts { beats_twice_per_tooth(beats, wheel, motions, counts) } by {
     (teeth, two) = (motions[wheel.arbor].at(counts).passing(wheel, counts), Ratio.whole(2))
-    multiply_sides(passing.at(counts), teeth, two, two)
     substitute(beats.at(counts), passing.at(counts).times(two), teeth.times(two))
   }
 

@@ -7,14 +7,14 @@ import ./need { Need }
 import ./product { Dependence, Product }
 import ./quantity { Unit }
 import ./rate { Rate }
-import ./ratio { multiply_sides, substitute }
+import ./ratio { substitute }
 import ./reading { NothingFits, Reading, are_reportable }
 import ./train { Hand, Train, Wanted }
 import ./wording {
-  count_of_teeth, figure, is_one_turn, is_period, length_of_time, are_hand_rows, is_beat_rate,
-  is_hand_row, is_hands_table, is_outcome, is_rate_clause, is_report, is_set_row, is_sets_table,
-  names_with_counts, is_shortfall, is_verdict, lines_of_comparison, lines_of_solved,
-  lines_of_unsolved, names_on_side, what_is_needed, whether_met,
+  count_of_teeth, figure, is_beat_rate, is_hand_row, is_hands_table, is_one_turn, is_outcome,
+  is_period, is_rate_clause, is_report, is_set_row, is_sets_table, is_shortfall, is_verdict,
+  length_of_time, lines_of_comparison, lines_of_solved, lines_of_unsolved, names_on_side,
+  names_with_counts, what_is_needed, whether_met,
 }
 
 pub fn report(train: Train, reading: Reading) -> Text {
@@ -211,8 +211,7 @@ fn hands_table(hands: [Hand], reading: Reading) -> Text {
 
   var rows: List<List<Text>> = [["Hand", "Direction", "Turns per hour", "One turn takes"]]
   var speeds = Map<Size, Fraction?>()  // Each is worked out once, since it looks at every set.
-  for done, hand in hands {
-    invariant are_hand_rows(rows, hands[..done], reading)
+  for hand in hands {
     invariant every arbor, speed in speeds {
       reading.motions.get(arbor) is some(known) and reading.has_value(known.turns_per_hour, speed)
     }

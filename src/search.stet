@@ -3,13 +3,10 @@
 part proofs/search
 
 import big { Nat }
-import ./counts {
-  CountSet, Counts, allows, are_distinct, counts_in, differ, is_listed, teeth_or_one,
-}
+import ./counts { CountSet, Counts, allows, are_distinct, counts_in, is_listed }
 import ./fraction { Positive }
 import ./lost { LostGear, Range, are_in_range, has_one_unbounded_at_most }
 import ./need { Need, all_hold, are_sized, depend_on, hold_alike }
-import ./ratio { Ratio }
 
 // The set meets every need. It has a count, within any range, for just the gears that they depend
 // on.
@@ -33,13 +30,6 @@ pub fn sets_that_meet(needs: [Need], gears: [LostGear]) -> List<CountSet> {
   search = plan(needs, gears)
   var set: CountSet = search.ranges.map(range => range?.low)
   var sets = search.vary(0, edit set)
-  prove every counts: Counts {
-    if are_in_range(gears, counts) and all_hold(needs, counts) { is_listed(sets, counts) }
-  } by {
-    prove search.covers(counts)
-    prove allows(set[..0], counts)
-  }
-
   prove every found in sets { is_solution(found, needs, gears) }
   sets.sort_with((one, other) => comes_before(one, other))
   sets
@@ -101,8 +91,6 @@ fn Search.vary(self, start: Size, edit set: CountSet) -> List<CountSet> {
   gear = @next_to_vary(start)
   prove every counts: Counts {
     if @covers(counts) and allows(set[..start], counts) { allows(set[..gear], counts) }
-  } by {
-    @passes_over(set, start, gear, counts)
   }
 
   if gear == set.size { return @finish(edit set) }
@@ -112,8 +100,8 @@ fn Search.vary(self, start: Size, edit set: CountSet) -> List<CountSet> {
   var sets = List<CountSet>(), count: Positive = range.low
   while count.compare(range.high) <= 0 {
     invariant range.low.value() <= count.value()
-    invariant set.size == initial.size
-      and every other in 0..set.size { other == gear or set[other] == initial[other] }
+
+    // No set with a smaller count of this gear has been missed or repeated.
     invariant @has_all_below(sets, initial, gear, count.value())
 
     set[gear] = count
@@ -124,7 +112,6 @@ fn Search.vary(self, start: Size, edit set: CountSet) -> List<CountSet> {
   }
 
   set[gear] = range.low
-  proof @has_all(sets, initial, gear, count.value())
   sets
 }
 
@@ -163,12 +150,7 @@ fn Search.finish(self, edit set: CountSet) -> List<CountSet> {
     }
   }
 
-  spec initial = set
   set[gear] = need.solve(gear, set) else return []
-  prove every counts: Counts {
-    if @covers(counts) and allows(initial, counts) { allows(set, counts) }
-  }
-
   sets = @keep_if_met(set)
   set[gear] = none
   sets

@@ -195,8 +195,6 @@ proof fn can_cross(train: Train, found: [Motion?], driver: Gear, driven: Gear, m
   claim if driven.teeth is :lost(lost) {
     lost < train.lost_gears.size and motion.turns_per_hour.power(lost) == 0
   }
-
-  unfold crosses_once(train, found)
 }
 
 proof fn still_crosses_once(
@@ -216,15 +214,6 @@ proof fn still_crosses_once(
   }
 
   claim crosses_once(train, found.with_item_at(driven.arbor, next))
-
-  after = found.with_item_at(driven.arbor, next)
-  unfold crosses_once(train, found)
-  unfold crosses_once(train, after)
-  prove driver.belongs(found.size, train.lost_gears)
-    and driven.belongs(found.size, train.lost_gears)
-  prove every gear, lost in train.lost_gears {
-    may_have_power(after.get(lost.arbor) else none, gear, next.turns_per_hour.power(gear))
-  }
 }
 
 // A gear has no choice but to follow one that it meshes with.
@@ -237,17 +226,13 @@ proof fn mesh_forces(train: Train, driver: Gear, driven: Gear, motion: Motion, n
 
   claim is_forced(train, driven.arbor, next)
 
-  unfold is_forced(train, driver.arbor, motion)
-  unfold is_forced(train, driven.arbor, next)
   prove every run: Run {
     if run.suits(train) {
       run.arbors.get(driven.arbor) is some(actual) and actual.equals(next.at(run.counts))
     }
   } by {
-    prove run.lets_mesh(driver, driven)
     (from, to, counts) = (run.arbors[driver.arbor], run.arbors[driven.arbor], run.counts)
     from.passes_alike(motion.at(counts), driver, counts)
-    to.passes_alike(next.at(counts), driven, counts)
     substitute_both(
       from.passing(driver, counts),
       motion.at(counts).passing(driver, counts),

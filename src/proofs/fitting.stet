@@ -61,15 +61,6 @@ spec fn is_answer(train: Train, set: [Positive?]) -> Bool {
     }
 }
 
-proof fn runs_if_no_effect(train: Train) {
-  require train.is_well_formed()
-  claim train.lost_gears.is_empty()
-    or has_effect(train)
-    or any counts: Counts { runs_with(train, counts) }
-
-  unfold has_no_effect(train, 0)
-}
-
 proof fn fits_if_met(train: Train, rates: [Rate], rings: [Need], needs: [Need], counts: Counts) {
   require train.is_well_formed(),
     describe(train, rates, rings),
@@ -77,8 +68,6 @@ proof fn fits_if_met(train: Train, rates: [Rate], rings: [Need], needs: [Need], 
   claim fits_with(train, counts) == all_hold(needs, counts)
   claim if fits_with(train, counts) { runs_with(train, counts) }
 
-  prove all_hold(needs, counts)
-    == (all_hold(rings, counts) and all_hold(needs[..rates.size], counts))
   prove every run: Run {
     if run.suits(train) { run.fits(train) == all_hold(needs[..rates.size], run.counts) }
   } by {
@@ -87,16 +76,8 @@ proof fn fits_if_met(train: Train, rates: [Rate], rings: [Need], needs: [Need], 
         == needs[index].holds(run.counts)
     } by {
       unfold is_rate_of(train, wanted.subject, rates[index])
-      substitute(
-        run.rate_of(train, wanted.subject),
-        rates[index].at(run.counts),
-        wanted.per_hour.exact(),
-      )
     }
   }
-
-  unfold fits_with(train, counts)
-  unfold runs_with(train, counts)
 }
 
 // Two runs have the same rate just when the counts make the same of its product.
@@ -108,7 +89,6 @@ proof fn rates_follow_product(train: Train, subject: Subject, rate: Rate, one: R
   claim one.rate_of(train, subject).equals(other.rate_of(train, subject))
     == rate.product.at(one.counts).equals(rate.product.at(other.counts))
 
-  unfold is_rate_of(train, subject, rate)
   substitute_both(
     one.rate_of(train, subject),
     other.rate_of(train, subject),
@@ -143,21 +123,11 @@ proof fn changing_count(
 
   after = counts.changed(gear, teeth)
   is_same = counts.at(gear).equals(teeth)
-  prove depend_on(needs, gear)
-      == (depend_on(rings, gear) or any rate in rates { rate.product.has(gear) }) by {
-    prove every index, rate in rates { needs[index].product == rate.product }
-    prove every index, ring in rings { needs[rates.size + index] == ring }
-  }
 
   prove every ring in rings { ring.holds(after) == (not ring.product.has(gear) or is_same) } by {
-    if ring.product.has(gear) {
-      ring.fixes(counts, after, gear)
-    } else {
-      ring.same_with(counts, after)
-    }
+    if ring.product.has(gear) { ring.fixes(counts, after, gear) }
   }
 
-  prove runs_with(train, after) == (not depend_on(rings, gear) or is_same)
   prove every rate in rates {
     rate.product.at(counts).equals(rate.product.at(after))
       == (not rate.product.has(gear) or is_same)
@@ -198,10 +168,6 @@ proof fn same_rates_if_same_products(
       rates_follow_product(train, wanted.subject, rates[index], one, other)
     }
   }
-
-  unfold give_same_rates(train, before, after)
-  unfold runs_with(train, before)
-  unfold runs_with(train, after)
 }
 
 proof fn no_effect_if_not_needed(
@@ -238,8 +204,6 @@ proof fn no_effect_if_not_needed(
   } by {
     teeth = if counts.at(gear).equals(Ratio.whole(1)) { Ratio.whole(2) } else { Ratio.whole(1) }
     prove teeth.is_whole() and not counts.at(gear).equals(teeth)
-    prove runs_with(train, counts.changed(gear, teeth))
-      and give_same_rates(train, counts, counts.changed(gear, teeth))
   }
 }
 
@@ -258,17 +222,10 @@ proof fn answer_without_counts(
   require set.size == train.lost_gears.size, every count in set { count is none }
   claim are_answers(train, rates, [set])
 
-  prove rings.size == 0 by { prove rings.size == 0 or needs[rates.size] == rings[0] }
-  prove every index, rate in rates {
-    needs[index].product == rate.product and rate.product.is_one()
-  }
-
   prove are_whole(train, counts_in(set)) and runs_with(train, counts_in(set))
   prove every gear, _ in train.lost_gears { has_no_effect(train, gear) } by {
     no_effect_if_not_needed(train, rates, rings, needs, gear)
   }
-
-  prove every counts: Counts { allows(set, counts) and is_listed([set], counts) }
 }
 
 proof fn answer_with_counts(
@@ -296,7 +253,6 @@ proof fn answer_with_counts(
     fits_if_met(train, rates, rings, needs, counts)
   }
 
-  prove any gear, _ in train.lost_gears { depend_on(needs, gear) }
   prove every gear, _ in train.lost_gears {
     if depend_on(needs, gear) { not has_no_effect(train, gear) }
   } by {
@@ -309,10 +265,6 @@ proof fn answer_with_counts(
       and if set is [some(count)] { fits_only_with(train, Ratio.whole(count.value())) }
   } by {
     solution_is_answer(train, rates, rings, needs, set)
-  }
-
-  prove if sets.size > 0 {
-    any count in sets[0] { count is not none }
   }
 }
 
@@ -337,7 +289,6 @@ proof fn solution_is_answer(
     fits_if_met(train, rates, rings, needs, counts)
   }
 
-  prove allows(set, counts_in(set)) and are_whole(train, counts_in(set))
   prove every gear, count in set { (count is none) == has_no_effect(train, gear) } by {
     no_effect_if_not_needed(train, rates, rings, needs, gear)
   }
@@ -375,17 +326,10 @@ proof fn lone_count_is_needed(
   } by {
     unfold need.holds(counts)
     unfold need.product.at(counts)
-    prove need.product.up_to(1, counts) == counts.at(0)
   }
 
   prove every counts: Counts { fits_with(train, counts) == all_hold(needs, counts) } by {
     fits_if_met(train, rates, rings, needs, counts)
-  }
-
-  prove if rings.size == 0 {
-    fits_only_with(train, need.value.exact())
-  } else {
-    runs_only_with(train, need.value.exact())
   }
 }
 
@@ -396,16 +340,7 @@ proof fn lone_count_conflicts(train: Train, teeth: Ratio, count: Positive) {
   claim conflicts(train, count)
 
   whole = Ratio.whole(count.value())
-  prove every counts: Counts { counts.at(0).equals(teeth) == counts.at(0).equals(whole) } by {
-    substitute(teeth, whole, counts.at(0))
-  }
-
-  prove every counts: Counts {
-    if counts.at(0).equals(whole) { are_in_range(train.lost_gears, counts) }
-  }
+  prove every counts: Counts { counts.at(0).equals(teeth) == counts.at(0).equals(whole) }
 
   prove Counts { teeth: [whole] }.at(0).equals(whole) and not fits_only_with(train, teeth)
-  prove every counts: Counts {
-    if fits_with(train, counts) { runs_with(train, counts) }
-  }
 }

@@ -48,12 +48,6 @@ proof fn have_same_factors(one: Product, first: Counts, other: Product, second: 
   if end > 0 {
     last = end - 1
     have_same_factors(one, first, other, second, last)
-    multiply_sides(
-      one.up_to(last, first),
-      other.up_to(last, second),
-      one.factor(last, first),
-      other.factor(last, second),
-    )
   }
 }
 
@@ -77,8 +71,6 @@ proof fn differ_by_factor(
   last = end - 1
   (left, right) = (one.up_to(last, first), other.up_to(last, second))
   (mine, theirs) = (one.factor(gear, first), other.factor(gear, second))
-  prove one.up_to(end, first) == left.times(one.factor(last, first))
-  prove other.up_to(end, second) == right.times(other.factor(last, second))
   if last == gear {
     have_same_factors(one, first, other, second, last)
     multiply_crosswise(left, right, mine, theirs)
@@ -96,7 +88,6 @@ proof fn Product.is_quotient_up_to(self, top: Product, bottom: Product, end: Int
     last = end - 1
     @is_quotient_up_to(top, bottom, last, counts)
     (above, below) = (top.factor(last, counts), bottom.factor(last, counts))
-    prove @factor(last, counts).equals(above.over(below))
     multiply_quotients(
       @up_to(last, counts),
       top.up_to(last, counts),
@@ -120,6 +111,5 @@ proof fn divide_factor(
   claim after.equals(before.over(divisor))
 
   multiply_sides(before, before, new_factor, factor.over(divisor))
-  substitute(after.times(factor), before.times(new_factor), before.times(factor.over(divisor)))
   multiply_sides(after, before.over(divisor), factor, factor)
 }

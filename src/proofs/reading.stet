@@ -17,7 +17,6 @@ proof fn Reading.describes_runs(self, train: Train) {
     (wheel, counts, two) = (train.escape_wheel, run.counts, Ratio.whole(2))
     (actual, found) = (run.arbors[wheel.arbor], @motions[wheel.arbor].at(counts))
     actual.passes_alike(found, wheel, counts)
-    multiply_sides(actual.passing(wheel, counts), found.passing(wheel, counts), two, two)
     substitute(
       @beats_per_hour.at(counts),
       found.passing(wheel, counts).times(two),
@@ -64,8 +63,6 @@ proof fn Reading.has_value_if_met(self, rate: Rate, value: Fraction, need: Need)
   prove allows(@sets[0], first)
   prove every set in @sets {
     need.holds(counts_in(set)) == rate.at(counts_in(set)).equals(rate.at(first))
-  } by {
-    substitute(value.exact(), rate.at(first), rate.at(counts_in(set)))
   }
 
   prove every set in @sets {

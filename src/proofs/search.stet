@@ -78,22 +78,6 @@ spec fn Search.has_all_below(
     }
 }
 
-// A gear whose range is one count can only have that count.
-proof fn Search.passes_over(self, set: [Positive?], start: Size, end: Int, counts: Counts) {
-  require @is_trial(set), start <= end <= set.size, @covers(counts), allows(set[..start], counts)
-  require every gear in start..end {
-    if @ranges[gear] is some(range) { range.low == range.high }
-  }
-
-  claim allows(set[..end], counts)
-
-  prove every gear in start..end {
-    if set[gear] is some(count) { counts.at(gear).equals(Ratio.whole(count.value())) }
-  } by {
-    counts.at(gear).is_its_whole_part(teeth_or_one(set[gear]))
-  }
-}
-
 proof fn Search.adds_next(
   self,
   sets: [CountSet],
@@ -112,45 +96,4 @@ proof fn Search.adds_next(
   }
 
   claim @has_all_below(sets + more, trial, gear, count.value() + 1)
-
-  unfold @has_all_below(sets, trial, gear, count.value())
-  unfold @has_all_below(sets + more, trial, gear, count.value() + 1)
-  prove every found in more { extends(found, trial, gear) and found[gear] == count }
-  prove every earlier in sets {
-    every later in more { differ(earlier, later) and differ(later, earlier) }
-  }
-
-  distinct_together(sets, more)
-  prove every counts: Counts {
-    if @covers(counts)
-        and allows(trial[..gear], counts)
-        and counts.at(gear).whole_part() < count.value() + 1 {
-      is_listed(sets + more, counts)
-    }
-  } by {
-    counts.at(gear).is_its_whole_part(count.value())
-    prove counts.at(gear).whole_part() < count.value() or allows(next[..gear + 1], counts)
-    prove is_listed(sets, counts) or is_listed(more, counts)
-  }
-}
-
-proof fn distinct_together(sets: [CountSet], more: [CountSet]) {
-  require are_distinct(sets), are_distinct(more)
-  require every earlier in sets {
-    every later in more { differ(earlier, later) and differ(later, earlier) }
-  }
-
-  claim are_distinct(sets + more)
-}
-
-proof fn Search.has_all(self, sets: [CountSet], trial: [Positive?], gear: Size, limit: Int) {
-  require gear < trial.size == @ranges.size, @has_all_below(sets, trial, gear, limit)
-  require @ranges[gear] is some(range) and range.high.value() < limit
-  claim are_distinct(sets),
-    every found in sets { @is_answer(found) and extends(found, trial, gear) }
-  claim every counts: Counts {
-    if @covers(counts) and allows(trial[..gear], counts) { is_listed(sets, counts) }
-  }
-
-  unfold @has_all_below(sets, trial, gear, limit)
 }
