@@ -2,6 +2,7 @@
 
 Write out a clock's gearing, and geartrain prints its beats per hour and how each hand turns, as
 exact fractions. Mark a lost gear's count with `?` and state the rate wanted, and it finds the count.
+If several gears are lost, give their rough sizes, and it lists every set of counts that fits.
 
 Build it with `stet build`, which writes `tmp/main`. Give it a file, or use standard input.
 
@@ -32,6 +33,30 @@ $ sed s/3600/3630/ examples/lost-wheel.train | tmp/main
 geartrain: no whole number fits: third.wheel would need 121/2 (60 1/2) teeth
 ```
 
+In `examples/lost-arbor.train` the third arbor is `pinion 6..12, wheel 40..80`.
+
+```
+$ tmp/main examples/lost-arbor.train
+6 sets of counts fit.
+
+third.pinion  third.wheel
+6             42
+7             49
+8             56
+9             63
+10            70
+11            77
+
+Beats per hour: 3600
+
+Hand    Direction  Turns per hour  One turn takes
+minute  clockwise  1               1 hour
+second  clockwise  60              1 minute
+
+$ sed s/3600/3630/ examples/lost-arbor.train | tmp/main
+geartrain: no whole number fits: third.wheel / third.pinion would need to be 847/120 for the beat rate
+```
+
 `examples/longcase.train` is a whole clock, with its barrel and hour hand.
 
 ## The notation
@@ -40,25 +65,29 @@ Each line is one statement, and may only name what's above it. `#` begins a comm
 
 | Line | Meaning |
 |-|-|
-| `arbor third: pinion 8, wheel 60` | An arbor, and the name and count of each gear that's fixed to it. One count in the file may be `?`. |
+| `arbor third: pinion 8, wheel 60` | An arbor, and the name and count of each gear that's fixed to it. |
+| `arbor third: pinion 6..12, wheel ?` | Lost gears. Any number may have a range, ends included, and one may be `?`, which has no bounds. |
 | `mesh centre.wheel third.pinion` | Two gears mesh. Their order doesn't matter, and a gear may mesh with several. |
 | `escape scape.wheel` | The escape wheel. There has to be one. |
 | `hand minute on centre` | A hand, and the arbor that carries it. |
 | `drive centre clockwise 1 turn per hour` | The one arbor whose motion you know. It may be `anticlockwise`. |
-| `want 3600 beats per hour` | The rate wanted. A `?` needs one. Without a `?`, the report says whether it's met. |
-| `want hour hand 1 turn per 12 hours` | The rate wanted may be a hand's instead. |
+| `want 3600 beats per hour` | A rate wanted. A lost gear needs one. If no lost gear has an effect, the report says whether it's met. |
+| `want hour hand 1 turn per 12 hours` | There may be one for the beats, and one for each hand. |
 
 The names are yours to choose, from letters, digits, `_` and `-`. A rate is per `second`, `minute`,
 `hour` or `day`, or some number of them, and its numbers are written as `12`, `1/12` or `29.5`.
 All directions are as seen from the same side, such as the dial's. A pipe that turns around another
 arbor, as the hour hand's does, is an arbor of its own.
 
-A lost gear that has no effect on the rate, such as an idler, is reported as `Unsolved`, and any
-figure that depends on it as `unknown`.
+A set of whole counts fits if each is within its range, the train turns with them, and every rate
+wanted is met exactly. The ranges' sizes, multiplied together, may come to 1,000,000 at most. A lost
+gear that could neither change a rate wanted nor jam the train, such as an idler, is reported as
+`Unsolved` and left out of the sets. A figure is `unknown` if it depends on such a gear, or differs
+between the sets.
 
 | Exit code | Meaning |
 |-|-|
-| 0 | The report was printed, even if it says `Unsolved` or that the rate isn't the one wanted. |
+| 0 | The report was printed, even if it says `Unsolved` or that a rate isn't the one wanted. |
 | 1 | Refused: no whole number fits, the train jams, or an arbor isn't joined to the driven one. |
 | 2 | The input can't be read, or has a mistake in its notation. |
 | 3 | The report couldn't be written. |
@@ -70,34 +99,42 @@ src/running.stet says what it means for a train to run: the driven arbor turns a
 gears turn opposite ways and pass the same number of teeth in an hour, and the clock beats twice for
 each tooth of the escape wheel. The claims of `evaluate`, in src/reading.stet, hold the program to it.
 
-- **Rates.** The train can run with the directions, speeds and beat rate that are found, and with
-  no others. Nothing is rounded.
-- **Counts.** A solved count is a positive whole number, gives exactly the rate wanted, and is the
-  only number that does.
-- **No effect.** A gear is left unsolved exactly when the train runs with every count, and they all
-  give the same rate for what's wanted.
-- **Refusals.** A train whose arbors are all joined is never refused if it can run, with a whole
-  count that gives the rate wanted if a gear is lost. An arbor is called unjoined only if no chain of
-  meshes reaches it, and a train is called jammed only if it can't run with any count.
-- **The fraction shown** isn't whole. It's the only number of teeth that gives the rate wanted, or
-  else the only one with which a ring can turn.
+- **Rates.** With each set of counts, the train can run with the directions, speeds and beat rate
+  that are found, and with no others. Nothing is rounded.
+- **Counts.** Every count that's found is a positive whole number within its range, and every set
+  gives exactly every rate wanted. No set that fits is left out, and no two are the same. If just
+  one gear is lost, no other number of teeth would do.
+- **No effect.** A gear is left unsolved exactly when changing its count alone, to any whole number,
+  could neither jam the train nor change a rate wanted.
+- **Refusals.** A train whose arbors are all joined is never refused if some set of counts fits, or
+  if it has lost gears and can run, and none of them has an effect. An arbor is called unjoined only
+  if no chain of meshes reaches it, and a train is called jammed only if it can't run with any counts.
+- **What a refusal shows.** For a lone `?` and one rate wanted, the fraction isn't whole. It's the
+  only number of teeth that gives the rate wanted, or else the only one with which a ring can turn.
+  Otherwise, the train turns with just the counts that meet what's shown for its rings. Of those,
+  each rate wanted is given by just the ones that meet what's shown for it.
 - **The report** that's printed says what was found, word for word as in src/wording.stet. Its
   fractions, mixed numbers and times for one turn are exact, and a figure is `unknown` only if it
-  depends on an unsolved gear. A refused train gets no report.
-- **Numbers in the notation.** The words that are taken as a count or a rate are given exactly the
-  value that they spell, in any unit.
-- **Crashes.** No index is out of range, and no path or ring crosses the lost gear more often than
+  depends on an unsolved gear or differs between the sets. A refused train gets no report.
+- **Numbers in the notation.** The words that are taken as a count, a range or a rate are given
+  exactly the value that they spell, in any unit.
+- **Crashes.** No index is out of range, and no path or ring crosses a lost gear more often than
   the solver allows for. That covers this program's code, but not its libraries or running out of
   memory.
 
 **Checked on every run:** cancelling a fraction leaves no remainder. The library's greatest common
-divisor isn't proved, so a wrong one would stop the program, and couldn't round a rate.
+divisor isn't proved, so a wrong one would stop the program, and couldn't round a rate. Also,
+cancelling a lost gear that two rings share leaves no count squared. That holds for any gearing, but
+it isn't proved, so a slip there would stop the program too.
 
 **Only tested:**
 
 - That the train that's read is the one that you wrote: no line is missed, the drive turns the way
   you said, and each word and number goes to the right arbor, gear or hand.
-- That valid notation is accepted, that mistakes are refused, and the messages about them.
+- That valid notation is accepted, that mistakes are refused, and the messages about them. That
+  includes the limit on the ranges' sizes.
+- That the sets are in rising order.
+- That a train whose rings conflict is called jammed, and not said to have no counts that fit.
 - That fractions are in lowest terms, which unit a time is given in, and how a library lays out the
   table's cells.
 - The exit codes, the way from a refusal's message to standard error, and the wording of the refusals
@@ -105,4 +142,6 @@ divisor isn't proved, so a wrong one would stop the program, and couldn't round 
 - That the program finishes, and how fast.
 
 The tests compare the whole report, and each refusal, with a plain model on generated trains of six
-arbors. They also run a train of 100,000 arbors, and rates with thousands of digits.
+arbors. For several lost gears, the model tries every count, and only says whether a train is refused.
+They also run a train of 100,000 arbors, rates with thousands of digits, and searches of a million
+sets. The slowest of those lists a million sets of 19 counts, in about 5 seconds and 2 GB.
