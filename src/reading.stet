@@ -243,6 +243,7 @@ pub fn evaluate(train: Train) -> Reading {
 
   claim if succeeds { result.is_reportable(train) }
   claim if fails NotWhole { .. } or fails RingConflict { .. } { train.has_lone_count() }
+  claim if fails NothingFits { .. } { not train.has_lone_count() }
 
   motions = spread(train)
   prove every counts: Counts {
@@ -281,6 +282,7 @@ fn sets_that_fit(train: Train, rates: [Rate], rings: [Need]) -> List<CountSet> {
   claim if succeeds { are_answers(train, rates, result) }
   claim if fails { has_effect(train) and nothing_fits(train) }
   claim if fails NothingFits(refusal) { refusal.rates == rates and refusal.rings == rings }
+  claim if fails NothingFits { .. } { not train.has_lone_count() }
   claim if fails NotWhole { teeth } { train.has_lone_count() and is_fraction_needed(train, teeth) }
   claim if fails RingConflict { count } { train.has_lone_count() and conflicts(train, count) }
 
