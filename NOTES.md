@@ -1,11 +1,10 @@
 # Notes
 
 ## Open questions about the spec
-- **When is a train with several lost gears jammed, and when does nothing fit?** Here it's jammed if
-  it can't turn with any counts at all, even fractional ones or ones beyond their ranges. If it
-  could, the refusal says `no whole number fits`, and what the rings need.
-- **What does a rate need if a ring gives two ways to it?** The refusal follows one way, and shows
-  what the lost counts on that way would have to make. What the rings need comes after.
+- **How should a daily rate be written if its decimal never ends?** The ticket asks for a decimal,
+  but no rate may be rounded (rule 1). So just those rates are written as exact fractions, as in
+  `gains 86400/7 (12342 6/7) seconds a day`. To have a rounded decimal there, say to how many
+  places, and that rule 1 allows it.
 
 ## Rules that must always hold
 1. No rate is ever rounded, however large the numbers get.
@@ -19,6 +18,10 @@
 6. I'm never given a count for a gear that has no effect, and no other gear is called unsolved. A
    gear has no effect if changing its count alone, even beyond its range, could neither change a
    rate wanted nor jam the train.
+7. I'm told that the clock or a hand gains only if it would run fast, and that it loses only if it
+   would run slow.
+8. Each rate that the report says is not the one wanted gets just one line with its daily rate, and
+   no other rate does.
 
 ## Other rules
 - Speeds, periods, rates wanted and tooth counts are above zero, and have no upper limit.
@@ -35,9 +38,16 @@
 - Two gears on one arbor can't mesh. Writing a mesh twice changes nothing.
 - Meshes may form a ring, if it can turn. A lost gear that could jam a ring has an effect, even if
   no rate wanted depends on it.
+- A train is jammed only if it can't turn with any counts at all, even fractional ones or ones beyond
+  their ranges. If it could, the refusal says `no whole number fits`, and what the rings need.
+- If a ring gives two ways to a rate, a refusal follows one, and shows what the lost counts on that
+  way would have to make.
 - If a lone `?` is in a ring and one rate is wanted, a refusal shows only the count that the ring
   needs. If that's a fraction, it doesn't mention the ring.
 - Any other refusal of counts is one line, with a clause for each rate wanted and then any for the
   rings. Counts that only divide a rate are shown multiplied, as in `third.pinion * scape.pinion`.
 - A hand's rate wanted has no direction, since no tooth count could change that.
 - The time for one turn is given in the longest unit that it fills, from seconds to days.
+- A daily rate whose decimal ends is written in full, however many places it has. Only exactly one
+  is `1 second`, so a third is `1/3 seconds`.
+- A refusal gives no daily rate, even where it says that a rate is not the one wanted.
