@@ -115,3 +115,16 @@ pub fn Fraction.mixed_text(self) -> Text? {
   if division.quotient.is_zero() or division.remainder.is_zero() { return none }
   "{division.quotient} {division.remainder}/{@bottom}"
 }
+
+// 216/5 as "43.2", and 60 as "60". Returns none if the decimal would never end.
+pub fn Fraction.decimal_text(self) -> Text? {
+  division = @divided_out()
+  if division.remainder.is_zero() { return "{division.quotient}" }
+
+  // Each place cancels a 2 and a 5 from the bottom, which has fewer of either than it has bits.
+  places = @bottom.bit_length()
+  shifted = division.remainder.mul(Nat.from_u64(10).pow(places)).div_rem(@bottom) else never
+  if not shifted.remainder.is_zero() { return none }
+  digits = "{shifted.quotient}".pad_start(places, '0')
+  "{division.quotient}.{digits.trim_end_chars("0")}"
+}

@@ -32,3 +32,28 @@ test "a mixed number has both a whole part and a remainder" {
   expect ratio(1, 2).mixed_text() is none
   expect ratio(8, 2).mixed_text() is none
 }
+
+fn as_decimal(top: u64, bottom: u64) -> Text { ratio(top, bottom).decimal_text() else "endless" }
+
+test as_decimal {
+  10800, 1      => "10800"
+  216, 5        => "43.2"
+  12, 25        => "0.48"
+  100_001, 1000 => "100.001"
+  21, 14        => "1.5"
+  1, 1 << 40    => "0.0000000000009094947017729282379150390625"
+  1, 3          => "endless"
+  1, 3 << 40    => "endless"
+}
+
+test "a decimal is the one that long division gives" (top: Small) {
+  for bottom in u64(1)..=130 {
+    var text = "{top / bottom}.", remainder = top % bottom
+    while remainder > 0 and text.size < 30 {
+      text.add("{10 * remainder / bottom}")
+      remainder = 10 * remainder % bottom
+    }
+
+    expect as_decimal(top, bottom) == if remainder > 0 { "endless" } else { text.trim_suffix(".") }
+  }
+}
