@@ -71,6 +71,12 @@ pub fn Fraction.is_below_one(self) -> Bool {
   @top.compare(@bottom) < 0
 }
 
+// How far it is above or below one. Returns none if it's exactly one.
+pub fn Fraction.distance_from_one(self) -> Fraction? {
+  difference = @top.checked_sub(@bottom) else @bottom.checked_sub(@top) else never
+  Fraction { top: try Positive.of(difference), bottom: @bottom }
+}
+
 fn Fraction.divided_out(self) -> big.NatDivision { @top.div_rem(@bottom) else never }
 
 // Returns none if the fraction isn't a whole number.

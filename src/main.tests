@@ -130,7 +130,7 @@ test "a gear that has no effect is left unsolved, whatever rate is wanted" with 
     expect run_on(losing("wheel 96", "1 beat per second"))
       == CommandResult { stdout: "{unsolved}The beat rate is the one wanted.\n\n{longcase_report}" }
     expect run_on(losing("wheel 96", "2 beats per second")) == CommandResult {
-      stdout: "{unsolved}The beat rate is 3600 per hour, and not the 7200 wanted.\n\n{longcase_report}",
+      stdout: "{unsolved}The beat rate is 3600 per hour, and not the 7200 wanted.\nAt the beat wanted, the clock gains 86400 seconds a day.\n\n{longcase_report}",
     }
   })
 }
@@ -180,6 +180,7 @@ test "a gear that has no effect on the hand leaves the beats unknown" with scena
   expected = """
     Unsolved: scape.wheel has no effect on the hour hand's rate.
     The hour hand's rate is 1/12 per hour, and not the 1/24 wanted.
+    The hour hand gains 86400 seconds a day.
 
     {longcase_report.replace("3600", "unknown")}
     """
@@ -238,6 +239,7 @@ test "each rate wanted is compared, in the order written" with scenarios {
   wanted = "want hour hand 1 turn per day\nwant 3600 beats per hour\n"
   compared = """
     The hour hand's rate is 1/12 per hour, and not the 1/24 wanted.
+    The hour hand gains 86400 seconds a day.
     The beat rate is the one wanted.
 
     {longcase_report}
@@ -450,6 +452,7 @@ test "if no range has an effect, each rate wanted is compared" with scenarios {
     Unsolved: idler.wheel has no effect on the rates wanted.
     The outer hand's rate is the one wanted.
     The beat rate is 3840 per hour, and not the 3600 wanted.
+    At the beat wanted, the clock loses 5400 seconds a day.
 
     Beats per hour: 3840
 

@@ -187,6 +187,33 @@ test "a whole train agrees with the model" (sketch: Sketch) {
   }
 }
 
+type Amount = Int where 1 <= it <= 1000
+
+// Each is given its own rate, and then an arbitrary one.
+test "a daily rate is the model's" (
+  sketch: Sketch,
+  hand: ArborIndex?,
+  top: Amount,
+  bottom: Amount,
+) {
+  joined = Sketch { ..sketch, fills_gaps: true, extra_meshes: [] }
+  :runs(running) = joined.model(none) else panic("it's joined, and has no rings")
+  words: List<Text> = joined.teeth.map(count => "{count}")
+  tried: List<List<Int>> = joined.teeth.map(count => [count])
+  for wanted in [running.rate(hand), signed(top, bottom).unsigned()] {
+    expect some(lines_in(calculate(joined.notation(none) + want_line(hand, wanted))))
+      == joined.model_report(words, tried, [hand], [wanted])
+  }
+}
+
+fn want_line(subject: ArborIndex?, rate: Str) -> Text {
+  if subject is some(arbor) {
+    "want h{arbor} hand {rate} turns per hour\n"
+  } else {
+    "want {rate} beats per hour\n"
+  }
+}
+
 // The rate wanted is the one that the model gives for a count of top/bottom.
 test "a lost count is found again" (sketch: Sketch, top: Few, bottom: Few, hand: ArborIndex?) {
   count = signed(top, bottom)
@@ -323,6 +350,36 @@ fn model_rate_name(subject: ArborIndex?) -> Text {
   if subject is some(arbor) { "h{arbor} hand's rate" } else { "beat rate" }
 }
 
+fn signed_in(rate: Str) -> Signed {
+  (above, below) = rate.cut('/')
+  (some(top), some(bottom)) = (above.to_int(), (below else "1").to_int()) else panic("it's a rate")
+  signed(top, bottom)
+}
+
+// By long division. An Int's decimal ends within 63 places, or never.
+fn Signed.decimal(self) -> Text? {
+  var text = "{@top.abs() / @bottom}.", remainder = @top.abs() % @bottom
+  for _ in 0..=63 {
+    if remainder == 0 { return text.trim_suffix(".") }
+    text.add("{10 * remainder / @bottom}")
+    remainder = 10 * remainder % @bottom
+  }
+
+  none
+}
+
+fn model_daily_line(subject: ArborIndex?, actual: Signed, wanted: Signed) -> Text {
+  (who, pace): (Text, Signed) = if subject is some(arbor) {
+    ("The h{arbor} hand", actual.by(wanted.bottom, wanted.top))
+  } else {
+    ("At the beat wanted, the clock", wanted.by(actual.bottom, actual.top))
+  }
+
+  gain = signed(86400 * (pace.top - pace.bottom), pace.bottom)
+  number = gain.decimal() else gain.in_both_forms()
+  "{who} {if gain.top < 0 { "loses" } else { "gains" }} {number} second{if number == "1" { "" } else { "s" }} a day."
+}
+
 // The report's lines as the ticket describes them, or none if the train is refused.
 fn Sketch.model_report(
   self,
@@ -355,6 +412,9 @@ fn Sketch.model_report(
       }
 
       lines.push("The {model_rate_name(subject)} is {verdict}.")
+      if rates[index] != wanted[index] {
+        lines.push(model_daily_line(subject, signed_in(rates[index]), signed_in(wanted[index])))
+      }
     }
   } else if fitting.size == 1 {
     for gear in solved {
@@ -402,15 +462,7 @@ test "the sets are the ones that trying every count finds" (
 
   (words, tried) = joined.candidates(guesses)
   var text = joined.notation_with(words)
-  for index, subject in subjects {
-    text.add(
-      if subject is some(arbor) {
-        "want h{arbor} hand {wanted[index]} turns per hour\n"
-      } else {
-        "want {wanted[index]} beats per hour\n"
-      }
-    )
-  }
+  for index, subject in subjects { text.add(want_line(subject, wanted[index])) }
 
   train = read_train(text)
   found: List<Text>? = some(lines_in(report(train, evaluate(train)))) catch _ { none }

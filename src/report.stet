@@ -1,6 +1,7 @@
 // Puts a reading into words.
 import unicode
 import ./counts { CountSet }
+import ./daily { DailyRate, daily_rate }
 import ./fraction { Fraction, Positive }
 import ./lost { LostGear }
 import ./need { Need }
@@ -9,7 +10,7 @@ import ./quantity { Unit }
 import ./rate { Rate }
 import ./ratio { substitute }
 import ./reading { NothingFits, Reading, are_reportable }
-import ./train { Hand, Train, Wanted }
+import ./train { Hand, Subject, Train, Wanted }
 import ./wording {
   count_of_teeth, figure, is_beat_rate, is_hand_row, is_hands_table, is_one_turn, is_outcome,
   is_period, is_rate_clause, is_report, is_set_row, is_sets_table, is_shortfall, is_verdict,
@@ -116,10 +117,28 @@ fn comparisons(all_wanted: [Wanted], reading: Reading) -> Text {
 
   var lines = ""
   for wanted in all_wanted {
-    lines.add("The {comparison(wanted, reading.rate_of(wanted.subject).scale)}.\n")
+    actual = reading.rate_of(wanted.subject).scale
+    lines.add("The {comparison(wanted, actual)}.\n{daily_line(wanted, actual)}")
   }
 
   lines
+}
+
+// It's empty if the rate is the one wanted.
+fn daily_line(wanted: Wanted, actual: Fraction) -> Text {
+  daily = daily_rate(wanted, actual) else return ""
+  timekeeper: Text = match wanted.subject {
+    :beats => "At the beat wanted, the clock"
+    :hand(hand) => "The {hand.name} hand"
+  }
+
+  "{timekeeper} {if daily.is_gain { "gains" } else { "loses" }} {seconds_text(daily.seconds)} a day.\n"
+}
+
+// No rate is ever rounded, so one whose decimal would never end stays a fraction.
+fn seconds_text(seconds: Fraction) -> Text {
+  number = seconds.decimal_text() else with_mixed_form(seconds)
+  "{number} {if seconds.equals(Fraction.of(1)) { "second" } else { "seconds" }}"
 }
 
 fn comparison(wanted: Wanted, actual: Fraction) -> Text {
