@@ -547,3 +547,168 @@ test "a range may be one count, or counts of any size" with scenarios {
       == run_on(losing("wheel 96", "3600 beats per hour"))
   })
 }
+
+const watch = """
+  arbor centre: wheel 80
+  arbor third: pinion 10, wheel 75
+  arbor fourth: pinion 10, wheel 80
+  arbor scape: pinion 8, wheel 15
+  mesh centre.wheel third.pinion
+  mesh third.wheel fourth.pinion
+  mesh fourth.wheel scape.pinion
+  escape scape.wheel
+  hand minute on centre
+  hand second on fourth
+  drive centre clockwise 1 turn per hour
+
+  """
+
+test "at the beat wanted, a clock that's geared for more beats loses" with scenarios {
+  (wanted, shown, daily) =
+    each(("17991", "17991", "loses 43.2 seconds"), ("18000.1", "180001/10", "gains 0.48 seconds"))
+  expected = """
+    The beat rate is 18000 per hour, and not the {shown} wanted.
+    At the beat wanted, the clock {daily} a day.
+
+    Beats per hour: 18000
+
+    Hand    Direction  Turns per hour  One turn takes
+    minute  clockwise  1               1 hour
+    second  clockwise  60              1 minute
+
+    """
+  with_tool(() => {
+    expect run_on("{watch}want {wanted} beats per hour\n") == CommandResult { stdout: expected }
+  })
+}
+
+// A clock with an hour and a minute hand, and these counts for its escape wheel and hour pipe.
+fn two_handed(scape: Str, pipe: Str) -> Text {
+  """
+    arbor centre: wheel 60, cannon 36
+    arbor third: pinion 8, wheel 56
+    arbor scape: pinion 7, wheel {scape}
+    arbor motion: wheel 36, pinion 6
+    arbor pipe: wheel {pipe}
+    mesh centre.wheel third.pinion
+    mesh third.wheel scape.pinion
+    mesh centre.cannon motion.wheel
+    mesh motion.pinion pipe.wheel
+    escape scape.wheel
+    hand hour on pipe
+    hand minute on centre
+    drive centre clockwise 1 turn per hour
+
+    """
+}
+
+test "exactly one second is singular" with scenarios {
+  expected = """
+    The beat rate is 3600 per hour, and not the 86401/24 wanted.
+    At the beat wanted, the clock gains 1 second a day.
+
+    Beats per hour: 3600
+
+    Hand    Direction  Turns per hour  One turn takes
+    hour    clockwise  1/12            12 hours
+    minute  clockwise  1               1 hour
+
+    """
+  with_tool(() => {
+    expect run_on(two_handed("30", "72") + "want 86401 beats per day\n")
+      == CommandResult { stdout: expected }
+  })
+}
+
+test "a hand that turns too fast gains, but a refusal doesn't say so" with scenarios {
+  input = two_handed("30", "64") + "want hour hand 1 turn per 12 hours\nwant 3600 beats per hour\n"
+  expected = """
+    The hour hand's rate is 3/32 per hour, and not the 1/12 wanted.
+    The hour hand gains 10800 seconds a day.
+    The beat rate is the one wanted.
+
+    Beats per hour: 3600
+
+    Hand    Direction  Turns per hour  One turn takes
+    hour    clockwise  3/32            10 2/3 hours
+    minute  clockwise  1               1 hour
+
+    """
+  with_tool(() => {
+    expect run_on(input) == CommandResult { stdout: expected }
+    expect run_on(input.replace("wheel 56", "wheel ?")) == nothing_fits(
+      "the hour hand's rate is 3/32 per hour, and not the 1/12 wanted; third.wheel would need 56 teeth for the beat rate"
+    )
+  })
+}
+
+test "a hand's daily rate doesn't depend on the beats'" with scenarios {
+  wanted = """
+    want 3600 beats per hour
+    want minute hand 1 turn per hour
+    want hour hand 1 turn per 12 hours
+
+    """
+  expected = """
+    The beat rate is 3000 per hour, and not the 3600 wanted.
+    At the beat wanted, the clock gains 17280 seconds a day.
+    The minute hand's rate is the one wanted.
+    The hour hand's rate is 2/25 per hour, and not the 1/12 wanted.
+    The hour hand loses 3456 seconds a day.
+
+    Beats per hour: 3000
+
+    Hand    Direction  Turns per hour  One turn takes
+    hour    clockwise  2/25            12 1/2 hours
+    minute  clockwise  1               1 hour
+
+    """
+  with_tool(() => {
+    expect run_on(two_handed("25", "75") + wanted) == CommandResult { stdout: expected }
+  })
+}
+
+test "a hand beyond an unsolved idler has a daily rate" with scenarios {
+  moon_work = """
+    arbor idler: wheel 20..40
+    arbor moon: wheel 600
+    mesh pipe.lunar idler.wheel
+    mesh idler.wheel moon.wheel
+    hand moon on moon
+    want moon hand 1 turn per 29.53 days
+
+    """
+  expected = """
+    Unsolved: idler.wheel has no effect on the moon hand's rate.
+    The moon hand's rate is 1/720 per hour, and not the 25/17718 wanted.
+    The moon hand loses 1353.6 seconds a day.
+
+    Beats per hour: 3600
+
+    Hand    Direction  Turns per hour  One turn takes
+    hour    clockwise  1/12            12 hours
+    minute  clockwise  1               1 hour
+    moon    clockwise  1/720           30 days
+
+    """
+  with_tool(() => {
+    expect run_on(two_handed("30", "72, lunar 10") + moon_work)
+      == CommandResult { stdout: expected }
+  })
+}
+
+test "a daily rate is never rounded, however large or small it is" with scenarios {
+  zeros = "0".repeat(30)
+  (wanted, daily) = each(
+    ("7 turns per 8 hours", "gains 86400/7 (12342 6/7) seconds"),
+    ("259200 turns per 259199 hours", "loses 1/3 seconds"),
+    ("1 turn per 1.{zeros}1 hours", "gains 0.{zeros[4..]}864 seconds"),
+    ("1 turn per 1{zeros}1 hours", "gains 864{zeros}000 seconds"),
+    ("1{zeros} turns per hour", "loses 86399.{"9".repeat(25)}136 seconds"),
+  )
+  direction = each("clockwise", "anticlockwise")
+  input = watch.replace("clockwise", direction) + "want minute hand {wanted}"
+  with_tool(() => {
+    expect run_on(input).stdout.lines()[1] == "The minute hand {daily} a day."
+  })
+}
