@@ -1,5 +1,7 @@
 // Exact positive fractions of any size. Directions are kept apart, so nothing here has a sign.
-import big { Nat }
+part proofs/fraction
+
+import big { Nat, power }
 import ./ratio { Ratio }
 
 pub type Positive = Nat where not it.is_zero()
@@ -73,6 +75,11 @@ pub fn Fraction.is_below_one(self) -> Bool {
 
 // How far it is above or below one. Returns none if it's exactly one.
 pub fn Fraction.distance_from_one(self) -> Fraction? {
+  claim (result is none) == (@top.value() == @bottom.value())
+  claim if result is some(distance) {
+    distance.top.value() == (@top.value() - @bottom.value()).abs() and distance.bottom == @bottom
+  }
+
   difference = @top.checked_sub(@bottom) else @bottom.checked_sub(@top) else never
   Fraction { top: try Positive.of(difference), bottom: @bottom }
 }
@@ -122,15 +129,71 @@ pub fn Fraction.mixed_text(self) -> Text? {
   "{division.quotient} {division.remainder}/{@bottom}"
 }
 
+// Its decimal ends.
+pub spec fn Fraction.has_decimal(self) -> Bool {
+  opaque
+  any places: Size { ends_within(@top.value(), @bottom.value(), places) }
+}
+
+spec fn ends_within(top: Int, bottom: Int, places: Int) -> Bool {
+  bottom > 0 and top * power(10, places) % bottom == 0
+}
+
+// The text is exactly this number. It has a point only if it needs one, and no zeros to spare.
+pub spec fn Fraction.is_decimal(self, text: [u8]) -> Bool {
+  opaque
+  Ratio { top, bottom } = @exact()
+  if top % bottom == 0 { return text == decimal(top / bottom) }
+  any digits: Text {
+    text == decimal(top / bottom) + "." + digits
+      and are_places_of(digits, top % bottom, bottom)
+      and digits.bytes.last() != '0'
+  }
+}
+
+// After a point, these digits make exactly top/bottom.
+spec fn are_places_of(digits: [u8], top: Int, bottom: Int) -> Bool {
+  are_digits(digits) and value_of_digits(digits, 10) * bottom == top * power(10, digits.size)
+}
+
+spec fn are_digits(text: [u8]) -> Bool {
+  every byte in text { '0' <= byte <= '9' }
+}
+
 // 216/5 as "43.2", and 60 as "60". Returns none if the decimal would never end.
 pub fn Fraction.decimal_text(self) -> Text? {
+  claim (result is not none) == @has_decimal()
+  claim if result is some(text) { @is_decimal(text) }
+
   division = @divided_out()
+  prove if division.remainder.value() == 0 { ends_within(@top.value(), @bottom.value(), 0) }
   if division.remainder.is_zero() { return "{division.quotient}" }
 
   // Each place cancels a 2 and a 5 from the bottom, which has fewer of either than it has bits.
   places = @bottom.bit_length()
-  shifted = division.remainder.mul(Nat.from_u64(10).pow(places)).div_rem(@bottom) else never
+  proof @ends_if_remainder_does(places)
+  digits = try digits_after_point(division.remainder, @bottom, places)
+  text = "{division.quotient}.{digits}"
+  proof @has_places(text, digits)
+  text
+}
+
+// Returns none if top/bottom needs more places than these. It leaves off any zeros at the end.
+fn digits_after_point(top: Nat, bottom: Positive, places: Size) -> Text? {
+  proved require top.value() < bottom.value(), places > 0
+  claim (result is not none) == ends_within(top.value(), bottom.value(), places)
+  claim if result is some(digits) {
+    are_places_of(digits, top.value(), bottom.value()) and digits.bytes.last() != '0'
+  }
+
+  shifted = top.mul(Nat.from_u64(10).pow(places)).div_rem(bottom) else never
   if not shifted.remainder.is_zero() { return none }
-  digits = "{shifted.quotient}".pad_start(places, '0')
-  "{division.quotient}.{digits.trim_end_chars("0")}"
+  padded = "{shifted.quotient}".pad_start(places, '0')
+  digits = padded.trim_end_chars("0")
+  proof {
+    pads_to_places(shifted.quotient.value(), places, top.value(), bottom.value())
+    ignores_trailing_zeros(padded, digits.size, top.value(), bottom.value())
+  }
+
+  digits
 }

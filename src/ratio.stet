@@ -19,6 +19,8 @@ pub spec fn Ratio.over(self, other: Ratio) -> Ratio {
 
 pub spec fn Ratio.equals(self, other: Ratio) -> Bool { @top * other.bottom == other.top * @bottom }
 
+pub spec fn Ratio.is_below(self, other: Ratio) -> Bool { @top * other.bottom < other.top * @bottom }
+
 pub spec fn Ratio.is_whole(self) -> Bool { @top % @bottom == 0 }
 
 pub spec fn Ratio.whole_part(self) -> Int { @top / @bottom }
@@ -74,7 +76,7 @@ pub proof fn equal_together(a: Ratio, b: Ratio, c: Ratio, d: Ratio) {
   if a.equals(b) { multiply_sides(d, c, a, b) }
 }
 
-proof fn cancel(left: Int, right: Int, factor: Int) {
+pub proof fn cancel(left: Int, right: Int, factor: Int) {
   require factor > 0
   claim (left * factor == right * factor) == (left == right)
 }

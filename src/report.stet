@@ -1,7 +1,7 @@
 // Puts a reading into words.
 import unicode
 import ./counts { CountSet }
-import ./daily { DailyRate, daily_rate }
+import ./daily { daily_rate }
 import ./fraction { Fraction, Positive }
 import ./lost { LostGear }
 import ./need { Need }
@@ -10,12 +10,12 @@ import ./quantity { Unit }
 import ./rate { Rate }
 import ./ratio { substitute }
 import ./reading { NothingFits, Reading, are_reportable }
-import ./train { Hand, Subject, Train, Wanted }
+import ./train { Hand, Train, Wanted }
 import ./wording {
-  count_of_teeth, figure, is_beat_rate, is_hand_row, is_hands_table, is_one_turn, is_outcome,
-  is_period, is_rate_clause, is_report, is_set_row, is_sets_table, is_shortfall, is_verdict,
-  length_of_time, lines_of_comparison, lines_of_solved, lines_of_unsolved, names_on_side,
-  names_with_counts, what_is_needed, whether_met,
+  are_comparisons, count_of_teeth, figure, is_beat_rate, is_comparison, is_daily_line, is_hand_row,
+  is_hands_table, is_in_seconds, is_one_turn, is_outcome, is_period, is_rate_clause, is_report,
+  is_set_row, is_sets_table, is_shortfall, is_verdict, length_of_time, lines_of_solved,
+  lines_of_unsolved, names_on_side, names_with_counts, what_is_needed, whether_met,
 }
 
 pub fn report(train: Train, reading: Reading) -> Text {
@@ -113,19 +113,23 @@ fn set_row(set: [Positive?]) -> List<Text> {
 
 fn comparisons(all_wanted: [Wanted], reading: Reading) -> Text {
   proved require every wanted in all_wanted { reading.is_fixed(wanted.subject) }
-  claim result == lines_of_comparison(all_wanted, reading)
+  claim are_comparisons(result, all_wanted, reading)
 
-  var lines = ""
-  for wanted in all_wanted {
-    actual = reading.rate_of(wanted.subject).scale
-    lines.add("The {comparison(wanted, actual)}.\n{daily_line(wanted, actual)}")
-  }
+  all_wanted.map(wanted => comparison_lines(wanted, reading)).join("")
+}
 
-  lines
+fn comparison_lines(wanted: Wanted, reading: Reading) -> Text {
+  proved require reading.is_fixed(wanted.subject)
+  claim is_comparison(result, wanted, reading)
+
+  actual = reading.rate_of(wanted.subject).scale
+  "The {comparison(wanted, actual)}.\n{daily_line(wanted, actual)}"
 }
 
 // It's empty if the rate is the one wanted.
 fn daily_line(wanted: Wanted, actual: Fraction) -> Text {
+  claim is_daily_line(result, wanted, actual)
+
   daily = daily_rate(wanted, actual) else return ""
   timekeeper: Text = match wanted.subject {
     :beats => "At the beat wanted, the clock"
@@ -137,6 +141,8 @@ fn daily_line(wanted: Wanted, actual: Fraction) -> Text {
 
 // No rate is ever rounded, so one whose decimal would never end stays a fraction.
 fn seconds_text(seconds: Fraction) -> Text {
+  claim is_in_seconds(result, seconds)
+
   number = seconds.decimal_text() else with_mixed_form(seconds)
   "{number} {if seconds.equals(Fraction.of(1)) { "second" } else { "seconds" }}"
 }

@@ -2,7 +2,7 @@
 // ever worked out, and none of it knows how the program finds its answers.
 import ./counts { Counts }
 import ./ratio { Ratio, multiply_sides }
-import ./train { Direction, Gear, Subject, Train }
+import ./train { Direction, Gear, Subject, Train, Wanted }
 
 pub spec data Turning { direction: Direction, turns_per_hour: Ratio }
 
@@ -67,6 +67,15 @@ pub spec fn Run.fits(self, train: Train) -> Bool {
 
   @suits(train) and every wanted in train.wanted {
     @rate_of(train, wanted.subject).equals(wanted.per_hour.exact())
+  }
+}
+
+// A clock is fast if its dial shows an hour before the pendulum has made an hour's beats. A hand is
+// fast if it makes more turns in an hour than it should.
+pub spec fn runs_fast(wanted: Wanted, actual: Ratio) -> Bool {
+  match wanted.subject {
+    :beats => actual.is_below(wanted.per_hour.exact())
+    :hand(_) => wanted.per_hour.exact().is_below(actual)
   }
 }
 

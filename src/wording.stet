@@ -1,6 +1,7 @@
 // What the program's words have to be, for the claims of report.stet and main.stet.
 import unicode
 import ./counts { CountSet, Counts }
+import ./daily { DailyRate }
 import ./fraction { Fraction, Positive }
 import ./lost { LostGear }
 import ./need { Need }
@@ -9,6 +10,7 @@ import ./quantity { Unit }
 import ./rate { Rate }
 import ./ratio { Ratio }
 import ./reading { NothingFits, Reading }
+import ./running { runs_fast }
 import ./train { Hand, Subject, Train, Wanted }
 
 // The text is the whole report: any verdict, the beat rate, and a table of any hands.
@@ -41,7 +43,7 @@ pub spec fn is_verdict(text: [u8], train: Train, reading: Reading) -> Bool {
 
 pub spec fn is_outcome(text: [u8], train: Train, reading: Reading) -> Bool {
   opaque
-  if not reading.has_counts() { return text == lines_of_comparison(train.wanted, reading) }
+  if not reading.has_counts() { return are_comparisons(text, train.wanted, reading) }
   if reading.sets is [only] {
     return text == lines_of_solved(train.lost_gears, only, only.size)
   }
@@ -94,19 +96,49 @@ pub spec fn is_set_row(row: [Text], set: [Positive?]) -> Bool {
   cell == decimal(count.value()) and is_set_row(row[..row.size - 1], set[..set.size - 1])
 }
 
-// A line for each rate wanted. None of them depends on a lost gear.
-pub spec fn lines_of_comparison(all_wanted: [Wanted], reading: Reading) -> [u8] {
-  wanted = all_wanted.last() else return ""
-  found = match wanted.subject {
-    :beats => some(reading.beats_per_hour)
-    :hand(hand) => reading.motions.get(hand.arbor)?.turns_per_hour
+// An entry for each rate wanted. None of them depends on a lost gear.
+pub spec fn are_comparisons(text: [u8], all_wanted: [Wanted], reading: Reading) -> Bool {
+  opaque
+  any entries: List<Text> {
+    text == entries.join("")
+      and entries.size == all_wanted.size
+      and every index, wanted in all_wanted { is_comparison(entries[index], wanted, reading) }
+  }
+}
+
+// A line that says whether the rate is met, and then any daily rate.
+pub spec fn is_comparison(text: [u8], wanted: Wanted, reading: Reading) -> Bool {
+  opaque
+  any rate: Rate, daily: Text {
+    reading.has_rate(wanted.subject, rate)
+      and is_daily_line(daily, wanted, rate.scale)
+      and text == "The " + whether_met(wanted, rate.scale) + ".\n" + daily
+  }
+}
+
+// Rules 7 and 8. A rate that's met gets nothing, and any other gets one line.
+pub spec fn is_daily_line(text: [u8], wanted: Wanted, actual: Fraction) -> Bool {
+  opaque
+  if actual.exact().equals(wanted.per_hour.exact()) { return text == "" }
+  timekeeper = match wanted.subject {
+    :beats => "At the beat wanted, the clock"
+    :hand(hand) => "The " + hand.name + " hand"
   }
 
-  rate = found else return ""
-  lines_of_comparison(all_wanted[..all_wanted.size - 1], reading)
-    + "The "
-    + whether_met(wanted, rate.scale)
-    + ".\n"
+  verb = if runs_fast(wanted, actual.exact()) { " gains " } else { " loses " }
+  any daily: DailyRate, seconds: Text {
+    daily.is_exact(wanted, actual.exact())
+      and is_in_seconds(seconds, daily.seconds)
+      and text == timekeeper + verb + seconds + " a day.\n"
+  }
+}
+
+// "1 second" or "43.2 seconds". Only if the decimal would never end, "86400/7 (12342 6/7) seconds".
+pub spec fn is_in_seconds(text: [u8], seconds: Fraction) -> Bool {
+  opaque
+  noun = if seconds.exact().equals(Ratio.whole(1)) { " second" } else { " seconds" }
+  if not seconds.has_decimal() { return text == figure(seconds) + noun }
+  any number: Text { seconds.is_decimal(number) and text == number + noun }
 }
 
 pub spec fn whether_met(wanted: Wanted, actual: Fraction) -> [u8] {
