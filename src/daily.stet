@@ -1,7 +1,7 @@
 // The daily rate: the seconds that the clock or a hand gains or loses in a day.
 import ./fraction { Fraction }
 import ./quantity { Unit }
-import ./ratio { Ratio, cancel }
+import ./ratio { Ratio }
 import ./running { runs_fast }
 import ./train { Wanted }
 
@@ -56,10 +56,4 @@ fn at_pace(above: Fraction, below: Fraction) -> DailyRate {
 proof fn DailyRate.is_at_equal_pace(self, pace: Ratio, same: Ratio) {
   require @is_at(pace), pace.equals(same)
   claim @is_at(same), @is_gain == (same.top > same.bottom)
-
-  Ratio { top, bottom } = @seconds.exact()
-  gain = if @is_gain { top } else { -top }
-  multiply_both_sides(gain * pace.bottom, 86400 * (pace.top - pace.bottom) * bottom, same.bottom)
-  multiply_both_sides(pace.top * same.bottom, same.top * pace.bottom, 86400 * bottom)
-  cancel(gain * same.bottom, 86400 * (same.top - same.bottom) * bottom, pace.bottom)
 }

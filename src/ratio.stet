@@ -76,7 +76,7 @@ pub proof fn equal_together(a: Ratio, b: Ratio, c: Ratio, d: Ratio) {
   if a.equals(b) { multiply_sides(d, c, a, b) }
 }
 
-pub proof fn cancel(left: Int, right: Int, factor: Int) {
+proof fn cancel(left: Int, right: Int, factor: Int) {
   require factor > 0
   claim (left * factor == right * factor) == (left == right)
 }

@@ -7,7 +7,6 @@ proof fn Fraction.ends_if_remainder_does(self, bits: Size) {
 
   Ratio { top, bottom } = @exact()
   ignores_whole_part(top, bottom, power(10, bits))
-  prove ends_within(top, bottom, bits) == ends_within(top % bottom, bottom, bits)
   prove every places: Size {
     if ends_within(top, bottom, places) { ends_within(top, bottom, bits) }
   } by {
@@ -18,9 +17,6 @@ proof fn Fraction.ends_if_remainder_does(self, bits: Size) {
 proof fn ignores_whole_part(top: Int, bottom: Int, factor: Int) {
   require top >= 0, bottom > 0, factor > 0
   claim top * factor % bottom == (top % bottom) * factor % bottom
-
-  rest = (top % bottom) * factor
-  division_is_unique(top * factor, bottom, (top / bottom) * factor + rest / bottom, rest % bottom)
 }
 
 proof fn Fraction.has_places(self, text: [u8], digits: Text) {
@@ -43,6 +39,7 @@ proof fn ends_within_bits(top: Int, bottom: Int, places: Int, bits: Int) {
   } else if bottom % 5 == 0 {
     ends_within_bits(2 * top, bottom / 5, places - 1, bits - 1)
   } else {
+    // The bottom shares no factor with 10, so the last place wasn't needed.
     cancels_prime(5 * top * power(10, places - 1), bottom, 2)
     cancels_prime(top * power(10, places - 1), bottom, 5)
     ends_within_bits(top, bottom, places - 1, bits)
@@ -57,17 +54,11 @@ proof fn cancels_prime(number: Int, divisor: Int, prime: Int) {
   quotient = prime * number / divisor
   prove quotient * divisor == prime * number
   is_prime(prime, quotient, divisor)
-  division_is_unique(number, divisor, quotient / prime, 0)
 }
 
 proof fn is_prime(prime: Int, one: Int, other: Int) {
   require prime == 2 or prime == 5, one >= 0, other >= 0, one * other % prime == 0
   claim one % prime == 0 or other % prime == 0
-
-  if other == 0 { return }
-  ignores_whole_part(one, prime, other)
-  prove if prime == 2 { one % 2 == 0 or other % 2 == 0 }
-  prove if prime == 5 { one % 5 == 0 or other % 5 == 0 } by { cases one % 5 }
 }
 
 proof fn pads_to_places(number: Int, places: Int, top: Int, bottom: Int) {
@@ -76,7 +67,6 @@ proof fn pads_to_places(number: Int, places: Int, top: Int, bottom: Int) {
 
   fits_in_places(number, places)
   counts_digits(decimal(number))
-  decimal_back(number)
   ignores_leading_zeros(places - decimal(number).size, decimal(number))
 }
 
