@@ -3,6 +3,7 @@
 Write out a clock's gearing, and geartrain prints its beats per hour and how each hand turns, as
 exact fractions. Mark a lost gear's count with `?` and state the rate wanted, and it finds the count.
 If several gears are lost, give their rough sizes, and it lists every set of counts that fits.
+If a rate isn't the one wanted, it says how many seconds the clock or the hand gains or loses in a day.
 
 Build it with `stet build`, which writes `tmp/main`. Give it a file, or use standard input.
 
@@ -57,7 +58,23 @@ $ sed s/3600/3630/ examples/lost-arbor.train | tmp/main
 geartrain: no whole number fits: third.wheel / third.pinion would need to be 847/120 for the beat rate
 ```
 
-`examples/longcase.train` is a whole clock, with its barrel and hour hand.
+`examples/longcase.train` is a whole clock, with its barrel and hour hand. Here it misses three
+rates wanted.
+
+```
+$ printf 'want %s\n' '3601 beats per hour' 'hour hand 1 turn per 11.9 hours' 'second hand 63 turns per hour' |
+    cat examples/longcase.train - | tmp/main | head -6
+The beat rate is 3600 per hour, and not the 3601 wanted.
+At the beat wanted, the clock gains 24 seconds a day.
+The hour hand's rate is 1/12 per hour, and not the 10/119 wanted.
+The hour hand loses 720 seconds a day.
+The second hand's rate is 60 per hour, and not the 63 wanted.
+The second hand loses 28800/7 (4114 2/7) seconds a day.
+```
+
+The clock's daily rate supposes that the pendulum keeps the beat wanted. A hand's supposes that the
+driven arbor turns as you said, whatever the beats do. The seconds are a decimal, such as `43.2`, or
+an exact fraction if the decimal would never end.
 
 ## The notation
 
@@ -116,6 +133,11 @@ each tooth of the escape wheel. The claims of `evaluate`, in src/reading.stet, h
 - **The report** that's printed says what was found, word for word as in src/wording.stet. Its
   fractions, mixed numbers and times for one turn are exact, and a figure is `unknown` only if it
   depends on an unsolved gear or differs between the sets. A refused train gets no report.
+- **Daily rates.** Each rate that the report says is not the one wanted has just one line under it,
+  and no other rate does. That says `gains` only if the clock or hand would run fast, and `loses` only
+  if it would run slow. Its seconds are exactly 86400 × (wanted / actual − 1) for the beats, and
+  86400 × (actual / wanted − 1) for a hand, without the sign. They're a decimal with no zeros trailing
+  after the point, and a fraction only if the decimal would never end.
 - **Numbers in the notation.** The words that are taken as a count, a range or a rate are given
   exactly the value that they spell, in any unit.
 - **Crashes.** No index is out of range, and no path or ring crosses a lost gear more often than
@@ -143,5 +165,6 @@ it isn't proved, so a slip there would stop the program too.
 
 The tests compare the whole report, and each refusal, with a plain model on generated trains of six
 arbors. For several lost gears, the model tries every count, and only says whether a train is refused.
-They also run a train of 100,000 arbors, rates with thousands of digits, and searches of a million
-sets. The slowest of those lists a million sets of 19 counts, in about 5 seconds and 2 GB.
+They also run a train of 100,000 arbors, 100,000 daily rates, rates with thousands of digits, and
+searches of a million sets. The slowest of those lists a million sets of 19 counts, in 5 to 7 seconds
+and 2 GB.
