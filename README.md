@@ -123,31 +123,34 @@ each tooth of the escape wheel. The claims of `evaluate`, in src/reading.stet, h
   one gear is lost, no other number of teeth would do.
 - **No effect.** A gear is left unsolved exactly when changing its count alone, to any whole number,
   could neither jam the train nor change a rate wanted.
-- **Refusals.** A train whose arbors are all joined is never refused if some set of counts fits, or
-  if it has lost gears and can run, and none of them has an effect. An arbor is called unjoined only
-  if no chain of meshes reaches it, and a train is called jammed only if it can't run with any counts.
-- **What a refusal shows.** For a lone `?` and one rate wanted, the fraction isn't whole. It's the
-  only number of teeth that gives the rate wanted, or else the only one with which a ring can turn.
-  Otherwise, the train turns with just the counts that meet what's shown for its rings. Of those,
-  each rate wanted is given by just the ones that meet what's shown for it.
+- **Refusals.** An arbor is called unjoined only if no chain of meshes reaches it. A train is called
+  jammed only if it can't run with any counts. If its arbors are all joined, a train is never refused
+  when some set of counts fits, or when it can run and has lost gears, none of which has an effect.
+- **The fraction in a refusal.** With a lone `?` and one rate wanted, a fraction that's shown isn't
+  whole. It's the only count that gives that rate, or else the only one that lets a ring turn.
+- **Other refusals of counts.** With ranges or several rates wanted, a refusal shows exactly what the
+  counts would have to make for the rings to turn, and then to give each rate wanted.
 - **The report** that's printed says what was found, word for word as in src/wording.stet. Its
   fractions, mixed numbers and times for one turn are exact, and a figure is `unknown` only if it
   depends on an unsolved gear or differs between the sets. A refused train gets no report.
-- **Daily rates.** Each rate that the report says is not the one wanted has just one line under it,
-  and no other rate does. That says `gains` only if the clock or hand would run fast, and `loses` only
-  if it would run slow. Its seconds are exactly 86400 × (wanted / actual − 1) for the beats, and
-  86400 × (actual / wanted − 1) for a hand, without the sign. They're a decimal with no zeros trailing
-  after the point, and a fraction only if the decimal would never end.
+- **Daily rates.** Each rate that the report says is not the one wanted has just one daily rate under
+  it, and no other rate does. It says `gains` only if the clock or hand would run fast, and `loses` only
+  if it would run slow.
+- **Seconds a day.** They're exactly 86400 × (wanted / actual − 1) for the beats, and
+  86400 × (actual / wanted − 1) for a hand, without the sign. They're written as a decimal with no zeros
+  trailing after the point, or as a fraction if the decimal would never end.
 - **Numbers in the notation.** The words that are taken as a count, a range or a rate are given
   exactly the value that they spell, in any unit.
-- **Crashes.** No index is out of range, and no path or ring crosses a lost gear more often than
-  the solver allows for. That covers this program's code, but not its libraries or running out of
-  memory.
+- **Crashes.** The program's own code never reads outside a list, and the solver never meets gearing
+  that it can't handle, apart from the two checks below. That doesn't cover its libraries, or running
+  out of memory or stack.
 
-**Checked on every run:** cancelling a fraction leaves no remainder. The library's greatest common
-divisor isn't proved, so a wrong one would stop the program, and couldn't round a rate. Also,
-cancelling a lost gear that two rings share leaves no count squared. That holds for any gearing, but
-it isn't proved, so a slip there would stop the program too.
+**Checked on every run,** and not proved. If either check failed, the program would stop, and give no
+answer.
+
+- Cancelling a fraction leaves no remainder, so a fault in the arithmetic library's greatest common
+  divisor couldn't round a rate.
+- Where rings share a lost gear, what they need never has a count multiplied by itself.
 
 **Only tested:**
 
@@ -155,12 +158,15 @@ it isn't proved, so a slip there would stop the program too.
   you said, and each word and number goes to the right arbor, gear or hand.
 - That valid notation is accepted, that mistakes are refused, and the messages about them. That
   includes the limit on the ranges' sizes.
+- That a train with no lost gears still gets its report, and so its daily rates, when it misses a
+  rate wanted.
 - That the sets are in rising order.
 - That a train whose rings conflict is called jammed, and not said to have no counts that fit.
 - That fractions are in lowest terms, which unit a time is given in, and how a library lays out the
   table's cells.
-- The exit codes, the way from a refusal's message to standard error, and the wording of the refusals
-  that show no fraction. That includes which mesh a jam is blamed on.
+- The wording of three refusals, with the names and the count in them: an unjoined arbor, a jam, and
+  a lone `?` whose ring needs a count that misses the rate wanted.
+- The exit codes, and that a refusal's message reaches standard error.
 - That the program finishes, and how fast.
 
 The tests compare the whole report, and each refusal, with a plain model on generated trains of six
