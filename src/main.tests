@@ -712,3 +712,25 @@ test "a daily rate is never rounded, however large or small it is" with scenario
     expect run_on(input).stdout.lines()[1] == "The minute hand {daily} a day."
   })
 }
+
+test "the clock's daily rate says where it's timed, since a hand may differ" with scenarios {
+  // The third wheel has a tooth too many, so the minute hand loses about 25 minutes a day.
+  input = longcase()
+    .replace("wheel 56", "wheel 57")
+    .replace("centre clockwise 1 turn per hour", "scape clockwise 1 turn per minute")
+  expected = """
+    The beat rate is 3600 per hour, and not the 3601 wanted.
+    At the beat wanted, the clock gains 24 seconds a day, timed at the scape arbor.
+
+    Beats per hour: 3600
+
+    Hand    Direction  Turns per hour  One turn takes
+    hour    clockwise  14/171          12 3/14 hours
+    minute  clockwise  56/57           1 1/56 hours
+    second  clockwise  60              1 minute
+
+    """
+  with_tool(() => {
+    expect run_on(input + "want 3601 beats per hour\n") == CommandResult { stdout: expected }
+  })
+}
