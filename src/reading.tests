@@ -206,6 +206,24 @@ test "a daily rate is the model's" (
   }
 }
 
+// The beat wanted is the one that the train has when it's driven at another speed.
+test "the clock's daily rate is that of the arbor that it names" (
+  sketch: Sketch,
+  turns: Few,
+  length: Few,
+) {
+  stated = Sketch { ..sketch, fills_gaps: true, extra_meshes: [] }
+  (:runs(right), :runs(paced)) = (
+    stated.model(none),
+    Sketch { ..stated, turns, length }.model(none),
+  ) else panic("it's joined, and has no rings")
+  if paced == right { return }
+  (speed, right_speed) = (paced.speeds[stated.drive], right.speeds[stated.drive])
+  pace = signed(speed.top.abs(), speed.bottom).by(right_speed.bottom, right_speed.top.abs())
+  expect calculate(stated.notation(none) + want_line(none, paced.rate(none))).lines()[1]
+    == "At the beat wanted, the clock {daily_words(pace)}, timed at the a{stated.drive} arbor."
+}
+
 fn want_line(subject: ArborIndex?, rate: Str) -> Text {
   if subject is some(arbor) {
     "want h{arbor} hand {rate} turns per hour\n"
@@ -368,16 +386,20 @@ fn Signed.decimal(self) -> Text? {
   none
 }
 
-fn model_daily_line(subject: ArborIndex?, actual: Signed, wanted: Signed) -> Text {
-  (who, pace): (Text, Signed) = if subject is some(arbor) {
-    ("The h{arbor} hand", actual.by(wanted.bottom, wanted.top))
-  } else {
-    ("At the beat wanted, the clock", wanted.by(actual.bottom, actual.top))
+fn Sketch.daily_line(self, subject: ArborIndex?, actual: Signed, wanted: Signed) -> Text {
+  if subject is some(arbor) {
+    return "The h{arbor} hand {daily_words(actual.by(wanted.bottom, wanted.top))}."
   }
 
+  pace = wanted.by(actual.bottom, actual.top)
+  "At the beat wanted, the clock {daily_words(pace)}, timed at the a{@drive} arbor."
+}
+
+// For what runs at this many times its right speed.
+fn daily_words(pace: Signed) -> Text {
   gain = signed(86400 * (pace.top - pace.bottom), pace.bottom)
   number = gain.decimal() else gain.in_both_forms()
-  "{who} {if gain.top < 0 { "loses" } else { "gains" }} {number} second{if number == "1" { "" } else { "s" }} a day."
+  "{if gain.top < 0 { "loses" } else { "gains" }} {number} second{if number == "1" { "" } else { "s" }} a day"
 }
 
 // The report's lines as the ticket describes them, or none if the train is refused.
@@ -413,7 +435,7 @@ fn Sketch.model_report(
 
       lines.push("The {model_rate_name(subject)} is {verdict}.")
       if rates[index] != wanted[index] {
-        lines.push(model_daily_line(subject, signed_in(rates[index]), signed_in(wanted[index])))
+        lines.push(@daily_line(subject, signed_in(rates[index]), signed_in(wanted[index])))
       }
     }
   } else if fitting.size == 1 {

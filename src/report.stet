@@ -42,7 +42,7 @@ fn outcome(train: Train, reading: Reading) -> Text {
   claim is_outcome(result, train, reading)
 
   first = reading.sets[0]
-  if first.all(count => count is none) { return comparisons(train.wanted, reading) }
+  if first.all(count => count is none) { return comparisons(train, reading) }
   if reading.sets.size == 1 { return solved_lines(train.lost_gears, first) }
   sets_table(train.lost_gears, reading.sets)
 }
@@ -111,24 +111,26 @@ fn set_row(set: [Positive?]) -> List<Text> {
   row
 }
 
-fn comparisons(all_wanted: [Wanted], reading: Reading) -> Text {
-  proved require every wanted in all_wanted { reading.is_fixed(wanted.subject) }
-  claim are_comparisons(result, all_wanted, reading)
+fn comparisons(train: Train, reading: Reading) -> Text {
+  proved require train.is_well_formed()
+  proved require every wanted in train.wanted { reading.is_fixed(wanted.subject) }
+  claim are_comparisons(result, train, reading)
 
-  all_wanted.map(wanted => comparison_lines(wanted, reading)).join("")
+  train.wanted.map(wanted => comparison_lines(train, wanted, reading)).join("")
 }
 
-fn comparison_lines(wanted: Wanted, reading: Reading) -> Text {
-  proved require reading.is_fixed(wanted.subject)
-  claim is_comparison(result, wanted, reading)
+fn comparison_lines(train: Train, wanted: Wanted, reading: Reading) -> Text {
+  proved require train.is_well_formed(), reading.is_fixed(wanted.subject)
+  claim is_comparison(result, train, wanted, reading)
 
   actual = reading.rate_of(wanted.subject).scale
-  "The {comparison(wanted, actual)}.\n{daily_line(wanted, actual)}"
+  "The {comparison(wanted, actual)}.\n{daily_line(train, wanted, actual)}"
 }
 
 // It's empty if the rate is the one wanted.
-fn daily_line(wanted: Wanted, actual: Fraction) -> Text {
-  claim is_daily_line(result, wanted, actual)
+fn daily_line(train: Train, wanted: Wanted, actual: Fraction) -> Text {
+  proved require train.is_well_formed()
+  claim is_daily_line(result, train, wanted, actual)
 
   daily = daily_rate(wanted, actual) else return ""
   timekeeper: Text = match wanted.subject {

@@ -43,7 +43,7 @@ pub spec fn is_verdict(text: [u8], train: Train, reading: Reading) -> Bool {
 
 pub spec fn is_outcome(text: [u8], train: Train, reading: Reading) -> Bool {
   opaque
-  if not reading.has_counts() { return are_comparisons(text, train.wanted, reading) }
+  if not reading.has_counts() { return are_comparisons(text, train, reading) }
   if reading.sets is [only] {
     return text == lines_of_solved(train.lost_gears, only, only.size)
   }
@@ -97,27 +97,29 @@ pub spec fn is_set_row(row: [Text], set: [Positive?]) -> Bool {
 }
 
 // An entry for each rate wanted. None of them depends on a lost gear.
-pub spec fn are_comparisons(text: [u8], all_wanted: [Wanted], reading: Reading) -> Bool {
+pub spec fn are_comparisons(text: [u8], train: Train, reading: Reading) -> Bool {
   opaque
   any entries: List<Text> {
     text == entries.join("")
-      and entries.size == all_wanted.size
-      and every index, wanted in all_wanted { is_comparison(entries[index], wanted, reading) }
+      and entries.size == train.wanted.size
+      and every index, wanted in train.wanted {
+        is_comparison(entries[index], train, wanted, reading)
+      }
   }
 }
 
 // A line that says whether the rate is met, and then any daily rate.
-pub spec fn is_comparison(text: [u8], wanted: Wanted, reading: Reading) -> Bool {
+pub spec fn is_comparison(text: [u8], train: Train, wanted: Wanted, reading: Reading) -> Bool {
   opaque
   any rate: Rate, daily: Text {
     reading.has_rate(wanted.subject, rate)
-      and is_daily_line(daily, wanted, rate.scale)
+      and is_daily_line(daily, train, wanted, rate.scale)
       and text == "The " + whether_met(wanted, rate.scale) + ".\n" + daily
   }
 }
 
-// Rules 7 and 8. A rate that's met gets nothing, and any other gets one line.
-pub spec fn is_daily_line(text: [u8], wanted: Wanted, actual: Fraction) -> Bool {
+// Rules 7 to 9. A rate that's met gets nothing, and any other gets one line.
+pub spec fn is_daily_line(text: [u8], train: Train, wanted: Wanted, actual: Fraction) -> Bool {
   opaque
   if actual.exact().equals(wanted.per_hour.exact()) { return text == "" }
   timekeeper = match wanted.subject {
@@ -125,11 +127,13 @@ pub spec fn is_daily_line(text: [u8], wanted: Wanted, actual: Fraction) -> Bool 
     :hand(hand) => "The " + hand.name + " hand"
   }
 
+  driven = train.arbors.get(train.drive.arbor) else return false
+  place = if wanted.subject is :beats { ", timed at the " + driven + " arbor" } else { "" }
   verb = if runs_fast(wanted, actual.exact()) { " gains " } else { " loses " }
   any daily: DailyRate, seconds: Text {
     daily.is_exact(wanted, actual.exact())
       and is_in_seconds(seconds, daily.seconds)
-      and text == timekeeper + verb + seconds + " a day.\n"
+      and text == timekeeper + verb + seconds + " a day" + place + ".\n"
   }
 }
 
