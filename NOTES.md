@@ -19,9 +19,11 @@
    gear has no effect if changing its count alone, even beyond its range, could neither change a
    rate wanted nor jam the train.
 7. I'm told that the clock or a hand gains only if it would run fast, and that it loses only if it
-   would run slow.
+   would run slow. The clock is timed at the driven arbor.
 8. Each rate that the report says is not the one wanted gets just one line with its daily rate, and
    no other rate does.
+9. The clock's daily rate always names the driven arbor, which would gain or lose just that much at
+   the beat wanted.
 
 ## Other rules
 - Speeds, periods, rates wanted and tooth counts are above zero, and have no upper limit.

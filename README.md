@@ -65,16 +65,17 @@ rates wanted.
 $ printf 'want %s\n' '3601 beats per hour' 'hour hand 1 turn per 11.9 hours' 'second hand 63 turns per hour' |
     cat examples/longcase.train - | tmp/main | head -6
 The beat rate is 3600 per hour, and not the 3601 wanted.
-At the beat wanted, the clock gains 24 seconds a day.
+At the beat wanted, the clock gains 24 seconds a day, timed at the centre arbor.
 The hour hand's rate is 1/12 per hour, and not the 10/119 wanted.
 The hour hand loses 720 seconds a day.
 The second hand's rate is 60 per hour, and not the 63 wanted.
 The second hand loses 28800/7 (4114 2/7) seconds a day.
 ```
 
-The clock's daily rate supposes that the pendulum keeps the beat wanted. A hand's supposes that the
-driven arbor turns as you said, whatever the beats do. The seconds are a decimal, such as `43.2`, or
-an exact fraction if the decimal would never end.
+The clock's daily rate is the driven arbor's, if the pendulum keeps the beat wanted. A wrongly geared
+hand can differ, and may even lose while the clock gains. A `want` for that hand shows it. A hand's
+daily rate supposes that the driven arbor turns as you said, whatever the beats do. The seconds are a
+decimal, such as `43.2`, or an exact fraction if the decimal would never end.
 
 ## The notation
 
@@ -135,7 +136,7 @@ each tooth of the escape wheel. The claims of `evaluate`, in src/reading.stet, h
   depends on an unsolved gear or differs between the sets. A refused train gets no report.
 - **Daily rates.** Each rate that the report says is not the one wanted has just one daily rate under
   it, and no other rate does. It says `gains` only if the clock or hand would run fast, and `loses` only
-  if it would run slow.
+  if it would run slow. The clock's is timed at the driven arbor, and names it.
 - **Seconds a day.** They're exactly 86400 × (wanted / actual − 1) for the beats, and
   86400 × (actual / wanted − 1) for a hand, without the sign. They're written as a decimal with no zeros
   trailing after the point, or as a fraction if the decimal would never end.

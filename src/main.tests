@@ -130,7 +130,7 @@ test "a gear that has no effect is left unsolved, whatever rate is wanted" with 
     expect run_on(losing("wheel 96", "1 beat per second"))
       == CommandResult { stdout: "{unsolved}The beat rate is the one wanted.\n\n{longcase_report}" }
     expect run_on(losing("wheel 96", "2 beats per second")) == CommandResult {
-      stdout: "{unsolved}The beat rate is 3600 per hour, and not the 7200 wanted.\nAt the beat wanted, the clock gains 86400 seconds a day.\n\n{longcase_report}",
+      stdout: "{unsolved}The beat rate is 3600 per hour, and not the 7200 wanted.\nAt the beat wanted, the clock gains 86400 seconds a day, timed at the centre arbor.\n\n{longcase_report}",
     }
   })
 }
@@ -452,7 +452,7 @@ test "if no range has an effect, each rate wanted is compared" with scenarios {
     Unsolved: idler.wheel has no effect on the rates wanted.
     The outer hand's rate is the one wanted.
     The beat rate is 3840 per hour, and not the 3600 wanted.
-    At the beat wanted, the clock loses 5400 seconds a day.
+    At the beat wanted, the clock loses 5400 seconds a day, timed at the centre arbor.
 
     Beats per hour: 3840
 
@@ -568,7 +568,7 @@ test "at the beat wanted, a clock that's geared for more beats loses" with scena
     each(("17991", "17991", "loses 43.2 seconds"), ("18000.1", "180001/10", "gains 0.48 seconds"))
   expected = """
     The beat rate is 18000 per hour, and not the {shown} wanted.
-    At the beat wanted, the clock {daily} a day.
+    At the beat wanted, the clock {daily} a day, timed at the centre arbor.
 
     Beats per hour: 18000
 
@@ -605,7 +605,7 @@ fn two_handed(scape: Str, pipe: Str) -> Text {
 test "exactly one second is singular" with scenarios {
   expected = """
     The beat rate is 3600 per hour, and not the 86401/24 wanted.
-    At the beat wanted, the clock gains 1 second a day.
+    At the beat wanted, the clock gains 1 second a day, timed at the centre arbor.
 
     Beats per hour: 3600
 
@@ -651,7 +651,7 @@ test "a hand's daily rate doesn't depend on the beats'" with scenarios {
     """
   expected = """
     The beat rate is 3000 per hour, and not the 3600 wanted.
-    At the beat wanted, the clock gains 17280 seconds a day.
+    At the beat wanted, the clock gains 17280 seconds a day, timed at the centre arbor.
     The minute hand's rate is the one wanted.
     The hour hand's rate is 2/25 per hour, and not the 1/12 wanted.
     The hour hand loses 3456 seconds a day.
@@ -732,5 +732,7 @@ test "the clock's daily rate says where it's timed, since a hand may differ" wit
     """
   with_tool(() => {
     expect run_on(input + "want 3601 beats per hour\n") == CommandResult { stdout: expected }
+    expect run_on(input + "want minute hand 1 turn per hour\n").stdout.lines()[1]
+      == "The minute hand loses 28800/19 (1515 15/19) seconds a day."
   })
 }

@@ -133,12 +133,12 @@ fn daily_line(train: Train, wanted: Wanted, actual: Fraction) -> Text {
   claim is_daily_line(result, train, wanted, actual)
 
   daily = daily_rate(wanted, actual) else return ""
-  timekeeper: Text = match wanted.subject {
-    :beats => "At the beat wanted, the clock"
-    :hand(hand) => "The {hand.name} hand"
+  drift = "{if daily.is_gain { "gains" } else { "loses" }} {seconds_text(daily.seconds)} a day"
+  driven = train.arbors[train.drive.arbor]
+  match wanted.subject {
+    :beats => "At the beat wanted, the clock {drift}, timed at the {driven} arbor.\n"
+    :hand(hand) => "The {hand.name} hand {drift}.\n"
   }
-
-  "{timekeeper} {if daily.is_gain { "gains" } else { "loses" }} {seconds_text(daily.seconds)} a day.\n"
 }
 
 // No rate is ever rounded, so one whose decimal would never end stays a fraction.
