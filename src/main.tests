@@ -736,3 +736,56 @@ test "the clock's daily rate says where it's timed, since a hand may differ" wit
       == "The minute hand loses 28800/19 (1515 15/19) seconds a day."
   })
 }
+
+test "a refusal says when a range is in the way" with scenarios {
+  input = """
+    arbor centre: wheel 64
+    arbor third: pinion 8, wheel 40..50
+    arbor scape: pinion 8, wheel 30
+    mesh centre.wheel third.pinion
+    mesh third.wheel scape.pinion
+    escape scape.wheel
+    drive centre clockwise 1 turn per hour
+    want 3600 beats per hour
+    """
+  with_tool(() => {
+    expect run_on(input) == nothing_fits(
+      "third.wheel would need 60 teeth for the beat rate, but its range allows no more than 50"
+    )
+    expect run_on(lost_arbor().replace("40..80", "90..100")) == nothing_fits(
+      "third.wheel / third.pinion would need to be 7 for the beat rate, but the ranges allow no less than 15/2"
+    )
+  })
+}
+
+// Two arbors that mesh twice, with these counts for the second mesh. The first gives the rate
+// wanted.
+fn ring_of_two(first: Str, second: Str) -> Text {
+  """
+    arbor a: x 30, y {first}
+    arbor b: x 20, y {second}
+    mesh a.x b.x
+    mesh a.y b.y
+    escape b.x
+    drive a clockwise 1 turn per hour
+    want 60 beats per hour
+
+    """
+}
+
+test "a range may be in a ring's way too" with scenarios {
+  with_tool(() => {
+    expect run_on(ring_of_two("21", "20..30")) == nothing_fits(
+      "the beat rate is the one wanted; b.y would need 14 teeth for a ring to turn, but its range allows no less than 20"
+    )
+  })
+}
+
+test "a range isn't in the way of a count at its end" with scenarios {
+  input = losing("wheel 56", "3600 beats per hour").replace("?", each("40..56", "56..60", "56..56"))
+  with_tool(() => {
+    expect run_on(input + "want hour hand 1 turn per 11.9 hours\n") == nothing_fits(
+      "third.wheel would need 56 teeth for the beat rate; the hour hand's rate is 1/12 per hour, and not the 10/119 wanted"
+    )
+  })
+}
