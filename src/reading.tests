@@ -2,7 +2,7 @@
 // signed fractions of Ints, has no unknowns, and shares no code with the program.
 import ./motion { Jam, Undriven }
 import ./notation { read_train }
-import ./report { report, teeth_text }
+import ./report { report, shortfall, teeth_text }
 
 const arbor_count = 6
 
@@ -489,4 +489,62 @@ test "the sets are the ones that trying every count finds" (
   train = read_train(text)
   found: List<Text>? = some(lines_in(report(train, evaluate(train)))) catch _ { none }
   expect found == joined.model_report(words, tried, subjects, wanted)
+}
+
+fn Signed.is_below(self, other: Signed) -> Bool { @top * other.bottom < other.top * @bottom }
+
+// What has to follow ", but" in a clause. It tries every count of the gears that the clause names.
+fn model_limit(clause: Str, words: [Text], tried: [List<Int>]) -> Text? {
+  (product, rest) = clause.cut_text(" would need ")
+  needed = signed_in((try rest).trim_prefix("to be ").cut(' ').0)
+  named = List.filled_by(words.size, gear => gear).filter(gear => product.contains(gear_name(gear)))
+  if named.any(gear => words[gear] == "?") { return none }
+
+  var made: List<Signed> = [signed(1, 1)]
+  for gear in named {
+    is_on_top = product.cut('/').0.contains(gear_name(gear))
+    made = made.flat_map(so_far => tried[gear].map(count => if is_on_top {
+      so_far.by(count, 1)
+    } else {
+      so_far.by(1, count)
+    }))
+  }
+
+  made.sort_with((one, other) => one.is_below(other))
+  (least, most) = (made[0], made[made.size - 1])
+  allow = if named.size == 1 { "its range allows" } else { "the ranges allow" }
+  if most.is_below(needed) { return "{allow} no more than {most.unsigned()}" }
+  if needed.is_below(least) { return "{allow} no less than {least.unsigned()}" }
+  none
+}
+
+// It's empty if the train gets a report, or another kind of refusal.
+fn shortfall_of(train: Train) -> Text {
+  _ = evaluate(train) catch refusal {
+    return if refusal is NothingFits(found) { shortfall(train, found) } else { "" }
+  }
+
+  ""
+}
+
+// The rates wanted are near the sketch's own, so that needs fall on both sides of each limit.
+test "a clause gives a limit just when trying every count shows that it's passed" (
+  sketch: Sketch,
+  guesses: [(GearIndex, Guess); 6],
+  hand: ArborIndex,
+  top: Few,
+  bottom: Few,
+) {
+  joined = Sketch { ..sketch, fills_gaps: true }
+  :runs(own) = Sketch { ..joined, extra_meshes: [] }.model(none) else panic("it has no rings")
+  (words, tried) = joined.candidates(guesses)
+  train = read_train(
+    joined.notation_with(words)
+      + want_line(none, own.beats.by(top, bottom).unsigned())
+      + want_line(hand, own.rate(hand))
+  )
+  for clause in shortfall_of(train).split_text("; ") {
+    (needed, limit) = clause.cut_text(", but ")
+    expect limit == model_limit(needed, words, tried)
+  }
 }

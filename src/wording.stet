@@ -3,6 +3,7 @@ import unicode
 import ./counts { CountSet, Counts }
 import ./daily { DailyRate }
 import ./fraction { Fraction, Positive }
+import ./limit { Extreme, is_beyond, is_limit }
 import ./lost { LostGear }
 import ./need { Need }
 import ./product { Dependence, Product }
@@ -166,7 +167,7 @@ pub spec fn is_shortfall(text: [u8], train: Train, refusal: NothingFits) -> Bool
         is_rate_clause(clauses[index], gears, train.wanted[index], rate)
       })
       and every index, need in rings {
-        clauses[rates.size + index] == what_is_needed(gears, need) + " for a ring to turn"
+        is_need_clause(clauses[rates.size + index], gears, need, "a ring to turn")
       }
   }
 }
@@ -178,7 +179,30 @@ pub spec fn is_rate_clause(text: [u8], gears: [LostGear], wanted: Wanted, rate: 
   any need: Need {
     (every counts: Counts {
       need.holds(counts) == rate.at(counts).equals(wanted.per_hour.exact())
-    }) and text == what_is_needed(gears, need) + " for the " + rate_name(wanted.subject)
+    }) and is_need_clause(text, gears, need, "the " + rate_name(wanted.subject))
+  }
+}
+
+pub spec fn is_need_clause(text: [u8], gears: [LostGear], need: Need, purpose: [u8]) -> Bool {
+  opaque
+  any limit: Text {
+    is_limit_text(limit, gears, need)
+      and text == what_is_needed(gears, need) + " for " + purpose + limit
+  }
+}
+
+// Rule 10. A need that's beyond the ranges gets their true limit, and any other gets nothing.
+pub spec fn is_limit_text(text: [u8], gears: [LostGear], need: Need) -> Bool {
+  opaque
+  is_too_high = is_beyond(need, gears, :most)
+  if not is_too_high and not is_beyond(need, gears, :least) { return text == "" }
+  extreme = if is_too_high { Extreme.most } else { Extreme.least }
+  is_one_gear = need.product.dependences.count(dependence => dependence is not :fixed) == 1
+  ranges_allow = if is_one_gear { "its range allows" } else { "the ranges allow" }
+  no_further = if is_too_high { " no more than " } else { " no less than " }
+  any limit: Fraction {
+    is_limit(limit.exact(), need.product, gears, extreme)
+      and text == ", but " + ranges_allow + no_further + limit.written()
   }
 }
 
