@@ -24,6 +24,8 @@
    no other rate does.
 9. The clock's daily rate always names the driven arbor, which would gain or lose just that much at
    the beat wanted.
+10. A clause of a refusal gives a limit exactly when what it needs is beyond my ranges, and that limit
+    is the true one. A clause that names the `?` is never beyond them.
 
 ## Other rules
 - Speeds, periods, rates wanted and tooth counts are above zero, and have no upper limit.

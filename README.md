@@ -56,7 +56,13 @@ second  clockwise  60              1 minute
 
 $ sed s/3600/3630/ examples/lost-arbor.train | tmp/main
 geartrain: no whole number fits: third.wheel / third.pinion would need to be 847/120 for the beat rate
+
+$ sed s/40..80/90..100/ examples/lost-arbor.train | tmp/main
+geartrain: no whole number fits: third.wheel / third.pinion would need to be 7 for the beat rate, but the ranges allow no less than 15/2
 ```
+
+A clause of a refusal ends with such a limit if it needs more than the most that its gears' ranges
+could make, or less than the least. Each clause is judged alone, and one that names the `?` has none.
 
 `examples/longcase.train` is a whole clock, with its barrel and hour hand. Here it misses three
 rates wanted.

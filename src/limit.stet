@@ -1,8 +1,9 @@
 // The most and the least that some lost counts could make, within their ranges.
-import ./counts { Counts }
-import ./lost { LostGear, are_in_range }
+import ./counts { CountSet, Counts }
+import ./fraction { Fraction, Positive }
+import ./lost { LostGear, Range, are_in_range }
 import ./need { Need }
-import ./product { Product }
+import ./product { Dependence, Product }
 import ./ratio { Ratio }
 
 pub type Extreme = most | least
@@ -35,4 +36,41 @@ pub spec fn is_limit(limit: Ratio, product: Product, gears: [LostGear], extreme:
     and every counts: Counts {
       if are_in_range(gears, counts) { not extreme.is_further(product.at(counts), limit) }
     }
+}
+
+// Returns the most or the least that the need's counts could make, or none unless it's beyond that.
+pub fn limit_passed(need: Need, gears: [LostGear], extreme: Extreme) -> Fraction? {
+  proved require need.product.dependences.size == gears.size
+  claim (result is not none) == is_beyond(need, gears, extreme)
+  claim if result is some(limit) { is_limit(limit.exact(), need.product, gears, extreme) }
+
+  set = try furthest_set(need.product, gears, extreme)
+  (made, needed) = need.sides(set)
+  is_passed = match extreme {
+    :most => needed.compare(made) > 0
+    :least => needed.compare(made) < 0
+  }
+
+  if not is_passed { return none }
+  need.product.value(set)
+}
+
+// The counts within the ranges that take the product furthest. Returns none if it has the ?.
+fn furthest_set(product: Product, gears: [LostGear], extreme: Extreme) -> CountSet? {
+  proved require product.dependences.size == gears.size
+
+  var set: CountSet = []
+  for gear, lost in gears {
+    if lost.range is none and product.has(gear) { return none }
+    set.push(lost.range.map(range => furthest_count(range, product.dependences[gear], extreme)))
+  }
+
+  set
+}
+
+fn furthest_count(range: Range, dependence: Dependence, extreme: Extreme) -> Positive {
+  match (extreme, dependence) {
+    (:most, :proportional) | (:least, :inverse) => range.high
+    else => range.low
+  }
 }

@@ -467,20 +467,63 @@ test "if no range has an effect, each rate wanted is compared" with scenarios {
 
 fn nothing_fits(reasons: Str) -> CommandResult { stopped(1, "no whole number fits: {reasons}") }
 
+// The clock with a lost arbor, with these counts for that arbor and for the escape pinion.
+fn wanting_3630(pinion: Str, wheel: Str, last: Str) -> Text {
+  lost_arbor()
+    .replace("pinion 7", "pinion {last}")
+    .replace("6..12, wheel 40..80", "{pinion}, wheel {wheel}")
+    .replace("3600", "3630")
+}
+
 test "if nothing fits, the refusal shows what the counts would have to make" with scenarios {
   (pinion, wheel, last, needed) = each(
     ("6..12", "40..80", "7", "third.wheel / third.pinion would need to be 847/120"),
     ("6..12", "56", "6..8", "third.pinion * scape.pinion would need to be 6720/121"),
     ("6..12", "?", "7..7", "third.wheel / (third.pinion * scape.pinion) would need to be 121/120"),
     ("8", "40..80", "7", "third.wheel would need 847/15 (56 7/15) teeth"),
-    ("120", "40..80", "7", "third.wheel would need 847 teeth"),
+    ("?", "1..2", "7", "third.wheel / third.pinion would need to be 847/120"),
   )
-  input = lost_arbor()
-    .replace("pinion 7", "pinion {last}")
-    .replace("6..12, wheel 40..80", "{pinion}, wheel {wheel}")
-    .replace("3600", "3630")
   with_tool(() => {
-    expect run_on(input) == nothing_fits("{needed} for the beat rate")
+    expect run_on(wanting_3630(pinion, wheel, last)) == nothing_fits("{needed} for the beat rate")
+  })
+}
+
+test "a limit is exact and in lowest terms, whether or not the need is whole" with scenarios {
+  huge = "1{"0".repeat(30)}"
+  (pinion, wheel, last, needed, limit) = each(
+    ("120", "40..80", "7", "third.wheel would need 847 teeth", "its range allows no more than 80"),
+    (
+      "8",
+      "40..56",
+      "7",
+      "third.wheel would need 847/15 (56 7/15) teeth",
+      "its range allows no more than 56",
+    ),
+    (
+      "8",
+      "56",
+      "7..9",
+      "scape.pinion would need 840/121 (6 114/121) teeth",
+      "its range allows no less than 7",
+    ),
+    (
+      "5..6",
+      "56",
+      "6..8",
+      "third.pinion * scape.pinion would need to be 6720/121",
+      "the ranges allow no more than 48",
+    ),
+    (
+      "{huge}0..{huge}0",
+      "20..30",
+      "7",
+      "third.wheel / third.pinion would need to be 847/120",
+      "the ranges allow no more than 3/{huge}",
+    ),
+  )
+  with_tool(() => {
+    expect run_on(wanting_3630(pinion, wheel, last))
+      == nothing_fits("{needed} for the beat rate, but {limit}")
   })
 }
 

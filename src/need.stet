@@ -49,7 +49,7 @@ pub proof fn Need.fixes(self, one: Counts, other: Counts, gear: Size) {
 }
 
 // The equation's two sides, multiplied out. That's quicker than cancelling them.
-fn Need.sides(self, set: [Positive?]) -> (Positive, Positive) {
+pub fn Need.sides(self, set: [Positive?]) -> (Positive, Positive) {
   proved require set.size == @product.dependences.size
   claim result.0.value() == @value.bottom.value() * @product.at(counts_in(set)).top
   claim result.1.value() == @value.top.value() * @product.at(counts_in(set)).bottom

@@ -3,7 +3,7 @@ part proofs/product
 
 import big { Nat }
 import ./counts { Counts, counts_in, teeth_or_one }
-import ./fraction { Positive }
+import ./fraction { Fraction, Positive }
 import ./ratio {
   Ratio, equal_together, multiply_crosswise, multiply_quotients, multiply_sides, multiply_within,
 }
@@ -175,4 +175,13 @@ pub fn Product.multiply(self, side: Dependence, set: [Positive?], factor: Positi
   }
 
   large.mul(Nat.from_u64(small))
+}
+
+// What the set's counts make. It skips a gear that has none.
+pub fn Product.value(self, set: [Positive?]) -> Fraction {
+  proved require set.size == @dependences.size
+  claim result.exact().equals(@at(counts_in(set)))
+
+  one = Nat.from_u64(1)
+  Fraction(@multiply(:proportional, set, one), @multiply(:inverse, set, one))
 }

@@ -78,9 +78,7 @@ pub fn Rate.value(self, set: [Positive?]) -> Fraction {
     if allows(set, counts) { result.exact().equals(@at(counts)) }
   }
 
-  top = @product.multiply(:proportional, set, Nat.from_u64(1))
-  bottom = @product.multiply(:inverse, set, Nat.from_u64(1))
-  made = Fraction(top, bottom)
+  made = @product.value(set)
   value = @scale.times(made)
   prove every counts: Counts {
     if allows(set, counts) { value.exact().equals(@at(counts)) }

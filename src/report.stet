@@ -3,6 +3,7 @@ import unicode
 import ./counts { CountSet }
 import ./daily { daily_rate }
 import ./fraction { Fraction, Positive }
+import ./limit { limit_passed }
 import ./lost { LostGear }
 import ./need { Need }
 import ./product { Dependence, Product }
@@ -13,9 +14,9 @@ import ./reading { NothingFits, Reading, are_reportable }
 import ./train { Hand, Train, Wanted }
 import ./wording {
   are_comparisons, count_of_teeth, figure, is_beat_rate, is_comparison, is_daily_line, is_hand_row,
-  is_hands_table, is_in_seconds, is_one_turn, is_outcome, is_period, is_rate_clause, is_report,
-  is_set_row, is_sets_table, is_shortfall, is_verdict, length_of_time, lines_of_solved,
-  lines_of_unsolved, names_on_side, names_with_counts, what_is_needed, whether_met,
+  is_hands_table, is_in_seconds, is_limit_text, is_need_clause, is_one_turn, is_outcome, is_period,
+  is_rate_clause, is_report, is_set_row, is_sets_table, is_shortfall, is_verdict, length_of_time,
+  lines_of_solved, lines_of_unsolved, names_on_side, names_with_counts, what_is_needed, whether_met,
 }
 
 pub fn report(train: Train, reading: Reading) -> Text {
@@ -168,7 +169,7 @@ pub fn shortfall(train: Train, refusal: NothingFits) -> Text {
     clauses.push(rate_clause(gears, wanted, refusal.rates[index]))
   }
 
-  for need in refusal.rings { clauses.push("{need_text(gears, need)} for a ring to turn") }
+  for need in refusal.rings { clauses.push(need_clause(gears, need, "a ring to turn")) }
 
   "no whole number fits: {clauses.join("; ")}"
 }
@@ -179,7 +180,32 @@ fn rate_clause(gears: [LostGear], wanted: Wanted, rate: Rate) -> Text {
 
   if rate.product.is_one() { return "the {comparison(wanted, rate.scale)}" }
   need = rate.need(wanted.per_hour).upright()
-  "{need_text(gears, need)} for the {wanted.subject.rate_name()}"
+  need_clause(gears, need, "the {wanted.subject.rate_name()}")
+}
+
+fn need_clause(gears: [LostGear], need: Need, purpose: Str) -> Text {
+  proved require need.product.dependences.size == gears.size
+  claim is_need_clause(result, gears, need, purpose)
+
+  "{need_text(gears, need)} for {purpose}{limit_text(gears, need)}"
+}
+
+// It's empty unless the need is beyond the ranges.
+fn limit_text(gears: [LostGear], need: Need) -> Text {
+  proved require need.product.dependences.size == gears.size
+  claim is_limit_text(result, gears, need)
+
+  is_one_gear = need.product.dependences.count(dependence => dependence is not :fixed) == 1
+  ranges_allow = if is_one_gear { "its range allows" } else { "the ranges allow" }
+  if limit_passed(need, gears, :most) is some(most) {
+    return ", but {ranges_allow} no more than {most}"
+  }
+
+  if limit_passed(need, gears, :least) is some(least) {
+    return ", but {ranges_allow} no less than {least}"
+  }
+
+  ""
 }
 
 fn need_text(gears: [LostGear], need: Need) -> Text {
