@@ -137,6 +137,9 @@ each tooth of the escape wheel. The claims of `evaluate`, in src/reading.stet, h
   whole. It's the only count that gives that rate, or else the only one that lets a ring turn.
 - **Other refusals of counts.** With ranges or several rates wanted, a refusal shows exactly what the
   counts would have to make for the rings to turn, and then to give each rate wanted.
+- **Limits in a refusal.** A clause that doesn't name the `?` gives a limit exactly when it needs more,
+  or less, than any counts within the ranges make. Some such counts make exactly that limit, and none
+  go past it. A clause that names the `?` gives none.
 - **The report** that's printed says what was found, word for word as in src/wording.stet. Its
   fractions, mixed numbers and times for one turn are exact, and a figure is `unknown` only if it
   depends on an unsolved gear or differs between the sets. A refused train gets no report.

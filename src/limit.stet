@@ -1,5 +1,7 @@
 // The most and the least that some lost counts could make, within their ranges.
-import ./counts { CountSet, Counts }
+part proofs/limit
+
+import ./counts { CountSet, Counts, counts_in }
 import ./fraction { Fraction, Positive }
 import ./lost { LostGear, Range, are_in_range }
 import ./need { Need }
@@ -45,6 +47,7 @@ pub fn limit_passed(need: Need, gears: [LostGear], extreme: Extreme) -> Fraction
   claim if result is some(limit) { is_limit(limit.exact(), need.product, gears, extreme) }
 
   set = try furthest_set(need.product, gears, extreme)
+  proof settles_limit(set, need, gears, extreme)
   (made, needed) = need.sides(set)
   is_passed = match extreme {
     :most => needed.compare(made) > 0
@@ -58,6 +61,10 @@ pub fn limit_passed(need: Need, gears: [LostGear], extreme: Extreme) -> Fraction
 // The counts within the ranges that take the product furthest. Returns none if it has the ?.
 fn furthest_set(product: Product, gears: [LostGear], extreme: Extreme) -> CountSet? {
   proved require product.dependences.size == gears.size
+  claim (result is none) == any gear, lost in gears { lost.range is none and product.has(gear) }
+  claim if result is some(set) {
+    set.size == gears.size and is_furthest(set, product, gears, extreme)
+  }
 
   var set: CountSet = []
   for gear, lost in gears {
