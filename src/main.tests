@@ -832,3 +832,25 @@ test "a range isn't in the way of a count at its end" with scenarios {
     )
   })
 }
+
+test "a fraction that a ring needs says so, whatever rate is wanted" with scenarios {
+  input = ring_of_two("20", "?").replace("60 beats", each("60 beats", "61 beats"))
+  with_tool(() => {
+    expect run_on(input) == nothing_fits("b.y would need 40/3 (13 1/3) teeth for a ring to turn")
+  })
+}
+
+test "a fraction that both a ring and the rate need is the ring's" with scenarios {
+  input = ring_of_two("20", "?").replace("escape b.x", "escape b.y").replace("60 beats", "40 beats")
+  with_tool(() => {
+    expect run_on(input) == nothing_fits("b.y would need 40/3 (13 1/3) teeth for a ring to turn")
+  })
+}
+
+test "a ring that turns without the ? isn't blamed for the rate's fraction" with scenarios {
+  input =
+    ring_of_two("21", "14, z ?").replace("escape b.x", "escape b.z").replace("60 beats", "40 beats")
+  with_tool(() => {
+    expect run_on(input) == nothing_fits("b.z would need 40/3 (13 1/3) teeth")
+  })
+}
