@@ -50,7 +50,9 @@ fn evaluate_or_stop(train: Train) -> Reading {
   claim if fails stop { stop.exit is :refused }
   claim every evaluate(_) failed refusal {
     if refusal is NotWhole { teeth } {
-      train.lost_gears is [gear] and fails stop and stop.message == needs_fraction(gear, teeth)
+      train.lost_gears is [gear]
+        and fails stop
+        and stop.message == needs_fraction(train, gear, teeth)
     }
   }
 

@@ -11,7 +11,7 @@ import ./quantity { Unit }
 import ./rate { Rate }
 import ./ratio { Ratio }
 import ./reading { NothingFits, Reading }
-import ./running { runs_fast }
+import ./running { runs_fast, runs_only_with }
 import ./train { Hand, Subject, Train, Wanted }
 
 // The text is the whole report: any verdict, the beat rate, and a table of any hands.
@@ -286,8 +286,10 @@ pub spec fn figure(number: Fraction) -> [u8] {
   number.written() + if number.is_mixed() { " (" + number.written_mixed() + ")" } else { "" }
 }
 
-pub spec fn needs_fraction(gear: LostGear, teeth: Fraction) -> [u8] {
-  "no whole number fits: " + gear.name + " would need " + count_of_teeth(teeth)
+// It blames a ring just when any other count would jam the train, so that no other rate could help.
+pub spec fn needs_fraction(train: Train, gear: LostGear, teeth: Fraction) -> [u8] {
+  purpose = if runs_only_with(train, teeth.exact()) { " for a ring to turn" } else { "" }
+  "no whole number fits: " + gear.name + " would need " + count_of_teeth(teeth) + purpose
 }
 
 pub spec fn count_of_teeth(teeth: Fraction) -> [u8] {
