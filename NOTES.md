@@ -47,7 +47,7 @@
 - If a ring gives two ways to a rate, a refusal follows one, and shows what the lost counts on that
   way would have to make.
 - If a lone `?` is in a ring and one rate is wanted, a refusal shows only the count that the ring
-  needs. If that's a fraction, it doesn't mention the ring.
+  needs. If that's a fraction, it ends with `for a ring to turn`, even if the rate needs the same one.
 - Any other refusal of counts is one line, with a clause for each rate wanted and then any for the
   rings. Counts that only divide a rate are shown multiplied, as in `third.pinion * scape.pinion`.
 - A hand's rate wanted has no direction, since no tooth count could change that.

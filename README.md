@@ -134,7 +134,8 @@ each tooth of the escape wheel. The claims of `evaluate`, in src/reading.stet, h
   jammed only if it can't run with any counts. If its arbors are all joined, a train is never refused
   when some set of counts fits, or when it can run and has lost gears, none of which has an effect.
 - **The fraction in a refusal.** With a lone `?` and one rate wanted, a fraction that's shown isn't
-  whole. It's the only count that gives that rate, or else the only one that lets a ring turn.
+  whole. The message ends with `for a ring to turn` exactly when that's the only count that the train
+  can run with. Otherwise it's the only count that gives the rate wanted.
 - **Other refusals of counts.** With ranges or several rates wanted, a refusal shows exactly what the
   counts would have to make for the rings to turn, and then to give each rate wanted.
 - **Limits in a refusal.** A clause that doesn't name the `?` gives a limit exactly when it needs more,

@@ -49,7 +49,7 @@ fn evaluate_or_stop(train: Train) -> Reading {
   claim if succeeds { result.is_reportable(train) }
   claim if fails stop { stop.exit is :refused }
   claim every evaluate(_) failed refusal {
-    if refusal is NotWhole { teeth } {
+    if refusal is NotWhole { teeth, .. } {
       train.lost_gears is [gear]
         and fails stop
         and stop.message == needs_fraction(train, gear, teeth)
@@ -64,8 +64,10 @@ fn evaluate_or_stop(train: Train) -> Reading {
     message = match refusal {
       Undriven(undriven) => "no meshes join the arbor {undriven.arbor} to the driven one"
       Jam(jam) => "the train jams: {jam.mesh.first.name} and {jam.mesh.second.name} close a ring of gears that can't all turn"
-      NotWhole(found) =>
-        "no whole number fits: {lost_name(train)} would need {teeth_text(found.teeth)}"
+      NotWhole(found) => {
+        purpose = if found.is_for_ring { " for a ring to turn" } else { "" }
+        "no whole number fits: {lost_name(train)} would need {teeth_text(found.teeth)}{purpose}"
+      }
       RingConflict(ring) => "no whole number fits: {lost_name(train)} is in a ring that needs it to have {teeth_text(Fraction.whole(ring.count))}, which doesn't give the rate wanted"
       NothingFits(found) => shortfall(train, found)
     }

@@ -202,7 +202,10 @@ test "a lost gear in a ring has to suit both the ring and the rate" with scenari
       "no whole number fits: third.wheel is in a ring that needs it to have 56 teeth, which doesn't give the rate wanted",
     )
     expect run_on(losing("wheel 56", "3600 beats per hour") + ring.replace("pinion 8", "pinion 9"))
-      == stopped(1, "no whole number fits: third.wheel would need 448/9 (49 7/9) teeth")
+      == stopped(
+        1,
+        "no whole number fits: third.wheel would need 448/9 (49 7/9) teeth for a ring to turn",
+      )
   })
 }
 

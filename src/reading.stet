@@ -120,15 +120,17 @@ pub spec fn Reading.is_fixed(self, subject: Subject) -> Bool {
   }
 }
 
-// A lone ? would need this many teeth.
-pub data NotWhole { teeth: Fraction }
+// A lone ? would need this many teeth, for a ring to turn or else for the rate wanted.
+pub data NotWhole { teeth: Fraction, is_for_ring: Bool }
 
-// The fraction is the one that the rate wanted needs, or else the one that a ring does.
-pub spec fn is_fraction_needed(train: Train, teeth: Fraction) -> Bool {
+// The fraction is the one that a ring needs, or else the one that the rate wanted does.
+pub spec fn is_fraction_needed(train: Train, refusal: NotWhole) -> Bool {
   require train.is_well_formed()
 
-  not teeth.exact().is_whole()
-    and (fits_only_with(train, teeth.exact()) or runs_only_with(train, teeth.exact()))
+  teeth = refusal.teeth.exact()
+  not teeth.is_whole()
+    and refusal.is_for_ring == runs_only_with(train, teeth)
+    and (refusal.is_for_ring or fits_only_with(train, teeth))
 }
 
 // A ring turns only if a lone ? has this many teeth, and they don't give the rate wanted.
@@ -226,7 +228,7 @@ pub fn evaluate(train: Train) -> Reading {
 
   claim if succeeds { are_distinct(result.sets) }
   claim if fails NothingFits(refusal) { describe(train, refusal.rates, refusal.rings) }
-  claim if fails NotWhole { teeth } { is_fraction_needed(train, teeth) }
+  claim if fails NotWhole(refusal) { is_fraction_needed(train, refusal) }
   claim if fails RingConflict { count } { conflicts(train, count) }
 
   // Rule 6. A gear that has no effect gets no count and no refusal, and no other gear is left
@@ -283,7 +285,10 @@ fn sets_that_fit(train: Train, rates: [Rate], rings: [Need]) -> List<CountSet> {
   claim if fails { has_effect(train) and nothing_fits(train) }
   claim if fails NothingFits(refusal) { refusal.rates == rates and refusal.rings == rings }
   claim if fails NothingFits { .. } { not train.has_lone_count() }
-  claim if fails NotWhole { teeth } { train.has_lone_count() and is_fraction_needed(train, teeth) }
+  claim if fails NotWhole(refusal) {
+    train.has_lone_count() and is_fraction_needed(train, refusal)
+  }
+
   claim if fails RingConflict { count } { train.has_lone_count() and conflicts(train, count) }
 
   needs = all_needs(train, rates, rings)
@@ -301,7 +306,8 @@ fn sets_that_fit(train: Train, rates: [Rate], rings: [Need]) -> List<CountSet> {
   // A whole count that only the rate needed would have fitted.
   need = (rings.first() else needs[0]).upright()
   proof lone_count_is_needed(train, rates, rings, needs, need)
-  count = need.value.to_whole() else fail NotWhole { teeth: need.value }
+  count = need.value.to_whole()
+    else fail NotWhole { teeth: need.value, is_for_ring: not rings.is_empty() }
   proof lone_count_conflicts(train, need.value.exact(), count)
   fail RingConflict { count }
 }

@@ -294,7 +294,8 @@ test "the model bears out each count and each refusal" (sketch: Sketch, beats: F
           count = signed_of(found.teeth)
           expect count.bottom > 1
             and sketch.beats_with(lost, count) is some(rate)
-            and (rate == "{beats}" or sketch.model((lost, count.by(2, 1))) is :jams)
+            and (rate == "{beats}" or found.is_for_ring)
+          expect found.is_for_ring == (sketch.model((lost, count.by(2, 1))) is :jams)
         }
         NothingFits(_) => panic("a lone ? gets a shorter refusal")
         RingConflict(ring) => {

@@ -320,6 +320,11 @@ proof fn lone_count_is_needed(
   }
 
   claim fits_only_with(train, need.value.exact()) or runs_only_with(train, need.value.exact())
+  claim runs_only_with(train, need.value.exact()) == (rings.size > 0)
+
+  // With no ring, the train runs with twice as many teeth too.
+  twice = Counts { teeth: [need.value.exact().times(Ratio.whole(2))] }
+  prove not twice.at(0).equals(need.value.exact()) and (rings.size > 0 or runs_with(train, twice))
 
   prove every counts: Counts {
     need.holds(counts) == counts.at(0).equals(need.value.exact())
