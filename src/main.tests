@@ -857,3 +857,28 @@ test "a ring that turns without the ? isn't blamed for the rate's fraction" with
     expect run_on(input) == nothing_fits("b.z would need 40/3 (13 1/3) teeth")
   })
 }
+
+test "a rate may have mixed numbers, as the report prints them" with scenarios {
+  input = longcase().replace("wheel 56", "wheel 57").replace("per hour", "per 1 1/56 hours")
+  wanted = "want hour hand 1 turn per 12 3/14 hours\nwant 3600 2/4 beats per hour\n"
+  expected = """
+    The hour hand's rate is the one wanted.
+    The beat rate is 3600 per hour, and not the 7201/2 wanted.
+    At the beat wanted, the clock gains 12 seconds a day, timed at the centre arbor.
+
+    Beats per hour: 3600
+
+    Hand    Direction  Turns per hour  One turn takes
+    hour    clockwise  14/171          12 3/14 hours
+    minute  clockwise  56/57           1 1/56 hours
+    second  clockwise  60              1 minute
+
+    """
+  with_tool(() => {
+    expect run_on(input + wanted) == CommandResult { stdout: expected }
+    expect run_on(longcase() + "want hour hand 1 turn per 12 3/2 hours\n") == stopped(
+      2,
+      "line 22: expected a rate, such as '60 turns per hour' or '1 turn per 2 seconds'",
+    )
+  })
+}
