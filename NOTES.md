@@ -35,6 +35,8 @@
 - A name may be in any script. An accented letter is the same whether it's saved as one character or
   as two. Numbers are written with 0 to 9 only.
 - `counterclockwise` is read as `anticlockwise`, and the units may be singular or plural.
+- Any gap that parts two words, such as a tab, may part a mixed number. Two words that aren't a mixed
+  number, such as `12 3/2` or `12 0.5`, get `expected a rate`.
 - A range has no spaces in it. One such as `8..8` is still a lost gear.
 - Every range counts toward the limit of 1,000,000, even that of a gear with no effect.
 - Two hands on one arbor may each have a rate wanted.

@@ -99,7 +99,10 @@ Each line is one statement, and may only name what's above it. `#` begins a comm
 | `want hour hand 1 turn per 12 hours` | There may be one for the beats, and one for each hand. |
 
 The names are yours to choose, from letters, digits, `_` and `-`. A rate is per `second`, `minute`,
-`hour` or `day`, or some number of them, and its numbers are written as `12`, `1/12` or `29.5`.
+`hour` or `day`, or some number of them, and its numbers are written as `12`, `1/12`, `29.5` or
+`12 3/14`. A mixed number is a whole number above zero and then a fraction between zero and one, ends
+excluded, and means their sum. Tooth counts are always whole.
+
 All directions are as seen from the same side, such as the dial's. A pipe that turns around another
 arbor, as the hour hand's does, is an arbor of its own.
 
@@ -151,7 +154,7 @@ each tooth of the escape wheel. The claims of `evaluate`, in src/reading.stet, h
   86400 × (actual / wanted − 1) for a hand, without the sign. They're written as a decimal with no zeros
   trailing after the point, or as a fraction if the decimal would never end.
 - **Numbers in the notation.** The words that are taken as a count, a range or a rate are given
-  exactly the value that they spell, in any unit.
+  exactly the value that they spell, in any unit. A mixed number is exactly the sum of its parts.
 - **Crashes.** The program's own code never reads outside a list, and the solver never meets gearing
   that it can't handle, apart from the two checks below. That doesn't cover its libraries, or running
   out of memory or stack.

@@ -129,6 +129,7 @@ test complaint {
   "arbor c: wheel 0"                         => "4: a tooth count is a whole number above zero or ?, but found '0'"
   "arbor c: wheel -8"                        => "4: a tooth count is a whole number above zero or ?, but found '-8'"
   "arbor c: wheel 7.5"                       => "4: a tooth count is a whole number above zero or ?, but found '7.5'"
+  "arbor c: wheel 7 1/2"                     => "4: expected a line like 'arbor centre: pinion 8, wheel 60'"
   "mesh a.wheel"                             => "4: expected a line like 'mesh centre.wheel third.pinion'"
   "mesh a b"                                 => "4: expected an arbor and its gear, such as centre.wheel, but found 'a'"
   "mesh a.wheel c.pinion"                    => "4: there's no arbor named 'c' above this line"

@@ -71,6 +71,31 @@ fn read_amount(word: Str) -> Fraction {
     else fail misread("expected a number above zero, such as 12, 1/12 or 29.5, but found '{word}'")
 }
 
+// The words are a whole number above zero and a fraction between zero and one, and this is their
+// sum.
+spec fn spell_mixed(whole: Str, part: Str, number: Fraction) -> Bool {
+  opaque
+  (above, some(below)) = part.cut('/') else return false
+  units = value_of_digits(whole, 10)
+  (top, bottom) = (value_of_digits(above, 10), value_of_digits(below, 10))
+  units > 0
+    and 0 < top < bottom
+    and number.exact().equals(Ratio.whole(units).plus(Ratio { top, bottom }))
+}
+
+// Returns none unless the words begin with a mixed number, such as "12 3/14".
+fn read_mixed(words: [Str]) -> Fraction? {
+  claim if result is some(number) {
+    words is [whole, part, ..] and spell_mixed(whole, part, number)
+  }
+
+  [whole, part, ..] = words else return none
+  (above, some(below)) = part.cut('/') else return none
+  (units, top, bottom) = (try read_whole(whole), try read_whole(above), try read_whole(below))
+  if top.compare(bottom) >= 0 { return none }
+  Fraction(units.mul(bottom).add(top), bottom)
+}
+
 pub spec fn names(word: Str, unit: Unit) -> Bool { word == unit.name or word == unit.name + "s" }
 
 fn read_unit(word: Str) -> Unit {
@@ -80,18 +105,38 @@ fn read_unit(word: Str) -> Unit {
     else fail misread("expected second, minute, hour or day, but found '{word}'")
 }
 
-// The words are like "3 turns per hour" or "3 turns per 2 seconds", and that's exactly `rate` in an
-// hour.
+// The words are like "3 turns per hour" or "3 1/2 turns per 2 seconds", and that's exactly `rate`
+// in an hour.
 pub spec fn state_rate(words: [Str], rate: Fraction) -> Bool {
-  4 <= words.size <= 5 and any amount: Fraction, length: Fraction, unit: Unit {
-    spells(words[0], amount)
-      and (if words.size == 5 {
-        spells(words[3], length)
+  any per in 2..words.size - 1 {
+    words[per] == "per"
+      and state_parts(words[..per - 1], words[per + 1..words.size - 1], words[words.size - 1], rate)
+  }
+}
+
+spec fn state_parts(
+  amount_words: [Str],
+  length_words: [Str],
+  unit_word: Str,
+  rate: Fraction,
+) -> Bool {
+  any amount: Fraction, length: Fraction, unit: Unit {
+    state_number(amount_words, amount)
+      and (if length_words.size > 0 {
+        state_number(length_words, length)
       } else {
         length.exact() == Ratio.whole(1)
       })
-      and names(words[words.size - 1], unit)
+      and names(unit_word, unit)
       and is_hourly(rate, amount, length, unit)
+  }
+}
+
+spec fn state_number(words: [Str], number: Fraction) -> Bool {
+  match words {
+    [word] => spells(word, number)
+    [whole, part] => spell_mixed(whole, part, number)
+    else => false
   }
 }
 
@@ -105,15 +150,18 @@ pub fn read_rate(words: [Str], noun: Str) -> Fraction {
   claim if succeeds { state_rate(words, result) }
 
   expected = misread("expected a rate, such as '60 {noun}s per hour' or '1 {noun} per 2 seconds'")
-  [amount, counted, "per", ..] = words else fail expected
+  mixed_amount = read_mixed(words)
+  rest = if mixed_amount is none { words } else { words[1..] }
+  [amount, counted, "per", ..] = rest else fail expected
   if counted.trim_suffix("s") != noun { fail expected }
-  (length, unit) = match words[3..] {
+  (length, unit) = match rest[3..] {
     [name] => (Fraction.of(1), read_unit(name))
     [number, name] => (read_amount(number), read_unit(name))
+    [_, _, name] => (read_mixed(rest[3..]) else fail expected, read_unit(name))
     else => fail expected
   }
 
-  per_hour(read_amount(amount), length, unit)
+  per_hour(mixed_amount else read_amount(amount), length, unit)
 }
 
 fn per_hour(amount: Fraction, length: Fraction, unit: Unit) -> Fraction {

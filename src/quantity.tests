@@ -8,6 +8,10 @@ test turns {
   "3 turns per 2 seconds"                    => "5400"
   "1 turn per 29.5 days"                     => "1/708"
   "0.10 turns per hour"                      => "1/10"
+  "1 turn per 1 1/2 hours"                   => "2/3"
+  "3600 2/4 turns per hour"                  => "7201/2"
+  "2 1/3 turns per 1 1/6 minutes"            => "120"
+  "1 1/100000000000000000000 turns per hour" => "100000000000000000001/100000000000000000000"
   ".5 turns per 1/3 hour"                    => "3/2"
   "1.00000000000000000000001 turns per hour" => "100000000000000000000001/100000000000000000000000"
 }
@@ -34,6 +38,30 @@ test "a number is plain digits, and more than zero" {
   expect turns("1 turn per {word} hours") fails problem
 }
 
+test "a mixed number is a whole number above zero, and a fraction between zero and one" {
+  number = each(
+    "12 3/2",
+    "12 2/2",
+    "0 1/2",
+    "12.5 1/2",
+    "3 600",
+    "12 0/2",
+    "12 1/0",
+    "12 0.5",
+    "12.0 1/2",
+    "12/1 1/2",
+    "1/2 12",
+    "12 -1/2",
+    "12 1/2/3",
+    "12 1 /2",
+    "1 2 1/2",
+    "12 1/2 1/4",
+  )
+  problem = misread("expected a rate, such as '60 turns per hour' or '1 turn per 2 seconds'")
+  expect turns("{number} turns per hour") fails problem
+  expect turns("1 turn per {number} hours") fails problem
+}
+
 test "a rate names what it counts, and a unit of time" {
   text = each(
     "",
@@ -42,7 +70,10 @@ test "a rate names what it counts, and a unit of time" {
     "1 turn per",
     "1 beat per hour",
     "1 turn an hour",
-    "1 turn per 1 1/2 hours",
+    "1 1/2",
+    "1 1/2 per hour",
+    "1 1/2 turns per",
+    "1 1/2 beats per hour",
   )
   expect turns(text) fails Misread {
     message: "expected a rate, such as '60 turns per hour' or '1 turn per 2 seconds'",
