@@ -171,7 +171,7 @@ answer.
 - That the train that's read is the one that you wrote: no line is missed, the drive turns the way
   you said, and each word and number goes to the right arbor, gear or hand.
 - That valid notation is accepted, that mistakes are refused, and the messages about them. That
-  includes the limit on the ranges' sizes.
+  includes the limit on the ranges' sizes, and that a rate can be written back as it was printed.
 - That a train with no lost gears still gets its report, and so its daily rates, when it misses a
   rate wanted.
 - That the sets are in rising order.
@@ -184,7 +184,7 @@ answer.
 - That the program finishes, and how fast.
 
 The tests compare the whole report, and each refusal, with a plain model on generated trains of six
-arbors. For several lost gears, the model tries every count, and only says whether a train is refused.
-They also run a train of 100,000 arbors, 100,000 daily rates, rates with thousands of digits, and
-searches of a million sets. The slowest of those lists a million sets of 19 counts, in 5 to 7 seconds
-and 2 GB.
+arbors. For several lost gears, the model tries every count, and only says whether a train is refused,
+and what limit each clause has. They also run a train of 100,000 arbors, 100,000 daily rates, rates
+and limits with thousands of digits, and searches of a million sets. The slowest of those lists a
+million sets of 19 counts, in 5 to 7 seconds and 2 GB.
