@@ -1,10 +1,7 @@
 # Notes
 
 ## Open questions about the spec
-- **How should a daily rate be written if its decimal never ends?** The ticket asks for a decimal,
-  but no rate may be rounded (rule 1). So just those rates are written as exact fractions, as in
-  `gains 86400/7 (12342 6/7) seconds a day`. To have a rounded decimal there, say to how many
-  places, and that rule 1 allows it.
+None.
 
 ## Rules that must always hold
 1. No rate is ever rounded, however large the numbers get.
@@ -52,7 +49,7 @@
   needs. If that's a fraction, it ends with `for a ring to turn`, even if the rate needs the same one.
 - Any other refusal of counts is one line, with a clause for each rate wanted and then any for the
   rings. Counts that only divide a rate are shown multiplied, as in `third.pinion * scape.pinion`.
-- A hand's rate wanted has no direction, since no tooth count could change that.
+- If some lost gear has an effect, a missed rate that no lost gear could change rules out every set.
 - The time for one turn is given in the longest unit that it fills, from seconds to days.
 - A daily rate whose decimal ends is written in full, however many places it has. Only exactly one
   is `1 second`, so a third is `1/3 seconds`.

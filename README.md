@@ -104,7 +104,8 @@ The names are yours to choose, from letters, digits, `_` and `-`. A rate is per 
 excluded, and means their sum. Tooth counts are always whole.
 
 All directions are as seen from the same side, such as the dial's. A pipe that turns around another
-arbor, as the hour hand's does, is an arbor of its own.
+arbor, as the hour hand's does, is an arbor of its own. A hand's rate wanted has no direction, so a
+hand that turns backwards can still meet it. Only the table of hands shows that it turns backwards.
 
 A set of whole counts fits if each is within its range, the train turns with them, and every rate
 wanted is met exactly. The ranges' sizes, multiplied together, may come to 1,000,000 at most. A lost

@@ -85,3 +85,6 @@ Points 1 to 5 above still stand.
    six arbors of `pinion 6..15, wheel 60..60` and three of `pinion 8..8, wheel 60..60`. Drive the first
    at 1 turn per hour, escape on the last, and want 3385331888947200000000000000000 beats per hour. Its
    million sets took 11 to 13 s, against 7 s for 20155392000000000 beats. No real clock is like that.
+
+## The owner's answers
+Points 3, 4, 7 and 8 have been mended. On the others, the program stays as it is.
