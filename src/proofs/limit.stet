@@ -36,16 +36,6 @@ proof fn settles_limit(set: [Positive?], need: Need, gears: [LostGear], extreme:
     if are_in_range(gears, counts) and extreme.is_further(need.value.exact(), furthest) {
       extreme.is_further(need.value.exact(), need.product.at(counts))
     }
-  } by {
-    extreme.is_transitive(need.product.at(counts), furthest, need.value.exact())
-  }
-
-  prove every limit: Ratio, counts: Counts {
-    if limit.equals(furthest) and are_in_range(gears, counts) {
-      not extreme.is_further(need.product.at(counts), limit)
-    }
-  } by {
-    extreme.is_transitive(need.product.at(counts), furthest, limit)
   }
 }
 
@@ -65,8 +55,6 @@ proof fn goes_no_further(
   if end > 0 {
     (last, furthest) = (end - 1, counts_in(set))
     goes_no_further(counts, set, product, gears, extreme, last)
-    prove gears[last].admits(counts.at(last))
-    prove not extreme.is_further(product.factor(last, counts), product.factor(last, furthest))
     extreme.multiplies(
       product.up_to(last, counts),
       product.up_to(last, furthest),
@@ -79,10 +67,4 @@ proof fn goes_no_further(
 proof fn Extreme.multiplies(self, one: Ratio, its_limit: Ratio, other: Ratio, other_limit: Ratio) {
   require not @is_further(one, its_limit), not @is_further(other, other_limit)
   claim not @is_further(one.times(other), its_limit.times(other_limit))
-}
-
-proof fn Extreme.is_transitive(self, near: Ratio, middle: Ratio, far: Ratio) {
-  require not @is_further(near, middle), not @is_further(middle, far)
-  claim not @is_further(near, far)
-  claim if @is_further(far, middle) { @is_further(far, near) }
 }
