@@ -48,6 +48,8 @@ pub fn limit_passed(need: Need, gears: [LostGear], extreme: Extreme) -> Fraction
 
   set = try furthest_set(need.product, gears, extreme)
   proof settles_limit(set, need, gears, extreme)
+
+  // These are compared before cancelling, which is only worth doing for a limit that is shown.
   (made, needed) = need.sides(set)
   is_passed = match extreme {
     :most => needed.compare(made) > 0
