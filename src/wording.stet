@@ -119,7 +119,7 @@ pub spec fn is_comparison(text: [u8], train: Train, wanted: Wanted, reading: Rea
   }
 }
 
-// Rules 7 to 9. A rate that's met gets nothing, and any other gets one line.
+// Rules 7 and 8. A rate that's met gets nothing, and any other gets one line.
 pub spec fn is_daily_line(text: [u8], train: Train, wanted: Wanted, actual: Fraction) -> Bool {
   opaque
   if actual.exact().equals(wanted.per_hour.exact()) { return text == "" }
@@ -191,7 +191,7 @@ pub spec fn is_need_clause(text: [u8], gears: [LostGear], need: Need, purpose: [
   }
 }
 
-// Rule 10. A need that's beyond the ranges gets their true limit, and any other gets nothing.
+// Rule 9. A need that's beyond the ranges gets their true limit, and any other gets nothing.
 pub spec fn is_limit_text(text: [u8], gears: [LostGear], need: Need) -> Bool {
   opaque
   is_too_high = is_beyond(need, gears, :most)
