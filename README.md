@@ -188,4 +188,5 @@ The tests compare the whole report, and each refusal, with a plain model on gene
 arbors. For several lost gears, the model tries every count, and only says whether a train is refused,
 and what limit each clause has. They also run a train of 100,000 arbors, 100,000 daily rates, rates
 and limits with thousands of digits, and searches of a million sets. The slowest of those lists a
-million sets of 19 counts, in 5 to 7 seconds and 2 GB.
+million sets of 19 counts, in 5 to 7 seconds and 2 GB. The limit on the ranges doesn't bound time or
+memory, so a train with far more lost gears or far larger counts than any clock's can take longer.
