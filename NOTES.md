@@ -29,7 +29,8 @@ These are the ones that neither SPEC.md nor README.md gives.
 ### The notation
 - A line, and any comment on it, ends at any of Unicode's line breaks: LF, CR LF, CR, VT, FF, NEL,
   U+2028 or U+2029.
-- Only the first mistake is reported.
+- Only the first mistake is reported. Within a rate, that's one in its shape, or else in the number
+  after `per`, the unit and the first number, in that order.
 - Names and keywords are case-sensitive. A name may be in any script, and an accented letter is the
   same whether it's saved as one character or as two.
 - `counterclockwise` is read as `anticlockwise`, and the units may be singular or plural.

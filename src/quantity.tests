@@ -83,3 +83,25 @@ test "a rate names what it counts, and a unit of time" {
     message: "expected second, minute, hour or day, but found 'week'",
   }
 }
+
+test "a rate is checked for its shape, then its length, its unit and its amount" {
+  shape = "expected a rate, such as '60 turns per hour' or '1 turn per 2 seconds'"
+  number = "expected a number above zero, such as 12, 1/12 or 29.5, but found"
+  unit = "expected second, minute, hour or day, but found"
+  (text, message) = each(
+    ("x beats per y weeks", "{shape}"),
+    ("12 3/2 turns per y weeks", "{shape}"),
+    ("x turns per 12 3/2 weeks", "{shape}"),
+    ("1 1/2 per per hour", "{shape}"),
+    ("x turns per y weeks", "{number} 'y'"),
+    ("1 1/2 turns per y weeks", "{number} 'y'"),
+    ("x turns per per hour", "{number} 'per'"),
+    ("x turns per week", "{unit} 'week'"),
+    ("x turns per 2 weeks", "{unit} 'weeks'"),
+    ("x turns per 1 1/2 weeks", "{unit} 'weeks'"),
+    ("x turns per 1 1/2 hours", "{number} 'x'"),
+    ("per turns per hour", "{number} 'per'"),
+  )
+  problem = misread(message)
+  expect turns(text) fails problem
+}
