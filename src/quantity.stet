@@ -64,13 +64,6 @@ fn read_number(word: Str) -> Fraction? {
   Fraction(try read_whole(whole + places), Nat.from_u64(10).pow(places.size))
 }
 
-fn read_amount(word: Str) -> Fraction {
-  claim if succeeds { spells(word, result) }
-
-  read_number(word)
-    else fail misread("expected a number above zero, such as 12, 1/12 or 29.5, but found '{word}'")
-}
-
 // The words are a whole number above zero and a fraction between zero and one, and this is their
 // sum.
 spec fn spell_mixed(whole: Str, part: Str, number: Fraction) -> Bool {
@@ -83,13 +76,10 @@ spec fn spell_mixed(whole: Str, part: Str, number: Fraction) -> Bool {
     and number.exact().equals(Ratio.whole(units).plus(Ratio { top, bottom }))
 }
 
-// Returns none unless the words begin with a mixed number, such as "12 3/14".
-fn read_mixed(words: [Str]) -> Fraction? {
-  claim if result is some(number) {
-    words is [whole, part, ..] and spell_mixed(whole, part, number)
-  }
+// Returns none unless the words are a mixed number, such as "12 3/14".
+fn read_mixed(whole: Str, part: Str) -> Fraction? {
+  claim if result is some(number) { spell_mixed(whole, part, number) }
 
-  [whole, part, ..] = words else return none
   (above, some(below)) = part.cut('/') else return none
   (units, top, bottom) = (try read_whole(whole), try read_whole(above), try read_whole(below))
   if top.compare(bottom) >= 0 { return none }
@@ -149,19 +139,78 @@ pub spec fn is_hourly(rate: Fraction, amount: Fraction, length: Fraction, unit: 
 pub fn read_rate(words: [Str], noun: Str) -> Fraction {
   claim if succeeds { state_rate(words, result) }
 
-  expected = misread("expected a rate, such as '60 {noun}s per hour' or '1 {noun} per 2 seconds'")
-  mixed_amount = read_mixed(words)
-  rest = if mixed_amount is none { words } else { words[1..] }
-  [amount, counted, "per", ..] = rest else fail expected
-  if counted.trim_suffix("s") != noun { fail expected }
-  (length, unit) = match rest[3..] {
-    [name] => (Fraction.of(1), read_unit(name))
-    [number, name] => (read_amount(number), read_unit(name))
-    [_, _, name] => (read_mixed(rest[3..]) else fail expected, read_unit(name))
-    else => fail expected
+  parts = split_rate(words, noun)
+    else fail misread("expected a rate, such as '60 {noun}s per hour' or '1 {noun} per 2 seconds'")
+
+  // This order decides which mistake is reported, if there are several.
+  length = read_numeral(parts.length)
+  unit = read_unit(parts.unit)
+  amount = read_numeral(parts.amount)
+  per_hour(amount, length, unit)
+}
+
+// "3 turns per 2 seconds" has an amount of 3, and a length of 2.
+data RateParts { amount: Numeral, length: Numeral, unit: Str }
+
+// Returns none unless the words have the shape of a rate.
+fn split_rate(words: [Str], noun: Str) -> RateParts? {
+  claim if result is some(parts) {
+    any at in 2..words.size - 1 {
+      words[at] == "per"
+        and parts.amount.stands_for(words[..at - 1])
+        and parts.length.stands_for(words[at + 1..words.size - 1])
+        and parts.unit == words[words.size - 1]
+    }
   }
 
-  per_hour(mixed_amount else read_amount(amount), length, unit)
+  per = match words {
+    [_, _, "per", _, ..] => 2
+    [_, _, _, "per", _, ..] => 3
+    else => return none
+  }
+
+  if words[per - 1].trim_suffix("s") != noun { return none }
+  last = words.size - 1
+  RateParts {
+    amount: try numeral_in(words[..per - 1]),
+    length: try numeral_in(words[per + 1..last]),
+    unit: words[last],
+  }
+}
+
+// Either of a rate's numbers. Any single word has the right shape for one, so it's left unread
+// until the rest of the rate's shape has been checked.
+type Numeral = unread(Str) | known(Fraction)
+
+spec fn Numeral.stands_for(self, words: [Str]) -> Bool {
+  match self {
+    :unread(word) => words is [only] and only == word
+    :known(number) if words.size == 0 => number.exact() == Ratio.whole(1)
+    :known(number) => state_number(words, number)
+  }
+}
+
+// Returns none unless the words have the shape of a number. One that's left out is 1.
+fn numeral_in(words: [Str]) -> Numeral? {
+  claim if result is some(numeral) { numeral.stands_for(words) }
+
+  match words {
+    [] => :known(Fraction.of(1))
+    [word] => :unread(word)
+    [whole, part] => :known(try read_mixed(whole, part))
+    else => none
+  }
+}
+
+fn read_numeral(numeral: Numeral) -> Fraction {
+  claim if succeeds and numeral is :unread(word) { spells(word, result) }
+
+  match numeral {
+    :known(number) => number
+    :unread(word) => read_number(word) else fail misread(
+      "expected a number above zero, such as 12, 1/12 or 29.5, but found '{word}'"
+    )
+  }
 }
 
 fn per_hour(amount: Fraction, length: Fraction, unit: Unit) -> Fraction {
