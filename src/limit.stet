@@ -42,7 +42,7 @@ pub spec fn is_limit(limit: Ratio, product: Product, gears: [LostGear], extreme:
 
 // Returns the most or the least that the need's counts could make, or none unless it's beyond that.
 pub fn limit_passed(need: Need, gears: [LostGear], extreme: Extreme) -> Fraction? {
-  proved require need.product.dependences.size == gears.size
+  proved require need.gear_count() == gears.size
   claim (result is not none) == is_beyond(need, gears, extreme)
   claim if result is some(limit) { is_limit(limit.exact(), need.product, gears, extreme) }
 
@@ -62,7 +62,7 @@ pub fn limit_passed(need: Need, gears: [LostGear], extreme: Extreme) -> Fraction
 
 // The counts within the ranges that take the product furthest. Returns none if it has the ?.
 fn furthest_set(product: Product, gears: [LostGear], extreme: Extreme) -> CountSet? {
-  proved require product.dependences.size == gears.size
+  proved require product.gear_count() == gears.size
   claim (result is none) == any gear, lost in gears { lost.range is none and product.has(gear) }
   claim if result is some(set) {
     set.size == gears.size and is_furthest(set, product, gears, extreme)

@@ -54,9 +54,9 @@ pub spec fn are_ring_needs(needs: [Need], gear_count: Int) -> Bool {
 
 // What's left of a ring's need, once the earlier ones are met.
 fn beyond(earlier: [Need], need: Need) -> Need {
-  spec gear_count = need.product.dependences.size
+  spec gear_count = need.gear_count()
   proved require are_ring_needs(earlier, gear_count)
-  claim result.product.dependences.size == gear_count
+  claim result.gear_count() == gear_count
   claim if gear_count == 1 and not earlier.is_empty() { result.product.is_one() }
   claim every counts: Counts {
     if all_hold(earlier, counts) { result.holds(counts) == need.holds(counts) }

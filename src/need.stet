@@ -6,6 +6,8 @@ import ./ratio { Ratio, divide_sides, substitute }
 
 pub data Need { product: Product, value: Fraction }
 
+pub fn Need.gear_count(self) -> Size { @product.gear_count() }
+
 pub spec fn Need.holds(self, counts: Counts) -> Bool {
   opaque
   @product.at(counts).equals(@value.exact())
@@ -17,7 +19,7 @@ pub spec fn all_hold(needs: [Need], counts: Counts) -> Bool {
 
 // Each need has a place for each of this many lost gears.
 pub spec fn are_sized(needs: [Need], gear_count: Int) -> Bool {
-  every need in needs { need.product.dependences.size == gear_count }
+  every need in needs { need.gear_count() == gear_count }
 }
 
 pub spec fn depend_on(needs: [Need], gear: Int) -> Bool {
@@ -50,7 +52,7 @@ pub proof fn Need.fixes(self, one: Counts, other: Counts, gear: Size) {
 
 // The equation's two sides, multiplied out. That's quicker than cancelling them.
 pub fn Need.sides(self, set: [Positive?]) -> (Positive, Positive) {
-  proved require set.size == @product.dependences.size
+  proved require set.size == @gear_count()
   claim result.0.value() == @value.bottom.value() * @product.at(counts_in(set)).top
   claim result.1.value() == @value.top.value() * @product.at(counts_in(set)).bottom
 
@@ -61,7 +63,7 @@ pub fn Need.sides(self, set: [Positive?]) -> (Positive, Positive) {
 }
 
 pub fn Need.is_met(self, set: [Positive?]) -> Bool {
-  proved require set.size == @product.dependences.size
+  proved require set.size == @gear_count()
   claim result == @holds(counts_in(set))
 
   (left, right) = @sides(set)
@@ -79,7 +81,7 @@ pub fn Need.is_always_met(self) -> Bool {
 // Returns the count for the gear that meets the need, given the other gears' counts, or none if no
 // whole number does.
 pub fn Need.solve(self, gear: Size, set: [Positive?]) -> Positive? {
-  proved require set.size == @product.dependences.size, @product.has(gear), set[gear] is none
+  proved require set.size == @gear_count(), @product.has(gear), set[gear] is none
   claim every counts: Counts {
     if @holds(counts)
         and @product.sees_alike(counts, counts_in(set), gear)
@@ -123,14 +125,14 @@ pub fn Need.solve(self, gear: Size, set: [Positive?]) -> Positive? {
 
 // The same need, upside down.
 fn Need.inverse(self) -> Need {
-  claim result.product.dependences.size == @product.dependences.size
+  claim result.gear_count() == @gear_count()
   claim every gear, dependence in @product.dependences {
     result.product.dependences[gear].power() == -dependence.power()
   }
 
   claim every counts: Counts { result.holds(counts) == @holds(counts) }
 
-  product = Product.one(@product.dependences.size).over(@product) else never
+  product = Product.one(@gear_count()).over(@product) else never
   inverse = Need { product, value: @value.inverse() }
   prove every counts: Counts { inverse.holds(counts) == @holds(counts) } by {
     substitute(
@@ -145,7 +147,7 @@ fn Need.inverse(self) -> Need {
 
 // The same need, with at least one of its counts on top: pinion = 8, and not 1 / pinion = 1/8.
 pub fn Need.upright(self) -> Need {
-  claim result.product.dependences.size == @product.dependences.size
+  claim result.gear_count() == @gear_count()
   claim @product.is_one() == result.product.is_one()
   claim @product.is_one() or result.product.dependences.has(:proportional)
   claim every counts: Counts { result.holds(counts) == @holds(counts) }
@@ -156,9 +158,9 @@ pub fn Need.upright(self) -> Need {
 // Uses a need that's known to be met to cancel that one's first gear out of this one. Returns none
 // if that would square some other count.
 pub fn Need.given(self, known: Need) -> Need? {
-  proved require known.product.dependences.size == @product.dependences.size
+  proved require known.gear_count() == @gear_count()
   claim if result is some(rest) and known.product.has(0) { not rest.product.has(0) }
-  claim if result is some(rest) { rest.product.dependences.size == @product.dependences.size }
+  claim if result is some(rest) { rest.gear_count() == @gear_count() }
   claim every counts: Counts {
     if result is some(rest) and known.holds(counts) { rest.holds(counts) == @holds(counts) }
   }
@@ -171,7 +173,7 @@ pub fn Need.given(self, known: Need) -> Need? {
 }
 
 fn Need.over(self, known: Need) -> Need? {
-  proved require known.product.dependences.size == @product.dependences.size
+  proved require known.gear_count() == @gear_count()
   claim if result is some(rest) { rest.product.is_quotient(@product, known.product) }
   claim every counts: Counts {
     if result is some(rest) and known.holds(counts) { rest.holds(counts) == @holds(counts) }

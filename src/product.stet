@@ -47,21 +47,24 @@ pub fn Dependence.over(self, other: Dependence) -> Dependence? {
 // It has a dependence for each lost gear.
 pub data Product { dependences: List<Dependence> }
 
+// The number of lost gears, including those that the product doesn't have.
+pub fn Product.gear_count(self) -> Size { @dependences.size }
+
 pub spec fn Product.at(self, counts: Counts) -> Ratio {
   opaque
-  @up_to(@dependences.size, counts)
+  @up_to(@gear_count(), counts)
 }
 
 // The product over just the gears before `end`.
 pub spec fn Product.up_to(self, end: Int, counts: Counts) -> Ratio {
-  require 0 <= end <= @dependences.size
+  require 0 <= end <= @gear_count()
 
   if end == 0 { return Ratio.whole(1) }
   @up_to(end - 1, counts).times(@factor(end - 1, counts))
 }
 
 pub spec fn Product.factor(self, gear: Int, counts: Counts) -> Ratio {
-  require 0 <= gear < @dependences.size
+  require 0 <= gear < @gear_count()
 
   @dependences[gear].at(counts.at(gear))
 }
@@ -75,7 +78,7 @@ pub spec fn Product.sees_alike(self, one: Counts, other: Counts, except: Size?) 
 
 // The product of none of the counts.
 pub fn Product.one(gear_count: Size) -> Product {
-  claim result.dependences.size == gear_count and result.is_one()
+  claim result.gear_count() == gear_count and result.is_one()
   claim every counts: Counts { result.at(counts) == Ratio.whole(1) } by {
     result.is_always_one(counts)
   }
@@ -91,8 +94,8 @@ pub fn Product.has(self, gear: Int) -> Bool {
 
 // Divides by one gear's count if `by` is :proportional, and multiplies by it if that's :inverse.
 pub fn Product.divided(self, gear: Size, by: Dependence) -> Product {
-  proved require gear < @dependences.size, @dependences[gear].power() * by.power() >= 0
-  claim result.dependences.size == @dependences.size
+  proved require gear < @gear_count(), @dependences[gear].power() * by.power() >= 0
+  claim result.gear_count() == @gear_count()
   claim every other, dependence in result.dependences {
     dependence.power() == @dependences[other].power() - if other == gear { by.power() } else { 0 }
   }
@@ -106,7 +109,7 @@ pub fn Product.divided(self, gear: Size, by: Dependence) -> Product {
   prove every counts: Counts {
     quotient.at(counts).equals(@at(counts).over(by.at(counts.at(gear))))
   } by {
-    differ_by_factor(quotient, counts, self, counts, gear, @dependences.size)
+    differ_by_factor(quotient, counts, self, counts, gear, @gear_count())
     divide_factor(
       quotient.at(counts),
       @at(counts),
@@ -121,7 +124,7 @@ pub fn Product.divided(self, gear: Size, by: Dependence) -> Product {
 
 // Returns none if the quotient would have some count squared.
 pub fn Product.over(self, other: Product) -> Product? {
-  proved require other.dependences.size == @dependences.size
+  proved require other.gear_count() == @gear_count()
   claim (result is none)
     == any gear, mine in @dependences { mine.power() * other.dependences[gear].power() < 0 }
 
@@ -132,7 +135,7 @@ pub fn Product.over(self, other: Product) -> Product? {
     }
   } by {
     if result is some(quotient) {
-      quotient.is_quotient_up_to(self, other, @dependences.size, counts)
+      quotient.is_quotient_up_to(self, other, @gear_count(), counts)
     }
   }
 
@@ -143,7 +146,7 @@ pub fn Product.over(self, other: Product) -> Product? {
 }
 
 pub spec fn Product.is_quotient(self, top: Product, bottom: Product) -> Bool {
-  @dependences.size == top.dependences.size == bottom.dependences.size
+  @gear_count() == top.gear_count() == bottom.gear_count()
     and every gear, dependence in @dependences {
       dependence.power() == top.dependences[gear].power() - bottom.dependences[gear].power()
     }
@@ -156,7 +159,7 @@ pub spec fn term(ratio: Ratio, side: Dependence) -> Int {
 
 // Multiplies `factor` by the counts on one side of the product. It skips a gear that has none.
 pub fn Product.multiply(self, side: Dependence, set: [Positive?], factor: Positive) -> Positive {
-  proved require set.size == @dependences.size, side is not :fixed
+  proved require set.size == @gear_count(), side is not :fixed
   claim result.value() == factor.value() * term(@at(counts_in(set)), side)
 
   // This is the search's inner loop, so counts are gathered in `small` for as long as they fit.
@@ -179,7 +182,7 @@ pub fn Product.multiply(self, side: Dependence, set: [Positive?], factor: Positi
 
 // What the set's counts make. It skips a gear that has none.
 pub fn Product.value(self, set: [Positive?]) -> Fraction {
-  proved require set.size == @dependences.size
+  proved require set.size == @gear_count()
   claim result.exact().equals(@at(counts_in(set)))
 
   one = Nat.from_u64(1)

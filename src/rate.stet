@@ -27,7 +27,7 @@ pub spec fn Teeth.power(self, gear: Int) -> Int {
   if self is :lost(own) and own == gear { 1 } else { 0 }
 }
 
-pub spec fn Rate.gear_count(self) -> Int { @product.dependences.size }
+pub spec fn Rate.gear_count(self) -> Int { @product.gear_count() }
 
 pub spec fn Rate.power(self, gear: Int) -> Int {
   if @product.dependences.get(gear) is some(dependence) { dependence.power() } else { 0 }
@@ -108,7 +108,7 @@ pub fn Rate.need(self, wanted: Fraction) -> Need {
 pub fn Rate.need_to_match(self, other: Rate) -> Need {
   proved require other.gear_count() == @gear_count()
   proved require every gear in 0..@gear_count() { @power(gear) * other.power(gear) >= 0 }
-  claim result.product.dependences.size == @gear_count()
+  claim result.gear_count() == @gear_count()
   claim every counts: Counts { result.holds(counts) == @at(counts).equals(other.at(counts)) }
 
   need = Need { product: @product.over(other.product) else never, value: other.scale.over(@scale) }

@@ -184,7 +184,7 @@ fn rate_clause(gears: [LostGear], wanted: Wanted, rate: Rate) -> Text {
 }
 
 fn need_clause(gears: [LostGear], need: Need, purpose: Str) -> Text {
-  proved require need.product.dependences.size == gears.size
+  proved require need.gear_count() == gears.size
   claim is_need_clause(result, gears, need, purpose)
 
   "{need_text(gears, need)} for {purpose}{limit_text(gears, need)}"
@@ -192,7 +192,7 @@ fn need_clause(gears: [LostGear], need: Need, purpose: Str) -> Text {
 
 // It's empty unless the need is beyond the ranges.
 fn limit_text(gears: [LostGear], need: Need) -> Text {
-  proved require need.product.dependences.size == gears.size
+  proved require need.gear_count() == gears.size
   claim is_limit_text(result, gears, need)
 
   is_one_gear = need.product.dependences.count(dependence => dependence is not :fixed) == 1
@@ -209,7 +209,7 @@ fn limit_text(gears: [LostGear], need: Need) -> Text {
 }
 
 fn need_text(gears: [LostGear], need: Need) -> Text {
-  proved require need.product.dependences.size == gears.size
+  proved require need.gear_count() == gears.size
   claim result == what_is_needed(gears, need)
 
   above = gear_names(gears, need.product, :proportional)
@@ -228,7 +228,7 @@ fn need_text(gears: [LostGear], need: Need) -> Text {
 }
 
 fn gear_names(gears: [LostGear], product: Product, side: Dependence) -> List<Text> {
-  proved require product.dependences.size == gears.size
+  proved require product.gear_count() == gears.size
   claim result == names_on_side(gears, product, side, gears.size)
 
   var names = List<Text>()

@@ -8,7 +8,7 @@ spec fn is_furthest(
   gears: [LostGear],
   extreme: Extreme,
 ) -> Bool {
-  set.size <= gears.size == product.dependences.size and every gear, count in set {
+  set.size <= gears.size == product.gear_count() and every gear, count in set {
     match gears[gear].range {
       some(range) => count == furthest_count(range, product.dependences[gear], extreme)
       none => count is none and not product.has(gear)

@@ -5,11 +5,11 @@ pub proof fn Product.is_always_one(self, counts: Counts) {
   require @is_one()
   claim @at(counts) == Ratio.whole(1)
 
-  @is_one_up_to(@dependences.size, counts)
+  @is_one_up_to(@gear_count(), counts)
 }
 
 proof fn Product.is_one_up_to(self, end: Int, counts: Counts) {
-  require @is_one(), 0 <= end <= @dependences.size
+  require @is_one(), 0 <= end <= @gear_count()
   claim @up_to(end, counts) == Ratio.whole(1)
 
   if end > 0 { @is_one_up_to(end - 1, counts) }
@@ -20,28 +20,28 @@ pub proof fn Product.same_with(self, one: Counts, other: Counts) {
   require @sees_alike(one, other, none)
   claim @at(one).equals(@at(other))
 
-  have_same_factors(self, one, self, other, @dependences.size)
+  have_same_factors(self, one, self, other, @gear_count())
 }
 
 // If just one count changes, the product changes by just that factor.
 pub proof fn Product.changes_by(self, one: Counts, other: Counts, gear: Size) {
-  require gear < @dependences.size, @sees_alike(one, other, gear)
+  require gear < @gear_count(), @sees_alike(one, other, gear)
   claim @at(one).times(@factor(gear, other)).equals(@at(other).times(@factor(gear, one)))
   claim @at(one).equals(@at(other)) == (not @has(gear) or one.at(gear).equals(other.at(gear)))
 
-  differ_by_factor(self, one, self, other, gear, @dependences.size)
+  differ_by_factor(self, one, self, other, gear, @gear_count())
   equal_together(@at(one), @at(other), @factor(gear, one), @factor(gear, other))
 }
 
 proof fn Product.term_grows(self, side: Dependence, set: [Positive?], gear: Size) {
-  require gear < set.size == @dependences.size, side is not :fixed
+  require gear < set.size == @gear_count(), side is not :fixed
   claim term(@up_to(gear + 1, counts_in(set)), side)
     == term(@up_to(gear, counts_in(set)), side)
       * if @dependences[gear] == side { teeth_or_one(set[gear]) } else { 1 }
 }
 
 proof fn have_same_factors(one: Product, first: Counts, other: Product, second: Counts, end: Int) {
-  require 0 <= end <= one.dependences.size == other.dependences.size
+  require 0 <= end <= one.gear_count() == other.gear_count()
   require every gear in 0..end { one.factor(gear, first).equals(other.factor(gear, second)) }
   claim one.up_to(end, first).equals(other.up_to(end, second))
 
@@ -59,7 +59,7 @@ proof fn differ_by_factor(
   gear: Size,
   end: Int,
 ) {
-  require gear < end <= one.dependences.size == other.dependences.size
+  require gear < end <= one.gear_count() == other.gear_count()
   require every rest in 0..end {
     rest == gear or one.factor(rest, first).equals(other.factor(rest, second))
   }
@@ -81,7 +81,7 @@ proof fn differ_by_factor(
 }
 
 proof fn Product.is_quotient_up_to(self, top: Product, bottom: Product, end: Int, counts: Counts) {
-  require @is_quotient(top, bottom), 0 <= end <= @dependences.size
+  require @is_quotient(top, bottom), 0 <= end <= @gear_count()
   claim @up_to(end, counts).equals(top.up_to(end, counts).over(bottom.up_to(end, counts)))
 
   if end > 0 {
