@@ -30,6 +30,19 @@ pub spec fn Dependence.at(self, teeth: Ratio) -> Ratio {
   }
 }
 
+// Returns none if the product would have the count squared.
+fn Dependence.times(self, other: Dependence) -> Dependence? {
+  claim (result is none) == (@power() * other.power() > 0)
+  claim if result is some(product) { product.power() == @power() + other.power() }
+
+  match (self, other) {
+    (_, :fixed) => self
+    (:fixed, _) => other
+    (:proportional, :inverse) | (:inverse, :proportional) => :fixed
+    (:proportional, :proportional) | (:inverse, :inverse) => none
+  }
+}
+
 // Returns none if the quotient would have the count squared.
 pub fn Dependence.over(self, other: Dependence) -> Dependence? {
   claim (result is none) == (@power() * other.power() < 0)
@@ -92,34 +105,35 @@ pub fn Product.has(self, gear: Int) -> Bool {
   @dependences.get(gear) is some(:proportional) | some(:inverse)
 }
 
-// Divides by one gear's count if `by` is :proportional, and multiplies by it if that's :inverse.
-pub fn Product.divided(self, gear: Size, by: Dependence) -> Product {
-  proved require gear < @gear_count(), @dependences[gear].power() * by.power() >= 0
+// Multiplies by one gear's count if `extra` is :proportional, and divides by it if that's :inverse.
+pub fn Product.with_factor(self, gear: Size, extra: Dependence) -> Product {
+  proved require gear < @gear_count(), @dependences[gear].power() * extra.power() <= 0
   claim result.gear_count() == @gear_count()
   claim every other, dependence in result.dependences {
-    dependence.power() == @dependences[other].power() - if other == gear { by.power() } else { 0 }
+    dependence.power()
+      == @dependences[other].power() + if other == gear { extra.power() } else { 0 }
   }
 
   claim every counts: Counts {
-    result.at(counts).equals(@at(counts).over(by.at(counts.at(gear))))
+    result.at(counts).equals(@at(counts).times(extra.at(counts.at(gear))))
   }
 
-  var quotient = self
-  quotient.dependences[gear] = @dependences[gear].over(by) else never
+  var product = self
+  product.dependences[gear] = @dependences[gear].times(extra) else never
   prove every counts: Counts {
-    quotient.at(counts).equals(@at(counts).over(by.at(counts.at(gear))))
+    product.at(counts).equals(@at(counts).times(extra.at(counts.at(gear))))
   } by {
-    differ_by_factor(quotient, counts, self, counts, gear, @gear_count())
-    divide_factor(
-      quotient.at(counts),
+    differ_by_factor(product, counts, self, counts, gear, @gear_count())
+    multiply_factor(
+      product.at(counts),
       @at(counts),
-      quotient.factor(gear, counts),
+      product.factor(gear, counts),
       @factor(gear, counts),
-      by.at(counts.at(gear)),
+      extra.at(counts.at(gear)),
     )
   }
 
-  quotient
+  product
 }
 
 // Returns none if the quotient would have some count squared.

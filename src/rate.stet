@@ -44,7 +44,7 @@ pub fn Rate.times(self, teeth: Teeth) -> Rate {
 
   match teeth {
     :known(number) => Rate { ..self, scale: @scale.times(Fraction.whole(number)) }
-    :lost(gear) => Rate { ..self, product: @product.divided(gear, :inverse) }
+    :lost(gear) => Rate { ..self, product: @product.with_factor(gear, :proportional) }
   }
 }
 
@@ -57,7 +57,7 @@ pub fn Rate.over(self, teeth: Teeth) -> Rate {
 
   match teeth {
     :known(number) => Rate { ..self, scale: @scale.over(Fraction.whole(number)) }
-    :lost(gear) => Rate { ..self, product: @product.divided(gear, :proportional) }
+    :lost(gear) => Rate { ..self, product: @product.with_factor(gear, :inverse) }
   }
 }
 

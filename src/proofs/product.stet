@@ -99,17 +99,17 @@ proof fn Product.is_quotient_up_to(self, top: Product, bottom: Product, end: Int
   }
 }
 
-proof fn divide_factor(
+proof fn multiply_factor(
   after: Ratio,
   before: Ratio,
   new_factor: Ratio,
   factor: Ratio,
-  divisor: Ratio,
+  extra: Ratio,
 ) {
   require after.times(factor).equals(before.times(new_factor)),
-    new_factor.equals(factor.over(divisor))
-  claim after.equals(before.over(divisor))
+    new_factor.equals(factor.times(extra))
+  claim after.equals(before.times(extra))
 
-  multiply_sides(before, before, new_factor, factor.over(divisor))
-  multiply_sides(after, before.over(divisor), factor, factor)
+  multiply_sides(before, before, new_factor, factor.times(extra))
+  multiply_sides(after, before.times(extra), factor, factor)
 }
