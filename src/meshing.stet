@@ -30,7 +30,7 @@ pub fn needs_of_rings(train: Train, motions: [Motion]) -> List<Need> {
     if not are_opposed(mesh, motions) { fail Jam { mesh } }
     (one, other) = passing_rates(mesh, motions)
     if one == other { continue }
-    need = beyond(needs, one.need_to_match(other))
+    need = remaining_need(needs, one.need_to_match(other))
     prove every counts: Counts {
       if all_hold(needs, counts) { turns_together(mesh, motions, counts) == need.holds(counts) }
     }
@@ -53,7 +53,7 @@ pub spec fn are_ring_needs(needs: [Need], gear_count: Int) -> Bool {
 }
 
 // What's left of a ring's need, once the earlier ones are met.
-fn beyond(earlier: [Need], need: Need) -> Need {
+fn remaining_need(earlier: [Need], need: Need) -> Need {
   spec gear_count = need.gear_count()
   proved require are_ring_needs(earlier, gear_count)
   claim result.gear_count() == gear_count

@@ -4,7 +4,8 @@ part of motion
 // No chain of meshes joins this arbor to the driven one.
 pub data Undriven { arbor: Text }
 
-// Gives each arbor the motion that `search` finds, so `needs_of_rings` has the last word on a ring.
+// Gives each arbor the motion that reaches it first, so `needs_of_rings` has the last word on a
+// ring.
 pub fn spread(train: Train) -> List<Motion> {
   proved require train.is_well_formed()
   claim if succeeds {
@@ -13,7 +14,7 @@ pub fn spread(train: Train) -> List<Motion> {
 
   claim if fails Undriven { arbor: name } { names_unjoined(train, name) }
 
-  found = search(train)
+  found = follow_meshes(train)
   prove every arbor, entry in found {
     if entry is none { not is_joined(train, arbor) }
   } by {
@@ -40,7 +41,7 @@ pub spec fn names_unjoined(train: Train, name: Text) -> Bool {
 
 // Passes the drive's motion outward from mesh to mesh, and gives none for an arbor that it doesn't
 // reach. Where meshes form a ring it follows only one way round.
-fn search(train: Train) -> List<Motion?> {
+fn follow_meshes(train: Train) -> List<Motion?> {
   proved require train.is_well_formed()
   claim result.size == train.arbors.size
   claim result[train.drive.arbor] == drive_motion(train)
@@ -156,7 +157,7 @@ fn Motion.across(self, driver: Gear, driven: Gear) -> Motion {
   motion
 }
 
-// The search reaches a lost gear's arbor only once, and no rate depends on its count until then.
+// Spreading reaches a lost gear's arbor only once, and no rate depends on its count until then.
 // If it comes in through that gear, the count can only divide rates. Otherwise it can only multiply
 // those of other arbors.
 spec fn crosses_once(train: Train, found: [Motion?]) -> Bool {
@@ -242,7 +243,7 @@ proof fn mesh_forces(train: Train, driver: Gear, driven: Gear, motion: Motion, n
   }
 }
 
-// No chain of meshes leaves the arbors that the search found.
+// No chain of meshes leaves the arbors that `follow_meshes` found.
 proof fn stays_in_reach(train: Train, found: [Motion?], path: [Size], step: Int) {
   require train.is_well_formed(), found.size == train.arbors.size
   require found[train.drive.arbor] is not none
