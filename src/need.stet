@@ -159,14 +159,16 @@ pub fn Need.upright(self) -> Need {
 // if that would square some other count.
 pub fn Need.given(self, known: Need) -> Need? {
   proved require known.gear_count() == @gear_count()
-  claim if result is some(rest) and known.product.has(0) { not rest.product.has(0) }
+  claim if result is some(rest) and known.product.first_gear() is some(first) {
+    not rest.product.has(first)
+  }
+
   claim if result is some(rest) { rest.gear_count() == @gear_count() }
   claim every counts: Counts {
     if result is some(rest) and known.holds(counts) { rest.holds(counts) == @holds(counts) }
   }
 
-  gear =
-    known.product.dependences.find_where(dependence => dependence is not :fixed) else return self
+  gear = known.product.first_gear() else return self
   if not @product.has(gear) { return self }
   is_same_way = @product.dependences[gear] == known.product.dependences[gear]
   if is_same_way { @over(known) } else { @over(known.inverse()) }

@@ -105,6 +105,16 @@ pub fn Product.has(self, gear: Int) -> Bool {
   @dependences.get(gear) is some(:proportional) | some(:inverse)
 }
 
+// The first gear whose count is in the product, or none if it has no counts.
+pub fn Product.first_gear(self) -> Size? {
+  claim (result is none) == @is_one()
+  claim if result is some(first) {
+    @has(first) and every gear in 0..first { not @has(gear) }
+  }
+
+  @dependences.find_where(dependence => dependence is not :fixed)
+}
+
 // Multiplies by one gear's count if `extra` is :proportional, and divides by it if that's :inverse.
 pub fn Product.with_factor(self, gear: Size, extra: Dependence) -> Product {
   proved require gear < @gear_count(), @dependences[gear].power() * extra.power() <= 0
