@@ -143,22 +143,54 @@ pub spec fn conflicts(train: Train, count: Positive) -> Bool {
     and every counts: Counts { not fits_with(train, counts) }
 }
 
-// No set of counts fits. `rates` has the train's own rate for each that's wanted.
-pub data NothingFits { rates: List<Rate>, rings: List<Need> }
+// No set of counts meets these conditions.
+pub data NothingFits { conditions: Conditions }
 
-// The train runs with just the counts that these rings need, and then it has these rates.
-pub spec fn describe(train: Train, rates: [Rate], rings: [Need]) -> Bool {
-  require train.is_well_formed()
-
-  are_reportable(train, rates, rings)
-    and (every counts: Counts { runs_with(train, counts) == all_hold(rings, counts) })
-    and every index, wanted in train.wanted { is_rate_of(train, wanted.subject, rates[index]) }
+// What a train asks of its lost counts.
+pub data Conditions {
+  rates: List<Rate>,  // The train's own rate for each that's wanted.
+  rings: List<Need>,  // What the rings need in order to turn.
+  needs: List<Need>,  // What each rate wanted needs, and then the rings.
 }
 
-pub spec fn are_reportable(train: Train, rates: [Rate], rings: [Need]) -> Bool {
-  rates.size == train.wanted.size
-    and (every rate in rates { rate.gear_count() == train.lost_gears.size })
-    and are_sized(rings, train.lost_gears.size)
+// The train runs with just the counts that these rings need, and then it has these rates.
+pub spec fn Conditions.are_those_of(self, train: Train) -> Bool {
+  require train.is_well_formed()
+
+  @are_sized_for(train)
+    and are_ring_needs(@rings, train.lost_gears.size)
+    and (every counts: Counts { runs_with(train, counts) == all_hold(@rings, counts) })
+    and (every index, wanted in train.wanted { is_rate_of(train, wanted.subject, @rates[index]) })
+    and @list_all_needs(train)
+}
+
+// There's a rate for each that's wanted, and each rate and ring has a place for every lost gear.
+pub spec fn Conditions.are_sized_for(self, train: Train) -> Bool {
+  @rates.size == train.wanted.size
+    and (every rate in @rates { rate.gear_count() == train.lost_gears.size })
+    and are_sized(@rings, train.lost_gears.size)
+}
+
+pub spec fn Conditions.list_all_needs(self, train: Train) -> Bool {
+  @rates.size == train.wanted.size
+    and @needs.size == @rates.size + @rings.size
+    and are_sized(@needs, train.lost_gears.size)
+    and (every index, rate in @rates {
+      is_need_of(@needs[index], rate, train.wanted[index].per_hour)
+    })
+    and @needs[@rates.size..] == @rings
+}
+
+pub fn Conditions.new(train: Train, take rates: List<Rate>, take rings: List<Need>) -> Conditions {
+  proved require rates.size == train.wanted.size, are_sized(rings, train.lost_gears.size)
+  proved require every rate in rates { rate.gear_count() == train.lost_gears.size }
+  claim result.rates == old rates and result.rings == old rings and result.list_all_needs(train)
+
+  var needs = List<Need>()
+  for index, rate in rates { needs.push(rate.need(train.wanted[index].per_hour)) }
+  needs.extend(rings)
+
+  Conditions { rates, rings, needs }
 }
 
 // However the train runs, the beats or the hand have this rate.
@@ -227,7 +259,7 @@ pub fn evaluate(train: Train) -> Reading {
   }
 
   claim if succeeds { are_distinct(result.sets) }
-  claim if fails NothingFits(refusal) { describe(train, refusal.rates, refusal.rings) }
+  claim if fails NothingFits(refusal) { refusal.conditions.are_those_of(train) }
   claim if fails NotWhole(refusal) { is_fraction_needed(train, refusal) }
   claim if fails RingConflict { count } { conflicts(train, count) }
 
@@ -259,8 +291,8 @@ pub fn evaluate(train: Train) -> Reading {
   beats_per_hour = beat_rate(train.escape_wheel, motions)
   var reading = Reading { motions, beats_per_hour, sets: [] }
   proof reading.describes_runs(train)
-  rates = reading.rates_wanted(train)
-  reading.sets = sets_that_fit(train, rates, rings)
+  conditions = Conditions(train, reading.rates_wanted(train), rings)
+  reading.sets = sets_that_fit(train, conditions)
   reading
 }
 
@@ -278,12 +310,11 @@ fn Reading.rates_wanted(self, train: Train) -> List<Rate> {
 
 // If no count could change a rate or jam a ring, it returns one set with no counts in it, whether
 // or not the rates are the ones wanted.
-fn sets_that_fit(train: Train, rates: [Rate], rings: [Need]) -> List<CountSet> {
-  proved require train.is_well_formed(), describe(train, rates, rings)
-  proved require are_ring_needs(rings, train.lost_gears.size)
-  claim if succeeds { are_answers(train, rates, result) }
+fn sets_that_fit(train: Train, conditions: Conditions) -> List<CountSet> {
+  proved require train.is_well_formed(), conditions.are_those_of(train)
+  claim if succeeds { are_answers(train, conditions.rates, result) }
   claim if fails { has_effect(train) and nothing_fits(train) }
-  claim if fails NothingFits(refusal) { refusal.rates == rates and refusal.rings == rings }
+  claim if fails NothingFits(refusal) { refusal.conditions == conditions }
   claim if fails NothingFits { .. } { not train.has_lone_count() }
   claim if fails NotWhole(refusal) {
     train.has_lone_count() and is_fraction_needed(train, refusal)
@@ -291,36 +322,25 @@ fn sets_that_fit(train: Train, rates: [Rate], rings: [Need]) -> List<CountSet> {
 
   claim if fails RingConflict { count } { train.has_lone_count() and conflicts(train, count) }
 
-  needs = all_needs(train, rates, rings)
+  Conditions { rings, needs, .. } = conditions
   if needs.all(need => need.product.is_one()) {
     unsolved = List<Positive?>.filled(train.lost_gears.size, none)
-    proof answer_without_counts(train, rates, rings, needs, unsolved)
+    proof answer_without_counts(train, conditions, unsolved)
     return [unsolved]
   }
 
   sets = sets_that_meet(needs, train.lost_gears)
-  proof answer_with_counts(train, rates, rings, needs, sets)
+  proof answer_with_counts(train, conditions, sets)
   if not sets.is_empty() { return sets }
-  if not train.has_lone_count() { fail NothingFits { rates, rings } }
+  if not train.has_lone_count() { fail NothingFits { conditions } }
 
   // A whole count that only the rate needed would have fitted.
   need = (rings.first() else needs[0]).upright()
-  proof lone_count_is_needed(train, rates, rings, needs, need)
+  proof lone_count_is_needed(train, conditions, need)
   count = need.value.to_whole()
     else fail NotWhole { teeth: need.value, is_for_ring: not rings.is_empty() }
   proof lone_count_conflicts(train, need.value.exact(), count)
   fail RingConflict { count }
-}
-
-// What each rate wanted needs, and then the rings.
-fn all_needs(train: Train, rates: [Rate], rings: [Need]) -> List<Need> {
-  proved require are_reportable(train, rates, rings)
-  claim are_needs(result, train, rates, rings)
-
-  var needs = List<Need>()
-  for index, rate in rates { needs.push(rate.need(train.wanted[index].per_hour)) }
-
-  needs + rings
 }
 
 // The beat rate is 2 × the wheel's teeth × its arbor's speed, if the lost gears have these counts.

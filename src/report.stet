@@ -10,7 +10,7 @@ import ./product { Dependence, Product }
 import ./quantity { Unit }
 import ./rate { Rate }
 import ./ratio { substitute }
-import ./reading { NothingFits, Reading, are_reportable }
+import ./reading { NothingFits, Reading }
 import ./train { Hand, Train, Wanted }
 import ./wording {
   are_comparisons, count_of_teeth, figure, is_beat_rate, is_comparison, is_daily_line, is_hand_row,
@@ -160,16 +160,16 @@ fn comparison(wanted: Wanted, actual: Fraction) -> Text {
 
 // Says what the lost counts would have to make for each rate wanted, and then for the rings.
 pub fn shortfall(train: Train, refusal: NothingFits) -> Text {
-  proved require are_reportable(train, refusal.rates, refusal.rings)
+  proved require refusal.conditions.are_sized_for(train)
   claim is_shortfall(result, train, refusal)
 
   gears = train.lost_gears
   var clauses = List<Text>()
   for index, wanted in train.wanted {
-    clauses.push(rate_clause(gears, wanted, refusal.rates[index]))
+    clauses.push(rate_clause(gears, wanted, refusal.conditions.rates[index]))
   }
 
-  for need in refusal.rings { clauses.push(need_clause(gears, need, "a ring to turn")) }
+  for need in refusal.conditions.rings { clauses.push(need_clause(gears, need, "a ring to turn")) }
 
   "no whole number fits: {clauses.join("; ")}"
 }

@@ -159,7 +159,7 @@ pub spec fn whether_met(wanted: Wanted, actual: Fraction) -> [u8] {
 // The text has a clause for each rate wanted, and then one for each ring's need.
 pub spec fn is_shortfall(text: [u8], train: Train, refusal: NothingFits) -> Bool {
   opaque
-  (gears, rates, rings) = (train.lost_gears, refusal.rates, refusal.rings)
+  (gears, rates, rings) = (train.lost_gears, refusal.conditions.rates, refusal.conditions.rings)
   rates.size == train.wanted.size and any clauses: List<Text> {
     text == "no whole number fits: " + clauses.join("; ")
       and clauses.size == rates.size + rings.size

@@ -6,16 +6,6 @@ spec fn is_need_of(need: Need, rate: Rate, wanted: Fraction) -> Bool {
     and every counts: Counts { need.holds(counts) == rate.at(counts).equals(wanted.exact()) }
 }
 
-spec fn are_needs(needs: [Need], train: Train, rates: [Rate], rings: [Need]) -> Bool {
-  rates.size == train.wanted.size
-    and needs.size == rates.size + rings.size
-    and are_sized(needs, train.lost_gears.size)
-    and (every index, rate in rates {
-      is_need_of(needs[index], rate, train.wanted[index].per_hour)
-    })
-    and needs[rates.size..] == rings
-}
-
 spec fn has_effect(train: Train) -> Bool {
   require train.is_well_formed()
 
@@ -61,21 +51,21 @@ spec fn is_answer(train: Train, set: [Positive?]) -> Bool {
     }
 }
 
-proof fn fits_if_met(train: Train, rates: [Rate], rings: [Need], needs: [Need], counts: Counts) {
-  require train.is_well_formed(),
-    describe(train, rates, rings),
-    are_needs(needs, train, rates, rings)
-  claim fits_with(train, counts) == all_hold(needs, counts)
+proof fn fits_if_met(train: Train, conditions: Conditions, counts: Counts) {
+  require train.is_well_formed(), conditions.are_those_of(train)
+  claim fits_with(train, counts) == all_hold(conditions.needs, counts)
   claim if fits_with(train, counts) { runs_with(train, counts) }
 
   prove every run: Run {
-    if run.suits(train) { run.fits(train) == all_hold(needs[..rates.size], run.counts) }
+    if run.suits(train) {
+      run.fits(train) == all_hold(conditions.needs[..conditions.rates.size], run.counts)
+    }
   } by {
     prove every index, wanted in train.wanted {
       run.rate_of(train, wanted.subject).equals(wanted.per_hour.exact())
-        == needs[index].holds(run.counts)
+        == conditions.needs[index].holds(run.counts)
     } by {
-      unfold is_rate_of(train, wanted.subject, rates[index])
+      unfold is_rate_of(train, wanted.subject, conditions.rates[index])
     }
   }
 }
@@ -106,29 +96,27 @@ proof fn rates_follow_product(train: Train, subject: Subject, rate: Rate, one: R
 // A new count for one gear does no harm just when no need depends on that gear.
 proof fn changing_count(
   train: Train,
-  rates: [Rate],
-  rings: [Need],
-  needs: [Need],
+  conditions: Conditions,
   counts: Counts,
   gear: Size,
   teeth: Ratio,
 ) {
-  require train.is_well_formed(),
-    describe(train, rates, rings),
-    are_needs(needs, train, rates, rings)
+  require train.is_well_formed(), conditions.are_those_of(train)
   require gear < train.lost_gears.size, runs_with(train, counts)
   claim (runs_with(train, counts.changed(gear, teeth))
       and give_same_rates(train, counts, counts.changed(gear, teeth)))
-    == (not depend_on(needs, gear) or counts.at(gear).equals(teeth))
+    == (not depend_on(conditions.needs, gear) or counts.at(gear).equals(teeth))
 
   after = counts.changed(gear, teeth)
   is_same = counts.at(gear).equals(teeth)
 
-  prove every ring in rings { ring.holds(after) == (not ring.product.has(gear) or is_same) } by {
+  prove every ring in conditions.rings {
+    ring.holds(after) == (not ring.product.has(gear) or is_same)
+  } by {
     if ring.product.has(gear) { ring.fixes(counts, after, gear) }
   }
 
-  prove every rate in rates {
+  prove every rate in conditions.rates {
     rate.product.at(counts).equals(rate.product.at(after))
       == (not rate.product.has(gear) or is_same)
   } by {
@@ -136,70 +124,63 @@ proof fn changing_count(
   }
 
   if runs_with(train, after) {
-    same_rates_if_same_products(train, rates, rings, counts, after)
+    same_rates_if_same_products(train, conditions, counts, after)
   }
 }
 
 proof fn same_rates_if_same_products(
   train: Train,
-  rates: [Rate],
-  rings: [Need],
+  conditions: Conditions,
   before: Counts,
   after: Counts,
 ) {
   require train.is_well_formed(),
-    describe(train, rates, rings),
+    conditions.are_those_of(train),
     runs_with(train, before),
     runs_with(train, after)
   claim give_same_rates(train, before, after)
-    == every rate in rates { rate.product.at(before).equals(rate.product.at(after)) }
+    == every rate in conditions.rates { rate.product.at(before).equals(rate.product.at(after)) }
 
   prove every one: Run, other: Run {
     if one.counts == before and other.counts == after and one.suits(train) and other.suits(train) {
       (every wanted in train.wanted {
         one.rate_of(train, wanted.subject).equals(other.rate_of(train, wanted.subject))
-      }) == every rate in rates { rate.product.at(before).equals(rate.product.at(after)) }
+      })
+        == every rate in conditions.rates { rate.product.at(before).equals(rate.product.at(after)) }
     }
   } by {
     prove every index, wanted in train.wanted {
       one.rate_of(train, wanted.subject).equals(other.rate_of(train, wanted.subject))
-        == rates[index].product.at(before).equals(rates[index].product.at(after))
+        == conditions.rates[index].product.at(before)
+          .equals(conditions.rates[index].product.at(after))
     } by {
-      rates_follow_product(train, wanted.subject, rates[index], one, other)
+      rates_follow_product(train, wanted.subject, conditions.rates[index], one, other)
     }
   }
 }
 
-proof fn no_effect_if_not_needed(
-  train: Train,
-  rates: [Rate],
-  rings: [Need],
-  needs: [Need],
-  gear: Size,
-) {
-  require train.is_well_formed(),
-    describe(train, rates, rings),
-    are_needs(needs, train, rates, rings)
+proof fn no_effect_if_not_needed(train: Train, conditions: Conditions, gear: Size) {
+  require train.is_well_formed(), conditions.are_those_of(train)
   require gear < train.lost_gears.size
   claim has_no_effect(train, gear)
-    == (not depend_on(needs, gear)
+    == (not depend_on(conditions.needs, gear)
       and any counts: Counts { are_whole(train, counts) and runs_with(train, counts) })
 
   prove every counts: Counts, teeth: Ratio {
     if runs_with(train, counts) {
       (runs_with(train, counts.changed(gear, teeth))
           and give_same_rates(train, counts, counts.changed(gear, teeth)))
-        == (not depend_on(needs, gear) or counts.at(gear).equals(teeth))
+        == (not depend_on(conditions.needs, gear) or counts.at(gear).equals(teeth))
     }
   } by {
-    changing_count(train, rates, rings, needs, counts, gear, teeth)
+    changing_count(train, conditions, counts, gear, teeth)
   }
 
   // A gear that has no effect could have one tooth or two, and its count can't equal both.
   unfold has_no_effect(train, gear)
   prove every counts: Counts {
     if has_no_effect(train, gear) and are_whole(train, counts) and runs_with(train, counts) {
-      not depend_on(needs, gear)
+      not depend_on(conditions.needs, gear)
     }
   } by {
     teeth = if counts.at(gear).equals(Ratio.whole(1)) { Ratio.whole(2) } else { Ratio.whole(1) }
@@ -207,56 +188,43 @@ proof fn no_effect_if_not_needed(
   }
 }
 
-proof fn answer_without_counts(
-  train: Train,
-  rates: [Rate],
-  rings: [Need],
-  needs: [Need],
-  set: CountSet,
-) {
-  require train.is_well_formed(),
-    describe(train, rates, rings),
-    are_needs(needs, train, rates, rings)
-  require are_ring_needs(rings, train.lost_gears.size),
-    every need in needs { need.product.is_one() }
+proof fn answer_without_counts(train: Train, conditions: Conditions, set: CountSet) {
+  require train.is_well_formed(), conditions.are_those_of(train)
+  require are_ring_needs(conditions.rings, train.lost_gears.size),
+    every need in conditions.needs { need.product.is_one() }
   require set.size == train.lost_gears.size, every count in set { count is none }
-  claim are_answers(train, rates, [set])
+  claim are_answers(train, conditions.rates, [set])
 
   prove are_whole(train, counts_in(set)) and runs_with(train, counts_in(set))
   prove every gear, _ in train.lost_gears { has_no_effect(train, gear) } by {
-    no_effect_if_not_needed(train, rates, rings, needs, gear)
+    no_effect_if_not_needed(train, conditions, gear)
   }
 }
 
-proof fn answer_with_counts(
-  train: Train,
-  rates: [Rate],
-  rings: [Need],
-  needs: [Need],
-  sets: [CountSet],
-) {
-  require train.is_well_formed(),
-    describe(train, rates, rings),
-    are_needs(needs, train, rates, rings)
-  require any need in needs { not need.product.is_one() }
-  require are_distinct(sets), every set in sets { is_solution(set, needs, train.lost_gears) }
+proof fn answer_with_counts(train: Train, conditions: Conditions, sets: [CountSet]) {
+  require train.is_well_formed(), conditions.are_those_of(train)
+  require any need in conditions.needs { not need.product.is_one() }
+  require are_distinct(sets),
+    every set in sets { is_solution(set, conditions.needs, train.lost_gears) }
   require every counts: Counts {
-    if are_in_range(train.lost_gears, counts) and all_hold(needs, counts) {
+    if are_in_range(train.lost_gears, counts) and all_hold(conditions.needs, counts) {
       is_listed(sets, counts)
     }
   }
 
   claim has_effect(train)
-  claim if sets.size > 0 { are_answers(train, rates, sets) } else { nothing_fits(train) }
+  claim if sets.size > 0 { are_answers(train, conditions.rates, sets) } else { nothing_fits(train) }
 
-  prove every counts: Counts { fits_with(train, counts) == all_hold(needs, counts) } by {
-    fits_if_met(train, rates, rings, needs, counts)
+  prove every counts: Counts {
+    fits_with(train, counts) == all_hold(conditions.needs, counts)
+  } by {
+    fits_if_met(train, conditions, counts)
   }
 
   prove every gear, _ in train.lost_gears {
-    if depend_on(needs, gear) { not has_no_effect(train, gear) }
+    if depend_on(conditions.needs, gear) { not has_no_effect(train, gear) }
   } by {
-    no_effect_if_not_needed(train, rates, rings, needs, gear)
+    no_effect_if_not_needed(train, conditions, gear)
   }
 
   prove every set in sets {
@@ -264,67 +232,54 @@ proof fn answer_with_counts(
       and fits_and_is_in_range(train, set)
       and if set is [some(count)] { fits_only_with(train, Ratio.whole(count.value())) }
   } by {
-    solution_is_answer(train, rates, rings, needs, set)
+    solution_is_answer(train, conditions, set)
   }
 }
 
-proof fn solution_is_answer(
-  train: Train,
-  rates: [Rate],
-  rings: [Need],
-  needs: [Need],
-  set: CountSet,
-) {
-  require train.is_well_formed(),
-    describe(train, rates, rings),
-    are_needs(needs, train, rates, rings)
-  require is_solution(set, needs, train.lost_gears)
+proof fn solution_is_answer(train: Train, conditions: Conditions, set: CountSet) {
+  require train.is_well_formed(), conditions.are_those_of(train)
+  require is_solution(set, conditions.needs, train.lost_gears)
   claim is_answer(train, set), fits_and_is_in_range(train, set)
   claim if set is [some(count)] { fits_only_with(train, Ratio.whole(count.value())) }
 
   prove every counts: Counts {
     if allows(set, counts) { fits_with(train, counts) and runs_with(train, counts) }
   } by {
-    hold_alike(needs, set, counts)
-    fits_if_met(train, rates, rings, needs, counts)
+    hold_alike(conditions.needs, set, counts)
+    fits_if_met(train, conditions, counts)
   }
 
   prove every gear, count in set { (count is none) == has_no_effect(train, gear) } by {
-    no_effect_if_not_needed(train, rates, rings, needs, gear)
+    no_effect_if_not_needed(train, conditions, gear)
   }
 
   prove every counts: Counts {
     if set is [some(_)] and fits_with(train, counts) { allows(set, counts) }
   } by {
-    fits_if_met(train, rates, rings, needs, counts)
-    if needs.first_where(need => need.product.has(0)) is some(need) {
+    fits_if_met(train, conditions, counts)
+    if conditions.needs.first_where(need => need.product.has(0)) is some(need) {
       need.fixes(counts_in(set), counts, 0)
     }
   }
 }
 
 // `need` is the ring's if there is one, and otherwise the rate's.
-proof fn lone_count_is_needed(
-  train: Train,
-  rates: [Rate],
-  rings: [Need],
-  needs: [Need],
-  need: Need,
-) {
-  require train.is_well_formed(),
-    describe(train, rates, rings),
-    are_needs(needs, train, rates, rings)
-  require train.has_lone_count(), rings.size <= 1, need.product.dependences is [:proportional]
+proof fn lone_count_is_needed(train: Train, conditions: Conditions, need: Need) {
+  require train.is_well_formed(), conditions.are_those_of(train)
+  require train.has_lone_count(),
+    conditions.rings.size <= 1,
+    need.product.dependences is [:proportional]
   require every counts: Counts {
-    need.holds(counts) == (rings.first() else needs[0]).holds(counts)
+    need.holds(counts) == (conditions.rings.first() else conditions.needs[0]).holds(counts)
   }
 
   claim fits_only_with(train, need.value.exact()) or runs_only_with(train, need.value.exact())
-  claim runs_only_with(train, need.value.exact()) == (rings.size > 0)
+  claim runs_only_with(train, need.value.exact()) == (conditions.rings.size > 0)
 
   // With no ring, the train runs with twice as many teeth too.
   twice = Counts { teeth: [need.value.exact().times(Ratio.whole(2))] }
-  prove not twice.at(0).equals(need.value.exact()) and (rings.size > 0 or runs_with(train, twice))
+  prove not twice.at(0).equals(need.value.exact())
+    and (conditions.rings.size > 0 or runs_with(train, twice))
 
   prove every counts: Counts {
     need.holds(counts) == counts.at(0).equals(need.value.exact())
@@ -333,8 +288,10 @@ proof fn lone_count_is_needed(
     unfold need.product.at(counts)
   }
 
-  prove every counts: Counts { fits_with(train, counts) == all_hold(needs, counts) } by {
-    fits_if_met(train, rates, rings, needs, counts)
+  prove every counts: Counts {
+    fits_with(train, counts) == all_hold(conditions.needs, counts)
+  } by {
+    fits_if_met(train, conditions, counts)
   }
 }
 
