@@ -193,6 +193,9 @@ pub fn Conditions.new(train: Train, take rates: List<Rate>, take rings: List<Nee
   Conditions { rates, rings, needs }
 }
 
+// Some lost count could change a rate wanted, or jam a ring.
+pub fn Conditions.have_counts(self) -> Bool { @needs.any(need => not need.product.is_one()) }
+
 // However the train runs, the beats or the hand have this rate.
 pub spec fn is_rate_of(train: Train, subject: Subject, rate: Rate) -> Bool {
   opaque
@@ -293,6 +296,7 @@ pub fn evaluate(train: Train) -> Reading {
   proof reading.describes_runs(train)
   conditions = Conditions(train, reading.rates_wanted(train), rings)
   reading.sets = sets_that_fit(train, conditions)
+  if reading.sets.is_empty() { refuse_counts(train, conditions) }
   reading
 }
 
@@ -308,37 +312,49 @@ fn Reading.rates_wanted(self, train: Train) -> List<Rate> {
   train.wanted.map(wanted => @rate_of(wanted.subject))
 }
 
-// If no count could change a rate or jam a ring, it returns one set with no counts in it, whether
-// or not the rates are the ones wanted.
+// Returns every set of counts that fits. If no count could change a rate or jam a ring, it returns
+// one set with no counts in it, whether or not the rates are the ones wanted.
 fn sets_that_fit(train: Train, conditions: Conditions) -> List<CountSet> {
   proved require train.is_well_formed(), conditions.are_those_of(train)
-  claim if succeeds { are_answers(train, conditions.rates, result) }
-  claim if fails { has_effect(train) and nothing_fits(train) }
-  claim if fails NothingFits(refusal) { refusal.conditions == conditions }
-  claim if fails NothingFits { .. } { not train.has_lone_count() }
+  claim if result.size > 0 { are_answers(train, conditions.rates, result) }
+  claim if result.size == 0 {
+    conditions.have_counts() and has_effect(train) and nothing_fits(train)
+  }
+
+  if not conditions.have_counts() {
+    unsolved = List<Positive?>.filled(train.lost_gears.size, none)
+    proof answer_without_counts(train, conditions, unsolved)
+    return [unsolved]
+  }
+
+  sets = sets_that_meet(conditions.needs, train.lost_gears)
+  proof answer_with_counts(train, conditions, sets)
+  sets
+}
+
+// Fails with the reason why no counts fit.
+fn refuse_counts(train: Train, take conditions: Conditions) -> never {
+  proved require train.is_well_formed(), conditions.are_those_of(train)
+  proved require conditions.have_counts(), nothing_fits(train)
+  claim if fails NothingFits(refusal) {
+    not train.has_lone_count() and refusal.conditions == old conditions
+  }
+
   claim if fails NotWhole(refusal) {
     train.has_lone_count() and is_fraction_needed(train, refusal)
   }
 
   claim if fails RingConflict { count } { train.has_lone_count() and conflicts(train, count) }
 
-  Conditions { rings, needs, .. } = conditions
-  if needs.all(need => need.product.is_one()) {
-    unsolved = List<Positive?>.filled(train.lost_gears.size, none)
-    proof answer_without_counts(train, conditions, unsolved)
-    return [unsolved]
-  }
-
-  sets = sets_that_meet(needs, train.lost_gears)
-  proof answer_with_counts(train, conditions, sets)
-  if not sets.is_empty() { return sets }
   if not train.has_lone_count() { fail NothingFits { conditions } }
 
-  // A whole count that only the rate needed would have fitted.
-  need = (rings.first() else needs[0]).upright()
+  // A ring's need comes first, since no other rate wanted could get round it.
+  need = (conditions.rings.first() else conditions.needs[0]).upright()
   proof lone_count_is_needed(train, conditions, need)
   count = need.value.to_whole()
-    else fail NotWhole { teeth: need.value, is_for_ring: not rings.is_empty() }
+    else fail NotWhole { teeth: need.value, is_for_ring: not conditions.rings.is_empty() }
+
+  // A whole count that only the rate needed would have fitted.
   proof lone_count_conflicts(train, need.value.exact(), count)
   fail RingConflict { count }
 }

@@ -190,8 +190,7 @@ proof fn no_effect_if_not_needed(train: Train, conditions: Conditions, gear: Siz
 
 proof fn answer_without_counts(train: Train, conditions: Conditions, set: CountSet) {
   require train.is_well_formed(), conditions.are_those_of(train)
-  require are_ring_needs(conditions.rings, train.lost_gears.size),
-    every need in conditions.needs { need.product.is_one() }
+  require not conditions.have_counts()
   require set.size == train.lost_gears.size, every count in set { count is none }
   claim are_answers(train, conditions.rates, [set])
 
@@ -203,7 +202,7 @@ proof fn answer_without_counts(train: Train, conditions: Conditions, set: CountS
 
 proof fn answer_with_counts(train: Train, conditions: Conditions, sets: [CountSet]) {
   require train.is_well_formed(), conditions.are_those_of(train)
-  require any need in conditions.needs { not need.product.is_one() }
+  require conditions.have_counts()
   require are_distinct(sets),
     every set in sets { is_solution(set, conditions.needs, train.lost_gears) }
   require every counts: Counts {
