@@ -104,6 +104,11 @@ pub fn Rate.need(self, wanted: Fraction) -> Need {
   need
 }
 
+pub spec fn is_need_of(need: Need, rate: Rate, wanted: Fraction) -> Bool {
+  need.product == rate.product
+    and every counts: Counts { need.holds(counts) == rate.at(counts).equals(wanted.exact()) }
+}
+
 // What the lost counts have to make for two rates to be equal.
 pub fn Rate.need_to_match(self, other: Rate) -> Need {
   proved require other.gear_count() == @gear_count()

@@ -1,23 +1,24 @@
 // Evaluates a train. The claims of `evaluate` are the rules in NOTES.md.
 part proofs/reading, proofs/fitting
 
-import big { Nat }
+import ./beats { beat_rate, beats_twice_per_tooth }
+import ./conditions { Conditions, is_rate_of }
 import ./counts { CountSet, Counts, allows, are_distinct, counts_in, is_listed }
 import ./fraction { Fraction, Positive }
 import ./lost { are_in_range }
 import ./motion {
-  Jam, Motion, Undriven, all_turn, are_forced, are_ring_needs, carries, names_unjoined,
-  needs_of_rings, run_at, runs_if_all_turn, spread, turns_if_it_runs,
+  Jam, Motion, Undriven, all_turn, are_forced, names_unjoined, needs_of_rings, run_at,
+  runs_if_all_turn, spread, turns_if_it_runs,
 }
-import ./need { Need, all_hold, are_sized, depend_on, hold_alike }
-import ./rate { Rate }
+import ./need { Need, all_hold, depend_on, hold_alike }
+import ./rate { Rate, is_need_of }
 import ./ratio { Ratio, multiply_sides, substitute, substitute_both }
 import ./running {
   Run, are_whole, fits_only_with, fits_with, give_same_rates, has_no_effect, is_all_joined,
   runs_only_with, runs_with,
 }
 import ./search { is_solution, sets_that_meet }
-import ./train { Gear, Subject, Train }
+import ./train { Subject, Train }
 
 // `sets` has every set of counts that fits. If no lost gear has an effect, or none is lost, it has
 // one set, with no counts in it.
@@ -145,67 +146,6 @@ pub spec fn conflicts(train: Train, count: Positive) -> Bool {
 
 // No set of counts meets these conditions.
 pub data NothingFits { conditions: Conditions }
-
-// What a train asks of its lost counts.
-pub data Conditions {
-  rates: List<Rate>,  // The train's own rate for each that's wanted.
-  rings: List<Need>,  // What the rings need in order to turn.
-  needs: List<Need>,  // What each rate wanted needs, and then the rings.
-}
-
-// The train runs with just the counts that these rings need, and then it has these rates.
-pub spec fn Conditions.are_those_of(self, train: Train) -> Bool {
-  require train.is_well_formed()
-
-  @are_sized_for(train)
-    and are_ring_needs(@rings, train.lost_gears.size)
-    and (every counts: Counts { runs_with(train, counts) == all_hold(@rings, counts) })
-    and (every index, wanted in train.wanted { is_rate_of(train, wanted.subject, @rates[index]) })
-    and @list_all_needs(train)
-}
-
-// There's a rate for each that's wanted, and each rate and ring has a place for every lost gear.
-pub spec fn Conditions.are_sized_for(self, train: Train) -> Bool {
-  @rates.size == train.wanted.size
-    and (every rate in @rates { rate.gear_count() == train.lost_gears.size })
-    and are_sized(@rings, train.lost_gears.size)
-}
-
-pub spec fn Conditions.list_all_needs(self, train: Train) -> Bool {
-  @rates.size == train.wanted.size
-    and @needs.size == @rates.size + @rings.size
-    and are_sized(@needs, train.lost_gears.size)
-    and (every index, rate in @rates {
-      is_need_of(@needs[index], rate, train.wanted[index].per_hour)
-    })
-    and @needs[@rates.size..] == @rings
-}
-
-pub fn Conditions.new(train: Train, take rates: List<Rate>, take rings: List<Need>) -> Conditions {
-  proved require rates.size == train.wanted.size, are_sized(rings, train.lost_gears.size)
-  proved require every rate in rates { rate.gear_count() == train.lost_gears.size }
-  claim result.rates == old rates and result.rings == old rings and result.list_all_needs(train)
-
-  var needs = List<Need>()
-  for index, rate in rates { needs.push(rate.need(train.wanted[index].per_hour)) }
-  needs.extend(rings)
-
-  Conditions { rates, rings, needs }
-}
-
-// Some lost count could change a rate wanted, or jam a ring.
-pub fn Conditions.have_counts(self) -> Bool { @needs.any(need => not need.product.is_one()) }
-
-// However the train runs, the beats or the hand have this rate.
-pub spec fn is_rate_of(train: Train, subject: Subject, rate: Rate) -> Bool {
-  opaque
-
-  require train.is_well_formed(), subject.belongs(train.arbors.size)
-
-  every run: Run {
-    if run.suits(train) { run.rate_of(train, subject).equals(rate.at(run.counts)) }
-  }
-}
 
 // Each of the set's counts is within its gear's range. Whatever the unsolved gears have, the train
 // runs with them, and keeps every rate wanted.
@@ -357,28 +297,4 @@ fn refuse_counts(train: Train, take conditions: Conditions) -> never {
   // A whole count that only the rate needed would have fitted.
   proof lone_count_conflicts(train, need.value.exact(), count)
   fail RingConflict { count }
-}
-
-// The beat rate is 2 × the wheel's teeth × its arbor's speed, if the lost gears have these counts.
-spec fn beats_twice_per_tooth(beats: Rate, wheel: Gear, motions: [Motion], counts: Counts) -> Bool {
-  wheel.arbor < motions.size
-    and beats.at(counts)
-      .equals(motions[wheel.arbor].at(counts).passing(wheel, counts).times(Ratio.whole(2)))
-}
-
-fn beat_rate(wheel: Gear, motions: [Motion]) -> Rate {
-  proved require carries(motions, wheel)
-  claim result.gear_count() == motions[wheel.arbor].turns_per_hour.gear_count()
-  claim every counts: Counts { beats_twice_per_tooth(result, wheel, motions, counts) }
-
-  passing = motions[wheel.arbor].teeth_per_hour(wheel)
-  beats = passing.times(:known(Nat.from_u64(2)))
-
-  // Doubling two equal numbers leaves them equal. Without these steps, the search is long.
-  prove every counts: Counts { beats_twice_per_tooth(beats, wheel, motions, counts) } by {
-    (teeth, two) = (motions[wheel.arbor].at(counts).passing(wheel, counts), Ratio.whole(2))
-    substitute(beats.at(counts), passing.at(counts).times(two), teeth.times(two))
-  }
-
-  beats
 }

@@ -1,11 +1,6 @@
 // Lemmas that carry what's known of the needs over to the counts that a train runs and fits with.
 part of reading
 
-spec fn is_need_of(need: Need, rate: Rate, wanted: Fraction) -> Bool {
-  need.product == rate.product
-    and every counts: Counts { need.holds(counts) == rate.at(counts).equals(wanted.exact()) }
-}
-
 spec fn has_effect(train: Train) -> Bool {
   require train.is_well_formed()
 
