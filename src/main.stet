@@ -7,7 +7,8 @@ import system
 import ./fraction { Fraction }
 import ./motion { Jam, Undriven }
 import ./notation { read_train }
-import ./reading { NotWhole, NothingFits, Reading, RingConflict, evaluate }
+import ./reading { Reading, evaluate }
+import ./refusal { NotWhole, NothingFits, RingConflict }
 import ./report { report, shortfall, teeth_text }
 import ./train { Train }
 import ./wording { is_report, is_shortfall, needs_fraction }

@@ -1,23 +1,23 @@
 // Evaluates a train. The claims of `evaluate` are the rules in NOTES.md.
-part proofs/reading, proofs/fitting
+part proofs/reading
 
 import ./beats { beat_rate, beats_twice_per_tooth }
 import ./conditions { Conditions, is_rate_of }
 import ./counts { CountSet, Counts, allows, are_distinct, counts_in, is_listed }
-import ./fraction { Fraction, Positive }
+import ./fitting { fits_and_is_in_range, sets_that_fit }
+import ./fraction { Fraction }
 import ./lost { are_in_range }
 import ./motion {
   Jam, Motion, Undriven, all_turn, are_forced, names_unjoined, needs_of_rings, run_at,
   runs_if_all_turn, spread, turns_if_it_runs,
 }
-import ./need { Need, all_hold, depend_on, hold_alike }
+import ./need { Need }
 import ./rate { Rate, is_need_of }
-import ./ratio { Ratio, multiply_sides, substitute, substitute_both }
-import ./running {
-  Run, are_whole, fits_only_with, fits_with, give_same_rates, has_no_effect, is_all_joined,
-  runs_only_with, runs_with,
+import ./ratio { Ratio, substitute }
+import ./refusal {
+  NotWhole, NothingFits, RingConflict, conflicts, is_fraction_needed, refuse_counts,
 }
-import ./search { is_solution, sets_that_meet }
+import ./running { Run, fits_only_with, fits_with, has_no_effect, is_all_joined, runs_with }
 import ./train { Subject, Train }
 
 // `sets` has every set of counts that fits. If no lost gear has an effect, or none is lost, it has
@@ -121,47 +121,6 @@ pub spec fn Reading.is_fixed(self, subject: Subject) -> Bool {
   }
 }
 
-// A lone ? would need this many teeth, for a ring to turn or else for the rate wanted.
-pub data NotWhole { teeth: Fraction, is_for_ring: Bool }
-
-// The fraction is the one that a ring needs, or else the one that the rate wanted does.
-pub spec fn is_fraction_needed(train: Train, refusal: NotWhole) -> Bool {
-  require train.is_well_formed()
-
-  teeth = refusal.teeth.exact()
-  not teeth.is_whole()
-    and refusal.is_for_ring == runs_only_with(train, teeth)
-    and (refusal.is_for_ring or fits_only_with(train, teeth))
-}
-
-// A ring turns only if a lone ? has this many teeth, and they don't give the rate wanted.
-pub data RingConflict { count: Positive }
-
-pub spec fn conflicts(train: Train, count: Positive) -> Bool {
-  require train.is_well_formed()
-
-  runs_only_with(train, Ratio.whole(count.value()))
-    and every counts: Counts { not fits_with(train, counts) }
-}
-
-// No set of counts meets these conditions.
-pub data NothingFits { conditions: Conditions }
-
-// Each of the set's counts is within its gear's range. Whatever the unsolved gears have, the train
-// runs with them, and keeps every rate wanted.
-pub spec fn fits_and_is_in_range(train: Train, set: [Positive?]) -> Bool {
-  opaque
-
-  require train.is_well_formed()
-
-  (every gear, lost in train.lost_gears {
-    if set.get(gear) is some(some(count)) and lost.range is some(range) { range.has(count.value()) }
-  })
-    and every counts: Counts {
-      if allows(set, counts) { fits_with(train, counts) }
-    }
-}
-
 pub fn evaluate(train: Train) -> Reading {
   proved require train.is_well_formed()
 
@@ -250,51 +209,4 @@ fn Reading.rates_wanted(self, train: Train) -> List<Rate> {
   }
 
   train.wanted.map(wanted => @rate_of(wanted.subject))
-}
-
-// Returns every set of counts that fits. If no count could change a rate or jam a ring, it returns
-// one set with no counts in it, whether or not the rates are the ones wanted.
-fn sets_that_fit(train: Train, conditions: Conditions) -> List<CountSet> {
-  proved require train.is_well_formed(), conditions.are_those_of(train)
-  claim if result.size > 0 { are_answers(train, conditions.rates, result) }
-  claim if result.size == 0 {
-    conditions.have_counts() and has_effect(train) and nothing_fits(train)
-  }
-
-  if not conditions.have_counts() {
-    unsolved = List<Positive?>.filled(train.lost_gears.size, none)
-    proof answer_without_counts(train, conditions, unsolved)
-    return [unsolved]
-  }
-
-  sets = sets_that_meet(conditions.needs, train.lost_gears)
-  proof answer_with_counts(train, conditions, sets)
-  sets
-}
-
-// Fails with the reason why no counts fit.
-fn refuse_counts(train: Train, take conditions: Conditions) -> never {
-  proved require train.is_well_formed(), conditions.are_those_of(train)
-  proved require conditions.have_counts(), nothing_fits(train)
-  claim if fails NothingFits(refusal) {
-    not train.has_lone_count() and refusal.conditions == old conditions
-  }
-
-  claim if fails NotWhole(refusal) {
-    train.has_lone_count() and is_fraction_needed(train, refusal)
-  }
-
-  claim if fails RingConflict { count } { train.has_lone_count() and conflicts(train, count) }
-
-  if not train.has_lone_count() { fail NothingFits { conditions } }
-
-  // A ring's need comes first, since no other rate wanted could get round it.
-  need = (conditions.rings.first() else conditions.needs[0]).upright()
-  proof lone_count_is_needed(train, conditions, need)
-  count = need.value.to_whole()
-    else fail NotWhole { teeth: need.value, is_for_ring: not conditions.rings.is_empty() }
-
-  // A whole count that only the rate needed would have fitted.
-  proof lone_count_conflicts(train, need.value.exact(), count)
-  fail RingConflict { count }
 }

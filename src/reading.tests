@@ -2,6 +2,7 @@
 // signed fractions of Ints, has no unknowns, and shares no code with the program.
 import ./motion { Jam, Undriven }
 import ./notation { read_train }
+import ./refusal { NotWhole, NothingFits, RingConflict }
 import ./report { report, shortfall, teeth_text }
 
 const arbor_count = 6

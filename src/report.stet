@@ -10,8 +10,9 @@ import ./product { Dependence, Product }
 import ./quantity { Unit }
 import ./rate { Rate }
 import ./ratio { substitute }
-import ./reading { NothingFits, Reading }
-import ./train { Hand, Train, Wanted }
+import ./reading { Reading }
+import ./refusal { NothingFits }
+import ./train { Direction, Hand, Train, Wanted }
 import ./wording {
   are_comparisons, count_of_teeth, figure, is_beat_rate, is_comparison, is_daily_line, is_hand_row,
   is_hands_table, is_in_seconds, is_limit_text, is_need_clause, is_one_turn, is_outcome, is_period,

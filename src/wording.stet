@@ -10,9 +10,10 @@ import ./product { Dependence, Product }
 import ./quantity { Unit }
 import ./rate { Rate }
 import ./ratio { Ratio }
-import ./reading { NothingFits, Reading }
+import ./reading { Reading }
+import ./refusal { NothingFits }
 import ./running { runs_fast, runs_only_with }
-import ./train { Hand, Subject, Train, Wanted }
+import ./train { Direction, Hand, Subject, Train, Wanted }
 
 // The text is the whole report: any verdict, the beat rate, and a table of any hands.
 pub spec fn is_report(text: [u8], train: Train, reading: Reading) -> Bool {

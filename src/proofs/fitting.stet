@@ -1,52 +1,7 @@
 // Lemmas that carry what's known of the needs over to the counts that a train runs and fits with.
-part of reading
+part of fitting
 
-spec fn has_effect(train: Train) -> Bool {
-  require train.is_well_formed()
-
-  any gear, _ in train.lost_gears { not has_no_effect(train, gear) }
-}
-
-spec fn nothing_fits(train: Train) -> Bool {
-  require train.is_well_formed()
-
-  every counts: Counts {
-    not (are_in_range(train.lost_gears, counts) and fits_with(train, counts))
-  }
-}
-
-// All that `evaluate` claims of its sets.
-spec fn are_answers(train: Train, rates: [Rate], sets: [CountSet]) -> Bool {
-  require train.is_well_formed()
-
-  sets.size > 0
-    and are_distinct(sets)
-    and (every set in sets { is_answer(train, set) })
-    and (every counts: Counts {
-      if are_in_range(train.lost_gears, counts) and fits_with(train, counts) {
-        is_listed(sets, counts)
-      }
-    })
-    and if any count in sets[0] { count is not none } {
-      (every set in sets { fits_and_is_in_range(train, set) })
-        and if sets[0] is [some(count)] { fits_only_with(train, Ratio.whole(count.value())) }
-    } else {
-      every rate in rates { rate.product.is_one() }
-    }
-}
-
-// The train runs with the set, which has counts for just the gears that have an effect.
-spec fn is_answer(train: Train, set: [Positive?]) -> Bool {
-  require train.is_well_formed()
-
-  set.size == train.lost_gears.size
-    and (every gear, count in set { (count is none) == has_no_effect(train, gear) })
-    and every counts: Counts {
-      if allows(set, counts) { runs_with(train, counts) }
-    }
-}
-
-proof fn fits_if_met(train: Train, conditions: Conditions, counts: Counts) {
+pub proof fn fits_if_met(train: Train, conditions: Conditions, counts: Counts) {
   require train.is_well_formed(), conditions.are_those_of(train)
   claim fits_with(train, counts) == all_hold(conditions.needs, counts)
   claim if fits_with(train, counts) { runs_with(train, counts) }
@@ -255,48 +210,4 @@ proof fn solution_is_answer(train: Train, conditions: Conditions, set: CountSet)
       need.fixes(counts_in(set), counts, 0)
     }
   }
-}
-
-// `need` is the ring's if there is one, and otherwise the rate's.
-proof fn lone_count_is_needed(train: Train, conditions: Conditions, need: Need) {
-  require train.is_well_formed(), conditions.are_those_of(train)
-  require train.has_lone_count(),
-    conditions.rings.size <= 1,
-    need.product.dependences is [:proportional]
-  require every counts: Counts {
-    need.holds(counts) == (conditions.rings.first() else conditions.needs[0]).holds(counts)
-  }
-
-  claim fits_only_with(train, need.value.exact()) or runs_only_with(train, need.value.exact())
-  claim runs_only_with(train, need.value.exact()) == (conditions.rings.size > 0)
-
-  // With no ring, the train runs with twice as many teeth too.
-  twice = Counts { teeth: [need.value.exact().times(Ratio.whole(2))] }
-  prove not twice.at(0).equals(need.value.exact())
-    and (conditions.rings.size > 0 or runs_with(train, twice))
-
-  prove every counts: Counts {
-    need.holds(counts) == counts.at(0).equals(need.value.exact())
-  } by {
-    unfold need.holds(counts)
-    unfold need.product.at(counts)
-  }
-
-  prove every counts: Counts {
-    fits_with(train, counts) == all_hold(conditions.needs, counts)
-  } by {
-    fits_if_met(train, conditions, counts)
-  }
-}
-
-proof fn lone_count_conflicts(train: Train, teeth: Ratio, count: Positive) {
-  require train.is_well_formed(), train.has_lone_count(), nothing_fits(train)
-  require fits_only_with(train, teeth) or runs_only_with(train, teeth),
-    teeth.equals(Ratio.whole(count.value()))
-  claim conflicts(train, count)
-
-  whole = Ratio.whole(count.value())
-  prove every counts: Counts { counts.at(0).equals(teeth) == counts.at(0).equals(whole) }
-
-  prove Counts { teeth: [whole] }.at(0).equals(whole) and not fits_only_with(train, teeth)
 }
