@@ -4,10 +4,11 @@ must only panic explicitly
 import cli
 import io
 import system
+import ./evaluation { evaluate }
 import ./fraction { Fraction }
 import ./motion { Jam, Undriven }
 import ./notation { read_train }
-import ./reading { Reading, evaluate }
+import ./reading { Reading }
 import ./refusal { NotWhole, NothingFits, RingConflict }
 import ./report { report, shortfall, teeth_text }
 import ./train { Train }

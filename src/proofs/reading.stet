@@ -1,40 +1,5 @@
-// Lemmas that carry what's known of a reading's rates over to every way that the train could run.
+// Lemmas about when a rate has the same value with all of a reading's sets.
 part of reading
-
-proof fn Reading.describes_runs(self, train: Train) {
-  require train.is_well_formed(), @motions.size == train.arbors.size, are_forced(train, @motions)
-  require every counts: Counts {
-    beats_twice_per_tooth(@beats_per_hour, train.escape_wheel, @motions, counts)
-  }
-
-  claim @describes(train)
-
-  prove every run: Run {
-    if run.suits(train) {
-      run.rate_of(train, :beats).equals(@beats_per_hour.at(run.counts))
-    }
-  } by {
-    (wheel, counts, two) = (train.escape_wheel, run.counts, Ratio.whole(2))
-    (actual, found) = (run.arbors[wheel.arbor], @motions[wheel.arbor].at(counts))
-    actual.passes_alike(found, wheel, counts)
-    substitute(
-      @beats_per_hour.at(counts),
-      found.passing(wheel, counts).times(two),
-      run.rate_of(train, :beats),
-    )
-  }
-}
-
-proof fn Reading.gives_rate(self, train: Train, subject: Subject, rate: Rate) {
-  require train.is_well_formed(), @describes(train), @has_rate(subject, rate)
-  claim is_rate_of(train, subject, rate)
-
-  prove every run: Run {
-    if run.suits(train) { run.rate_of(train, subject).equals(rate.at(run.counts)) }
-  } by {
-    turns_if_it_runs(train, @motions, run)
-  }
-}
 
 proof fn Reading.has_fixed_value(self, rate: Rate) {
   require @sets.size > 0, rate.product.is_one()

@@ -1,8 +1,7 @@
 // Compares the way from notation to report with a plain model, on generated trains. The model uses
 // signed fractions of Ints, has no unknowns, and shares no code with the program.
-import ./motion { Jam, Undriven }
+import ./fraction { Fraction }
 import ./notation { read_train }
-import ./refusal { NotWhole, NothingFits, RingConflict }
 import ./report { report, shortfall, teeth_text }
 
 const arbor_count = 6
