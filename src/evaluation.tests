@@ -1,8 +1,10 @@
 // Compares the way from notation to report with a plain model, on generated trains. The model uses
 // signed fractions of Ints, has no unknowns, and shares no code with the program.
+import ./explanation { shortfall }
 import ./fraction { Fraction }
 import ./notation { read_train }
-import ./report { report, shortfall, teeth_text }
+import ./phrases { teeth_text }
+import ./report { report }
 
 const arbor_count = 6
 

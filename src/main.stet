@@ -5,12 +5,14 @@ import cli
 import io
 import system
 import ./evaluation { evaluate }
+import ./explanation { shortfall }
 import ./fraction { Fraction }
 import ./motion { Jam, Undriven }
 import ./notation { read_train }
+import ./phrases { teeth_text }
 import ./reading { Reading }
 import ./refusal { NotWhole, NothingFits, RingConflict }
-import ./report { report, shortfall, teeth_text }
+import ./report { report }
 import ./train { Train }
 import ./wording { is_report, is_shortfall, needs_fraction }
 

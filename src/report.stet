@@ -3,21 +3,16 @@ import unicode
 import ./counts { CountSet }
 import ./daily { daily_rate }
 import ./fraction { Fraction, Positive }
-import ./limit { limit_passed }
 import ./lost { LostGear }
-import ./need { Need }
-import ./product { Dependence, Product }
+import ./phrases { comparison, teeth_text, with_mixed_form }
 import ./quantity { Unit }
-import ./rate { Rate }
 import ./ratio { substitute }
 import ./reading { Reading }
-import ./refusal { NothingFits }
 import ./train { Direction, Hand, Train, Wanted }
 import ./wording {
-  are_comparisons, count_of_teeth, figure, is_beat_rate, is_comparison, is_daily_line, is_hand_row,
-  is_hands_table, is_in_seconds, is_limit_text, is_need_clause, is_one_turn, is_outcome, is_period,
-  is_rate_clause, is_report, is_set_row, is_sets_table, is_shortfall, is_verdict, length_of_time,
-  lines_of_solved, lines_of_unsolved, names_on_side, names_with_counts, what_is_needed, whether_met,
+  are_comparisons, is_beat_rate, is_comparison, is_daily_line, is_hand_row, is_hands_table,
+  is_in_seconds, is_one_turn, is_outcome, is_period, is_report, is_set_row, is_sets_table,
+  is_verdict, length_of_time, lines_of_solved, lines_of_unsolved, names_with_counts,
 }
 
 pub fn report(train: Train, reading: Reading) -> Text {
@@ -151,107 +146,12 @@ fn seconds_text(seconds: Fraction) -> Text {
   "{number} {if seconds.equals(Fraction.of(1)) { "second" } else { "seconds" }}"
 }
 
-fn comparison(wanted: Wanted, actual: Fraction) -> Text {
-  claim result == whether_met(wanted, actual)
-
-  subject = wanted.subject.rate_name()
-  if actual.equals(wanted.per_hour) { return "{subject} is the one wanted" }
-  "{subject} is {actual} per hour, and not the {wanted.per_hour} wanted"
-}
-
-// Says what the lost counts would have to make for each rate wanted, and then for the rings.
-pub fn shortfall(train: Train, refusal: NothingFits) -> Text {
-  proved require refusal.conditions.are_sized_for(train)
-  claim is_shortfall(result, train, refusal)
-
-  gears = train.lost_gears
-  var clauses = List<Text>()
-  for index, wanted in train.wanted {
-    clauses.push(rate_clause(gears, wanted, refusal.conditions.rates[index]))
-  }
-
-  for need in refusal.conditions.rings { clauses.push(need_clause(gears, need, "a ring to turn")) }
-
-  "no whole number fits: {clauses.join("; ")}"
-}
-
-fn rate_clause(gears: [LostGear], wanted: Wanted, rate: Rate) -> Text {
-  proved require rate.gear_count() == gears.size
-  claim is_rate_clause(result, gears, wanted, rate)
-
-  if rate.product.is_one() { return "the {comparison(wanted, rate.scale)}" }
-  need = rate.need(wanted.per_hour).upright()
-  need_clause(gears, need, "the {wanted.subject.rate_name()}")
-}
-
-fn need_clause(gears: [LostGear], need: Need, purpose: Str) -> Text {
-  proved require need.gear_count() == gears.size
-  claim is_need_clause(result, gears, need, purpose)
-
-  "{need_text(gears, need)} for {purpose}{limit_text(gears, need)}"
-}
-
-// It's empty unless the need is beyond the ranges.
-fn limit_text(gears: [LostGear], need: Need) -> Text {
-  proved require need.gear_count() == gears.size
-  claim is_limit_text(result, gears, need)
-
-  is_one_gear = need.product.dependences.count(dependence => dependence is not :fixed) == 1
-  ranges_allow = if is_one_gear { "its range allows" } else { "the ranges allow" }
-  if limit_passed(need, gears, :most) is some(most) {
-    return ", but {ranges_allow} no more than {most}"
-  }
-
-  if limit_passed(need, gears, :least) is some(least) {
-    return ", but {ranges_allow} no less than {least}"
-  }
-
-  ""
-}
-
-fn need_text(gears: [LostGear], need: Need) -> Text {
-  proved require need.gear_count() == gears.size
-  claim result == what_is_needed(gears, need)
-
-  above = gear_names(gears, need.product, :proportional)
-  below = gear_names(gears, need.product, :inverse)
-  if above.size == 1 and below.is_empty() {
-    return "{above[0]} would need {teeth_text(need.value)}"
-  }
-
-  bottom: Text = match below {
-    [] => ""
-    [only] => " / {only}"
-    else => " / ({below.join(" * ")})"
-  }
-
-  "{above.join(" * ")}{bottom} would need to be {need.value}"
-}
-
-fn gear_names(gears: [LostGear], product: Product, side: Dependence) -> List<Text> {
-  proved require product.gear_count() == gears.size
-  claim result == names_on_side(gears, product, side, gears.size)
-
-  var names = List<Text>()
-  for index, gear in gears {
-    if product.dependences[index] == side { names.push(gear.name) }
-  }
-
-  names
-}
-
 fn beats_text(reading: Reading) -> Text {
   proved require reading.has_sets_of(reading.beats_per_hour.gear_count())
   claim is_beat_rate(result, reading)
 
   beats = reading.value_of(reading.beats_per_hour) else return "unknown"
   with_mixed_form(beats)
-}
-
-pub fn teeth_text(teeth: Fraction) -> Text {
-  claim result == count_of_teeth(teeth)
-
-  "{with_mixed_form(teeth)} {if teeth.equals(Fraction.of(1)) { "tooth" } else { "teeth" }}"
 }
 
 // It begins with a blank line.
@@ -288,12 +188,6 @@ fn hand_row(hand: Hand, reading: Reading, turns_per_hour: Fraction?) -> List<Tex
     some(speed) => [hand.name, motion.direction.name, "{speed}", period_text(speed)]
     none => [hand.name, motion.direction.name, "unknown", "unknown"]
   }
-}
-
-fn with_mixed_form(number: Fraction) -> Text {
-  claim result == figure(number)
-
-  if number.mixed_text() is some(mixed) { "{number} ({mixed})" } else { "{number}" }
 }
 
 // The time that one turn takes, in the longest unit that it fills.

@@ -1,4 +1,5 @@
-// What the program's words have to be, for the claims of report.stet and main.stet.
+// What the words of a report or a refusal have to be, for the claims of the code that writes them.
+// It shares none of that code's phrases, so that one slip can't change both.
 import unicode
 import ./counts { CountSet, Counts }
 import ./daily { DailyRate }
