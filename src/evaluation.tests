@@ -1,6 +1,6 @@
 // Compares the way from notation to report with a plain model, on generated trains. The model uses
 // signed fractions of Ints, has no unknowns, and shares no code with the program.
-import ./explanation { shortfall }
+import ./explanation { shortfall_text }
 import ./fraction { Fraction }
 import ./notation { read_train }
 import ./phrases { teeth_text }
@@ -524,7 +524,7 @@ fn model_limit(clause: Str, words: [Text], tried: [List<Int>]) -> Text? {
 // It's empty if the train gets a report, or another kind of refusal.
 fn shortfall_of(train: Train) -> Text {
   _ = evaluate(train) catch refusal {
-    return if refusal is NothingFits(found) { shortfall(train, found) } else { "" }
+    return if refusal is NothingFits(found) { shortfall_text(train, found) } else { "" }
   }
 
   ""

@@ -1,18 +1,47 @@
 // Puts a refusal into words.
+import ./fraction { Fraction }
 import ./limit { limit_passed }
 import ./lost { LostGear }
+import ./motion { Jam, Undriven }
 import ./need { Need }
 import ./phrases { comparison, teeth_text }
 import ./product { Dependence, Product }
 import ./rate { Rate }
-import ./refusal { NothingFits }
-import ./train { Train, Wanted }
+import ./refusal { NotWhole, NothingFits, RingConflict }
+import ./train { Mesh, Train, Wanted }
 import ./wording {
   is_limit_text, is_need_clause, is_rate_clause, is_shortfall, names_on_side, what_is_needed,
 }
 
+const ring_purpose = "a ring to turn"
+
+pub fn undriven_text(refusal: Undriven) -> Text {
+  "no meshes join the arbor {refusal.arbor} to the driven one"
+}
+
+pub fn jam_text(refusal: Jam) -> Text {
+  Mesh { first, second } = refusal.mesh
+  "the train jams: {first.name} and {second.name} close a ring of gears that can't all turn"
+}
+
+pub fn not_whole_text(train: Train, refusal: NotWhole) -> Text {
+  proved require train.has_lone_count()
+
+  purpose: Text = if refusal.is_for_ring { " for {ring_purpose}" } else { "" }
+  no_fit_text("{lone_gear_name(train)} would need {teeth_text(refusal.teeth)}{purpose}")
+}
+
+pub fn ring_conflict_text(train: Train, refusal: RingConflict) -> Text {
+  proved require train.has_lone_count()
+
+  (gear, teeth) = (lone_gear_name(train), teeth_text(Fraction.whole(refusal.count)))
+  no_fit_text(
+    "{gear} is in a ring that needs it to have {teeth}, which doesn't give the rate wanted"
+  )
+}
+
 // Says what the lost counts would have to make for each rate wanted, and then for the rings.
-pub fn shortfall(train: Train, refusal: NothingFits) -> Text {
+pub fn shortfall_text(train: Train, refusal: NothingFits) -> Text {
   proved require refusal.conditions.are_sized_for(train)
   claim is_shortfall(result, train, refusal)
 
@@ -22,9 +51,17 @@ pub fn shortfall(train: Train, refusal: NothingFits) -> Text {
     clauses.push(rate_clause(gears, wanted, refusal.conditions.rates[index]))
   }
 
-  for need in refusal.conditions.rings { clauses.push(need_clause(gears, need, "a ring to turn")) }
+  for need in refusal.conditions.rings { clauses.push(need_clause(gears, need, ring_purpose)) }
 
-  "no whole number fits: {clauses.join("; ")}"
+  no_fit_text(clauses.join("; "))
+}
+
+fn no_fit_text(reason: Str) -> Text { "no whole number fits: {reason}" }
+
+fn lone_gear_name(train: Train) -> Str {
+  proved require train.has_lone_count()
+
+  train.lost_gears[0].name
 }
 
 fn rate_clause(gears: [LostGear], wanted: Wanted, rate: Rate) -> Text {

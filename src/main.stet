@@ -5,11 +5,9 @@ import cli
 import io
 import system
 import ./evaluation { evaluate }
-import ./explanation { shortfall }
-import ./fraction { Fraction }
+import ./explanation { jam_text, not_whole_text, ring_conflict_text, shortfall_text, undriven_text }
 import ./motion { Jam, Undriven }
 import ./notation { read_train }
-import ./phrases { teeth_text }
 import ./reading { Reading }
 import ./refusal { NotWhole, NothingFits, RingConflict }
 import ./report { report }
@@ -66,14 +64,11 @@ fn evaluate_or_stop(train: Train) -> Reading {
 
   evaluate(train) catch refusal {
     message = match refusal {
-      Undriven(undriven) => "no meshes join the arbor {undriven.arbor} to the driven one"
-      Jam(jam) => "the train jams: {jam.mesh.first.name} and {jam.mesh.second.name} close a ring of gears that can't all turn"
-      NotWhole(found) => {
-        purpose = if found.is_for_ring { " for a ring to turn" } else { "" }
-        "no whole number fits: {lost_name(train)} would need {teeth_text(found.teeth)}{purpose}"
-      }
-      RingConflict(ring) => "no whole number fits: {lost_name(train)} is in a ring that needs it to have {teeth_text(Fraction.whole(ring.count))}, which doesn't give the rate wanted"
-      NothingFits(found) => shortfall(train, found)
+      Undriven(found) => undriven_text(found)
+      Jam(found) => jam_text(found)
+      NotWhole(found) => not_whole_text(train, found)
+      RingConflict(found) => ring_conflict_text(train, found)
+      NothingFits(found) => shortfall_text(train, found)
     }
 
     fail Stop { exit: :refused, message }
@@ -98,12 +93,6 @@ fn run(options: Options) {
   io.write_stdout(report(train, reading)) catch e {
     fail Stop { exit: :output_lost, message: "the output is incomplete: {e}" }
   }
-}
-
-fn lost_name(train: Train) -> Str {
-  proved require train.has_lone_count()
-
-  train.lost_gears[0].name
 }
 
 fn main() -> u8 {
