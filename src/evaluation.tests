@@ -2,178 +2,26 @@
 import ./explanation { shortfall_text }
 import ./fraction { Fraction }
 import ./model {
-  ArborIndex, Few, GearIndex, Guess, Signed, Sketch, arbor_count, daily_words, doubled, gear_name,
-  model_limit, signed, teeth_words, want_line,
+  ArborIndex, Clause, Counted, Few, GearIndex, Guess, Question, Signed, Sketch, Want, all_gears,
+  arbor_count, daily_words, doubled, gear_name, signed, teeth_words,
 }
 import ./notation { read_train }
 import ./phrases { teeth_text }
 import ./report { report }
 
-// Puts a bar in place of each gap between columns.
-fn lines_in(output: Str) -> List<Text> {
+type Amount = Int where 1 <= it <= 1000
+
+// Which rates are wanted: the beats, and those of some hands.
+type Subjects = List<Counted> where 1 <= it.size <= 3
+
+fn train_in(question: Question) -> Train { read_train(question.notation()) }
+
+// The program's report, with a bar in place of each gap between columns.
+fn report_lines(train: Train) -> List<Text> {
+  output = report(train, evaluate(train))
   output.lines().map(
     line => line.split_text("  ").map(cell => cell.trim()).filter(cell => cell != "").join("|")
   )
-}
-
-fn calculate(text: Str) -> Text {
-  train = read_train(text)
-  report(train, evaluate(train))
-}
-
-test "a whole train agrees with the model" (sketch: Sketch) {
-  text = sketch.notation(none)
-  match sketch.model(none) {
-    :runs(running) => expect lines_in(calculate(text)) == running.lines(running)
-    :undriven => expect calculate(text) fails Undriven { .. }
-    :jams => expect calculate(text) fails Jam { .. }
-  }
-}
-
-type Amount = Int where 1 <= it <= 1000
-
-// Each is given its own rate, and then an arbitrary one.
-test "a daily rate is the model's" (
-  sketch: Sketch,
-  hand: ArborIndex?,
-  top: Amount,
-  bottom: Amount,
-) {
-  joined = Sketch { ..sketch, fills_gaps: true, extra_meshes: [] }
-  :runs(running) = joined.model(none) else panic("it's joined, and has no rings")
-  words: List<Text> = joined.teeth.map(count => "{count}")
-  tried: List<List<Int>> = joined.teeth.map(count => [count])
-  for wanted in [running.rate(hand), signed(top, bottom).unsigned()] {
-    expect some(lines_in(calculate(joined.notation(none) + want_line(hand, wanted))))
-      == joined.model_report(words, tried, [hand], [wanted])
-  }
-}
-
-// The beat wanted is the one that the train has when it's driven at another speed.
-test "the clock's daily rate is that of the arbor that it names" (
-  sketch: Sketch,
-  turns: Few,
-  length: Few,
-) {
-  stated = Sketch { ..sketch, fills_gaps: true, extra_meshes: [] }
-  (:runs(right), :runs(paced)) = (
-    stated.model(none),
-    Sketch { ..stated, turns, length }.model(none),
-  ) else panic("it's joined, and has no rings")
-  if paced == right { return }
-  (speed, right_speed) = (paced.speeds[stated.drive], right.speeds[stated.drive])
-  pace = signed(speed.top.abs(), speed.bottom).by(right_speed.bottom, right_speed.top.abs())
-  expect calculate(stated.notation(none) + want_line(none, paced.rate(none))).lines()[1]
-    == "At the beat wanted, the clock {daily_words(pace)}, timed at the a{stated.drive} arbor."
-}
-
-// The rate wanted is the one that the model gives for a count of top/bottom.
-test "a lost count is found again" (sketch: Sketch, top: Few, bottom: Few, hand: ArborIndex?) {
-  count = signed(top, bottom)
-  for lost in 0..sketch.teeth.size {
-    :runs(running) = sketch.model((lost, count)) else continue
-    counted = if hand is some(arbor) {
-      "h{arbor} hand {running.rate(hand)} turns"
-    } else {
-      "{running.rate(hand)} beats"
-    }
-
-    text = "{sketch.notation(lost)}want {counted} per hour"
-    if sketch.model((lost, count.by(2, 1))) is :runs(other)
-        and other.rate(hand) == running.rate(hand) {
-      subject: Text = if hand is some(arbor) { "h{arbor} hand's rate" } else { "beat rate" }
-      verdict: List<Text> = [
-        "Unsolved: {gear_name(lost)} has no effect on the {subject}.",
-        "The {subject} is the one wanted.",
-        "",
-      ]
-      expect lines_in(calculate(text)) == verdict + running.lines(other)
-    } else if count.bottom == 1 {
-      verdict: List<Text> = ["Solved: {gear_name(lost)} needs {teeth_words(count)}.", ""]
-      expect lines_in(calculate(text)) == verdict + running.lines(running)
-    } else {
-      var reached = ""
-      _ = calculate(text) catch NotWhole(refusal) {
-        reached = teeth_text(refusal.teeth)
-        ""
-      }
-
-      expect reached == teeth_words(count)
-    }
-  }
-}
-
-fn signed_of(number: Fraction) -> Signed {
-  (some(top), some(bottom)) =
-    (number.top.to_u64(), number.bottom.to_u64()) else panic("the counts here are small")
-  signed(Int(top), Int(bottom))
-}
-
-// Here the rate wanted is arbitrary, so most trains are refused.
-test "the model bears out each count and each refusal" (sketch: Sketch, beats: Few) {
-  for lost in 0..sketch.teeth.size {
-    train = read_train("{sketch.notation(lost)}want {beats} beats per hour")
-    reading = evaluate(train) catch refusal {
-      match refusal {
-        Undriven(_) => expect sketch.model(none) is :undriven
-        Jam(_) => for top in 1..=4 {
-          for bottom in 1..=4 { expect sketch.model((lost, signed(top, bottom))) is :jams }
-        }
-        NotWhole(found) => {
-          count = signed_of(found.teeth)
-          expect count.bottom > 1
-            and sketch.beats_with(lost, count) is some(rate)
-            and (rate == "{beats}" or found.is_for_ring)
-          expect found.is_for_ring == (sketch.model((lost, count.by(2, 1))) is :jams)
-        }
-        NothingFits(_) => panic("a lone ? gets a shorter refusal")
-        RingConflict(ring) => {
-          count = signed_of(Fraction.whole(ring.count))
-          expect sketch.beats_with(lost, count) is some(rate) and rate != "{beats}"
-          expect sketch.model((lost, count.by(2, 1))) is :jams
-        }
-      }
-
-      continue
-    }
-
-    expect report(train, reading).lines().count(line => line.starts_with("h")) == arbor_count
-    if reading.sets is [[some(teeth)]] {
-      count = signed_of(Fraction.whole(teeth))
-      expect sketch.beats_with(lost, count) == "{beats}"
-      expect sketch.beats_with(lost, count.by(2, 1)) != "{beats}"
-    } else {
-      expect sketch.beats_with(lost, signed(1, 1)) is some(rate)
-        and sketch.beats_with(lost, signed(2, 1)) == rate
-    }
-  }
-}
-
-// Which rates are wanted: the beats, and those of some hands.
-type Subjects = List<ArborIndex?> where 1 <= it.size <= 3
-
-// The rates wanted are the sketch's own without its rings, after any gear in `mistaken` is doubled.
-test "the sets are the ones that trying every count finds" (
-  sketch: Sketch,
-  guesses: [(GearIndex, Guess); 3],
-  chosen: Subjects,
-  mistaken: GearIndex?,
-) {
-  set_time_limit(120s)
-  joined = Sketch { ..sketch, fills_gaps: true }
-  var subjects = List<ArborIndex?>()
-  for subject in chosen { subjects.push_unique(subject) }
-  own = doubled(joined.teeth.map(count => signed(count, 1)), mistaken else -1)
-  wanted =
-    Sketch { ..joined, extra_meshes: [] }.rates_with(own, subjects) else panic("it has no rings")
-
-  (words, tried) = joined.candidates(guesses)
-  var text = joined.notation_with(words)
-  for index, subject in subjects { text.add(want_line(subject, wanted[index])) }
-
-  train = read_train(text)
-  found: List<Text>? = some(lines_in(report(train, evaluate(train)))) catch _ { none }
-  expect found == joined.model_report(words, tried, subjects, wanted)
 }
 
 // It's empty if the train gets a report, or another kind of refusal.
@@ -185,6 +33,163 @@ fn shortfall_of(train: Train) -> Text {
   ""
 }
 
+// Reads one of the program's clauses. Returns none if it needs nothing of the counts.
+fn read_clause(text: Str) -> Clause? {
+  (product, some(rest)) = text.cut_text(" would need ") else return none
+  (top_names, bottom_names) = product.cut('/')
+  (top_digits, bottom_digits) = rest.trim_prefix("to be ").cut(' ').0.cut('/')
+  (some(top), some(bottom)) =
+    (top_digits.to_int(), (bottom_digits else "1").to_int()) else panic("it needs a number")
+  Clause {
+    above: gears_named(top_names),
+    below: gears_named(bottom_names else ""),
+    needed: signed(top, bottom),
+  }
+}
+
+fn gears_named(text: Str) -> List<GearIndex> {
+  all_gears().filter(gear => text.contains(gear_name(gear)))
+}
+
+fn signed_of(number: Fraction) -> Signed {
+  (some(top), some(bottom)) =
+    (number.top.to_u64(), number.bottom.to_u64()) else panic("the counts here are small")
+  signed(Int(top), Int(bottom))
+}
+
+test "a whole train agrees with the model" (sketch: Sketch) {
+  question = sketch.question([], [])
+  train = train_in(question)
+  match sketch.outcome(sketch.own_teeth()) {
+    :runs(_) => expect some(report_lines(train)) == question.report()
+    :undriven => expect report_lines(train) fails Undriven { .. }
+    :jams => expect report_lines(train) fails Jam { .. }
+  }
+}
+
+// Each is given its own rate, and then an arbitrary one.
+test "a daily rate is the model's" (sketch: Sketch, subject: Counted, top: Amount, bottom: Amount) {
+  tree = sketch.as_tree()
+  for rate in [tree.running(tree.own_teeth()).rate(subject), signed(top, bottom)] {
+    question = tree.question([], [Want { subject, rate }])
+    expect some(report_lines(train_in(question))) == question.report()
+  }
+}
+
+// The beat wanted is the one that the train has when it's driven at another speed.
+test "the clock's daily rate is that of the arbor that it names" (
+  sketch: Sketch,
+  turns: Few,
+  length: Few,
+) {
+  stated = sketch.as_tree()
+  right = stated.running(sketch.own_teeth())
+  paced = Sketch { ..stated, turns, length }.running(sketch.own_teeth())
+  if paced == right { return }
+  pace = paced.rate(stated.drive).over(right.rate(stated.drive))
+  question = stated.question([], [Want { subject: none, rate: paced.rate(none) }])
+  train = train_in(question)
+  expect report(train, evaluate(train)).lines()[1]
+    == "At the beat wanted, the clock {daily_words(pace)}, timed at the a{stated.drive} arbor."
+}
+
+// The rate wanted is the one that the model gives for a count of top/bottom.
+test "a lost count is found again" (sketch: Sketch, top: Few, bottom: Few, subject: Counted) {
+  count = signed(top, bottom)
+  for lost in all_gears() {
+    teeth = sketch.teeth_with(lost, count)
+    :runs(running) = sketch.outcome(teeth) else continue
+    want = Want { subject, rate: running.rate(subject) }
+    question = sketch.question([(lost, :unbounded)], [want])
+    train = train_in(question)
+    if question.is_met_by(doubled(teeth, lost)) {
+      verdict: List<Text> = [
+        "Unsolved: {gear_name(lost)} has no effect on the {want.rate_name()}.",
+        "The {want.rate_name()} is the one wanted.",
+        "",
+      ]
+      expect report_lines(train) == verdict + sketch.figures(teeth, [doubled(teeth, lost)])
+    } else if count.bottom == 1 {
+      verdict: List<Text> = ["Solved: {gear_name(lost)} needs {teeth_words(count)}.", ""]
+      expect report_lines(train) == verdict + sketch.figures(teeth, [])
+    } else {
+      var reached = ""
+      _ = report_lines(train) catch NotWhole(refusal) {
+        reached = teeth_text(refusal.teeth)
+        []
+      }
+
+      expect reached == teeth_words(count)
+    }
+  }
+}
+
+// Here the rate wanted is arbitrary, so most trains are refused.
+test "the model bears out each count and each refusal" (sketch: Sketch, beats: Few) {
+  want = Want { subject: none, rate: signed(beats, 1) }
+  for lost in all_gears() {
+    question = sketch.question([(lost, :unbounded)], [want])
+    train = train_in(question)
+    reading = evaluate(train) catch refusal {
+      match refusal {
+        Undriven(_) => expect sketch.outcome(sketch.own_teeth()) is :undriven
+        Jam(_) => for top in 1..=4 {
+          for bottom in 1..=4 {
+            expect sketch.outcome(sketch.teeth_with(lost, signed(top, bottom))) is :jams
+          }
+        }
+        NotWhole(found) => {
+          teeth = sketch.teeth_with(lost, signed_of(found.teeth))
+          expect teeth[lost].bottom > 1 and sketch.outcome(teeth) is :runs(_)
+          expect question.is_met_by(teeth) or found.is_for_ring
+          expect found.is_for_ring == (sketch.outcome(doubled(teeth, lost)) is :jams)
+        }
+        NothingFits(_) => panic("a lone ? gets a shorter refusal")
+        RingConflict(ring) => {
+          teeth = sketch.teeth_with(lost, signed_of(Fraction.whole(ring.count)))
+          expect sketch.outcome(teeth) is :runs(_) and not question.is_met_by(teeth)
+          expect sketch.outcome(doubled(teeth, lost)) is :jams
+        }
+      }
+
+      continue
+    }
+
+    expect report(train, reading).lines().count(line => line.starts_with("h")) == arbor_count
+    if reading.sets is [[some(count)]] {
+      teeth = sketch.teeth_with(lost, signed_of(Fraction.whole(count)))
+      expect question.is_met_by(teeth)
+      expect not question.is_met_by(doubled(teeth, lost))
+    } else {
+      teeth = sketch.teeth_with(lost, signed(1, 1))
+      expect question.rates_with(teeth) is some(rates)
+        and question.rates_with(doubled(teeth, lost)) == rates
+    }
+  }
+}
+
+// The rates wanted are the sketch's own without its rings, after any gear in `mistaken` is doubled.
+test "the sets are the ones that trying every count finds" (
+  sketch: Sketch,
+  guesses: [(GearIndex, Guess); 3],
+  chosen: Subjects,
+  mistaken: GearIndex?,
+) {
+  set_time_limit(120s)
+  var teeth = sketch.own_teeth()
+  if mistaken is some(gear) { teeth = doubled(teeth, gear) }
+  running = sketch.as_tree().running(teeth)
+  var wants = List<Want>()
+  for subject in chosen {
+    wants.push_unique(Want { subject, rate: running.rate(subject) })
+  }
+
+  question = sketch.joined().question(guesses, wants)
+  train = train_in(question)
+  found: List<Text>? = some(report_lines(train)) catch _ { none }
+  expect found == question.report()
+}
+
 // The rates wanted are near the sketch's own, so that needs fall on both sides of each limit.
 test "a clause gives a limit just when trying every count shows that it's passed" (
   sketch: Sketch,
@@ -193,16 +198,18 @@ test "a clause gives a limit just when trying every count shows that it's passed
   top: Few,
   bottom: Few,
 ) {
-  joined = Sketch { ..sketch, fills_gaps: true }
-  :runs(own) = Sketch { ..joined, extra_meshes: [] }.model(none) else panic("it has no rings")
-  (words, tried) = joined.candidates(guesses)
-  train = read_train(
-    joined.notation_with(words)
-      + want_line(none, own.beats.by(top, bottom).unsigned())
-      + want_line(hand, own.rate(hand))
-  )
-  for clause in shortfall_of(train).split_text("; ") {
-    (needed, limit) = clause.cut_text(", but ")
-    expect limit == model_limit(needed, words, tried)
+  own = sketch.as_tree().running(sketch.own_teeth())
+  beats = Want { subject: none, rate: own.rate(none).by(top, bottom) }
+  turns = Want { subject: hand, rate: own.rate(hand) }
+  question = sketch.joined().question(guesses, [beats, turns])
+  for text in shortfall_of(train_in(question)).split_text("; ") {
+    (needed, limit) = text.cut_text(", but ")
+    expected: Text? = if read_clause(needed) is some(clause) {
+      question.limit(clause)
+    } else {
+      none
+    }
+
+    expect limit == expected
   }
 }
