@@ -1,6 +1,6 @@
-type Small = u64 where 1 <= it <= 1000
+import ./helpers { fraction }
 
-fn ratio(top: u64, bottom: u64) -> Fraction { Fraction(Nat.from_u64(top), Nat.from_u64(bottom)) }
+type Small = u64 where 1 <= it <= 1000
 
 fn plain_text(top: u64, bottom: u64) -> Text {
   factor = Int(top).gcd(Int(bottom))
@@ -9,31 +9,31 @@ fn plain_text(top: u64, bottom: u64) -> Text {
 }
 
 test "products and quotients are in lowest terms" (a: Small, b: Small, c: Small, d: Small) {
-  expect "{ratio(a, b).times(ratio(c, d))}" == plain_text(a * c, b * d)
-  expect "{ratio(a, b).over(ratio(c, d))}" == plain_text(a * d, b * c)
+  expect "{fraction(a, b).times(fraction(c, d))}" == plain_text(a * c, b * d)
+  expect "{fraction(a, b).over(fraction(c, d))}" == plain_text(a * d, b * c)
 }
 
 test "numbers past 64 bits stay exact" {
-  large = ratio(10_000_000_000_000_000_001, 3)
+  large = fraction(10_000_000_000_000_000_001, 3)
   square = large.times(large)
   expect "{square}" == "100000000000000000020000000000000000001/9"
   expect square.over(large).equals(large)
-  expect not large.equals(ratio(10_000_000_000_000_000_000, 3))
+  expect not large.equals(fraction(10_000_000_000_000_000_000, 3))
 }
 
 test "only a whole number converts to one" {
-  expect ratio(120, 2).to_whole() == Nat.from_u64(60)
-  expect ratio(121, 2).to_whole() is none
-  expect ratio(1, 2).to_whole() is none
+  expect fraction(120, 2).to_whole() == Nat.from_u64(60)
+  expect fraction(121, 2).to_whole() is none
+  expect fraction(1, 2).to_whole() is none
 }
 
 test "a mixed number has both a whole part and a remainder" {
-  expect ratio(30, 4).mixed_text() == "7 1/2"
-  expect ratio(1, 2).mixed_text() is none
-  expect ratio(8, 2).mixed_text() is none
+  expect fraction(30, 4).mixed_text() == "7 1/2"
+  expect fraction(1, 2).mixed_text() is none
+  expect fraction(8, 2).mixed_text() is none
 }
 
-fn as_decimal(top: u64, bottom: u64) -> Text { ratio(top, bottom).decimal_text() else "endless" }
+fn as_decimal(top: u64, bottom: u64) -> Text { fraction(top, bottom).decimal_text() else "endless" }
 
 test as_decimal {
   10800, 1      => "10800"

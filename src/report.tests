@@ -1,9 +1,7 @@
-import big { Nat }
+import ./helpers { fraction }
 import ./quantity { read_rate }
 
-fn period(turns: u64, hours: u64) -> Text {
-  period_text(Fraction(Nat.from_u64(turns), Nat.from_u64(hours)))
-}
+fn period(turns: u64, hours: u64) -> Text { period_text(fraction(turns, hours)) }
 
 test period {
   7200, 1 => "1/2 second"
@@ -21,7 +19,7 @@ type Term = u64 where it > 0
 fn read_back(rate: Str) -> Fraction { read_rate(rate.words().list(), "turn") }
 
 test "a rate reads back the same from each form that it's printed in" (top: Term, bottom: Term) {
-  rate = Fraction(Nat.from_u64(top), Nat.from_u64(bottom))
+  rate = fraction(top, bottom)
   expect read_back("1 turn per {period_text(rate)}") == rate
   for form in [some("{rate}"), rate.mixed_text(), rate.decimal_text()] {
     if form is some(number) { expect read_back("{number} turns per hour") == rate }
