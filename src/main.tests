@@ -1,19 +1,9 @@
 // These tests run the real main on a simulated machine.
 import server/scenarios { CommandResult, run_command }
-
-const longcase_file: [u8] = embed "../examples/longcase.train"
-
-fn longcase() -> Text { longcase_file.utf8_lossy() }
-
-const longcase_report = """
-  Beats per hour: 3600
-
-  Hand    Direction  Turns per hour  One turn takes
-  hour    clockwise  1/12            12 hours
-  minute  clockwise  1               1 hour
-  second  clockwise  60              1 minute
-
-  """
+import ./clocks {
+  bypass, longcase, longcase_report, losing, lost_arbor, lost_escape_arbor, lost_wheel, ring_of_two,
+  two_handed, wanting_3630, watch,
+}
 
 fn with_tool(scene: fn()) {
   scenarios.run(main, autostart: false, files: [("clock", longcase())], scene)
@@ -24,6 +14,8 @@ fn run_on(input: Str) -> CommandResult { run_command("", input: input) }
 fn stopped(exit_code: u8, message: Str) -> CommandResult {
   CommandResult { exit_code, stderr: "geartrain: {message}\n" }
 }
+
+fn nothing_fits(reasons: Str) -> CommandResult { stopped(1, "no whole number fits: {reasons}") }
 
 test "a train comes from a file or from standard input" with scenarios {
   with_tool(() => {
@@ -96,12 +88,6 @@ test "input that can't be read" with scenarios {
   })
 }
 
-// The longcase clock, with the count in `gear` marked unknown, and a rate wanted.
-fn losing(gear: Str, wanted: Str) -> Text {
-  (before, _count) = gear.cut_last(' ')
-  longcase().replace(gear, "{before} ?") + "want {wanted}\n"
-}
-
 test "a lost wheel, pinion or escape wheel is solved" with scenarios {
   (gear, solved) = each(
     ("wheel 56", "third.wheel needs 56"),
@@ -117,9 +103,9 @@ test "a lost wheel, pinion or escape wheel is solved" with scenarios {
 test "a count that isn't whole is refused, however close it comes" with scenarios {
   with_tool(() => {
     expect run_on(losing("wheel 60", "3630 beats per hour"))
-      == stopped(1, "no whole number fits: centre.wheel would need 121/2 (60 1/2) teeth")
+      == nothing_fits("centre.wheel would need 121/2 (60 1/2) teeth")
     expect run_on(losing("wheel 60", "30 beats per hour"))
-      == stopped(1, "no whole number fits: centre.wheel would need 1/2 teeth")
+      == nothing_fits("centre.wheel would need 1/2 teeth")
     expect run_on(losing("wheel 60", "3600.00000000000000000006 beats per hour")).exit_code == 1
   })
 }
@@ -191,21 +177,16 @@ test "a gear that has no effect on the hand leaves the beats unknown" with scena
 }
 
 test "a lost gear in a ring has to suit both the ring and the rate" with scenarios {
-  // `bypass` joins the centre and scape arbors a second time, at the same ratio.
-  ring = "arbor bypass: pinion 8, wheel 56\nmesh centre.wheel bypass.pinion\nmesh bypass.wheel scape.pinion\n"
+  ring = bypass(8)
   with_tool(() => {
     expect run_on(longcase() + ring) == CommandResult { stdout: longcase_report }
     expect run_on(losing("wheel 56", "3600 beats per hour") + ring)
       == CommandResult { stdout: "Solved: third.wheel needs 56 teeth.\n\n{longcase_report}" }
-    expect run_on(losing("wheel 56", "7200 beats per hour") + ring) == stopped(
-      1,
-      "no whole number fits: third.wheel is in a ring that needs it to have 56 teeth, which doesn't give the rate wanted",
+    expect run_on(losing("wheel 56", "7200 beats per hour") + ring) == nothing_fits(
+      "third.wheel is in a ring that needs it to have 56 teeth, which doesn't give the rate wanted"
     )
-    expect run_on(losing("wheel 56", "3600 beats per hour") + ring.replace("pinion 8", "pinion 9"))
-      == stopped(
-        1,
-        "no whole number fits: third.wheel would need 448/9 (49 7/9) teeth for a ring to turn",
-      )
+    expect run_on(losing("wheel 56", "3600 beats per hour") + bypass(9))
+      == nothing_fits("third.wheel would need 448/9 (49 7/9) teeth for a ring to turn")
   })
 }
 
@@ -261,20 +242,14 @@ test "a lost count has to give every rate wanted" with scenarios {
     expect run_on(input + "want second hand 1 turn per minute\nwant minute hand 1 turn per hour")
       == CommandResult { stdout: "Solved: third.wheel needs 56 teeth.\n\n{longcase_report}" }
     expect run_on(input + "want second hand 61 turns per hour\nwant minute hand 1 turn per hour")
-      == stopped(
-        1,
-        "no whole number fits: third.wheel would need 56 teeth for the beat rate; third.wheel would need 854/15 (56 14/15) teeth for the second hand's rate; the minute hand's rate is the one wanted",
+      == nothing_fits(
+        "third.wheel would need 56 teeth for the beat rate; third.wheel would need 854/15 (56 14/15) teeth for the second hand's rate; the minute hand's rate is the one wanted"
       )
-    expect run_on(input + "want hour hand 1 turn per day") == stopped(
-      1,
-      "no whole number fits: third.wheel would need 56 teeth for the beat rate; the hour hand's rate is 1/12 per hour, and not the 1/24 wanted",
+    expect run_on(input + "want hour hand 1 turn per day") == nothing_fits(
+      "third.wheel would need 56 teeth for the beat rate; the hour hand's rate is 1/12 per hour, and not the 1/24 wanted"
     )
   })
 }
-
-const lost_arbor_file: [u8] = embed "../examples/lost-arbor.train"
-
-fn lost_arbor() -> Text { lost_arbor_file.utf8_lossy() }
 
 test "every set of counts that fits is listed" with scenarios {
   expected = """
@@ -310,18 +285,7 @@ test "a search that's too large is a mistake" with scenarios {
 }
 
 test "a figure that differs between the sets is unknown" with scenarios {
-  input = """
-    arbor centre: wheel 64
-    arbor third: pinion 8, wheel 60
-    arbor scape: wheel ?, pinion 6..12
-    mesh centre.wheel third.pinion
-    mesh third.wheel scape.pinion
-    escape scape.wheel
-    hand minute on centre
-    hand second on scape
-    drive centre clockwise 1 turn per hour
-    want 3600 beats per hour
-    """
+  input = lost_escape_arbor()
   expected = """
     2 sets of counts fit.
 
@@ -340,19 +304,7 @@ test "a figure that differs between the sets is unknown" with scenarios {
 }
 
 test "a second rate wanted narrows the sets to one" with scenarios {
-  input = """
-    arbor centre: wheel 64
-    arbor third: pinion 8, wheel 60
-    arbor scape: wheel ?, pinion 6..12
-    mesh centre.wheel third.pinion
-    mesh third.wheel scape.pinion
-    escape scape.wheel
-    hand minute on centre
-    hand second on scape
-    drive centre clockwise 1 turn per hour
-    want 3600 beats per hour
-    want second hand 1 turn per minute
-    """
+  input = lost_escape_arbor() + "want second hand 1 turn per minute"
   expected = """
     Solved: scape.wheel needs 30 teeth.
     Solved: scape.pinion needs 8 teeth.
@@ -468,16 +420,6 @@ test "if no range has an effect, each rate wanted is compared" with scenarios {
   with_tool(() => { expect run_on(input) == CommandResult { stdout: expected } })
 }
 
-fn nothing_fits(reasons: Str) -> CommandResult { stopped(1, "no whole number fits: {reasons}") }
-
-// The clock with a lost arbor, with these counts for that arbor and for the escape pinion.
-fn wanting_3630(pinion: Str, wheel: Str, last: Str) -> Text {
-  lost_arbor()
-    .replace("pinion 7", "pinion {last}")
-    .replace("6..12, wheel 40..80", "{pinion}, wheel {wheel}")
-    .replace("3600", "3630")
-}
-
 test "if nothing fits, the refusal shows what the counts would have to make" with scenarios {
   (pinion, wheel, last, needed) = each(
     ("6..12", "40..80", "7", "third.wheel / third.pinion would need to be 847/120"),
@@ -539,8 +481,7 @@ test "no set fits if a rate that no lost gear affects is wrong" with scenarios {
 }
 
 test "a refusal says what a ring needs too" with scenarios {
-  ring = "arbor bypass: pinion 9, wheel 56\nmesh centre.wheel bypass.pinion\nmesh bypass.wheel scape.pinion\n"
-  input = losing("wheel 56", "1 turn per hour").replace("want", "want minute hand") + ring
+  input = losing("wheel 56", "1 turn per hour").replace("want", "want minute hand") + bypass(9)
   met = "the minute hand's rate is the one wanted"
   needed = "third.wheel would need 448/9 (49 7/9) teeth for a ring to turn"
   with_tool(() => {
@@ -594,21 +535,6 @@ test "a range may be one count, or counts of any size" with scenarios {
   })
 }
 
-const watch = """
-  arbor centre: wheel 80
-  arbor third: pinion 10, wheel 75
-  arbor fourth: pinion 10, wheel 80
-  arbor scape: pinion 8, wheel 15
-  mesh centre.wheel third.pinion
-  mesh third.wheel fourth.pinion
-  mesh fourth.wheel scape.pinion
-  escape scape.wheel
-  hand minute on centre
-  hand second on fourth
-  drive centre clockwise 1 turn per hour
-
-  """
-
 test "at the beat wanted, a clock that's geared for more beats loses" with scenarios {
   (wanted, shown, daily) =
     each(("17991", "17991", "loses 43.2 seconds"), ("18000.1", "180001/10", "gains 0.48 seconds"))
@@ -626,26 +552,6 @@ test "at the beat wanted, a clock that's geared for more beats loses" with scena
   with_tool(() => {
     expect run_on("{watch}want {wanted} beats per hour\n") == CommandResult { stdout: expected }
   })
-}
-
-// A clock with an hour and a minute hand, and these counts for its escape wheel and hour pipe.
-fn two_handed(scape: Str, pipe: Str) -> Text {
-  """
-    arbor centre: wheel 60, cannon 36
-    arbor third: pinion 8, wheel 56
-    arbor scape: pinion 7, wheel {scape}
-    arbor motion: wheel 36, pinion 6
-    arbor pipe: wheel {pipe}
-    mesh centre.wheel third.pinion
-    mesh third.wheel scape.pinion
-    mesh centre.cannon motion.wheel
-    mesh motion.pinion pipe.wheel
-    escape scape.wheel
-    hand hour on pipe
-    hand minute on centre
-    drive centre clockwise 1 turn per hour
-
-    """
 }
 
 test "exactly one second is singular" with scenarios {
@@ -784,16 +690,7 @@ test "the clock's daily rate says where it's timed, since a hand may differ" wit
 }
 
 test "a refusal says when a range is in the way" with scenarios {
-  input = """
-    arbor centre: wheel 64
-    arbor third: pinion 8, wheel 40..50
-    arbor scape: pinion 8, wheel 30
-    mesh centre.wheel third.pinion
-    mesh third.wheel scape.pinion
-    escape scape.wheel
-    drive centre clockwise 1 turn per hour
-    want 3600 beats per hour
-    """
+  input = lost_wheel().replace("?", "40..50")
   with_tool(() => {
     expect run_on(input) == nothing_fits(
       "third.wheel would need 60 teeth for the beat rate, but its range allows no more than 50"
@@ -802,21 +699,6 @@ test "a refusal says when a range is in the way" with scenarios {
       "third.wheel / third.pinion would need to be 7 for the beat rate, but the ranges allow no less than 15/2"
     )
   })
-}
-
-// Two arbors that mesh twice, with these counts for the second mesh. The first gives the rate
-// wanted.
-fn ring_of_two(first: Str, second: Str) -> Text {
-  """
-    arbor a: x 30, y {first}
-    arbor b: x 20, y {second}
-    mesh a.x b.x
-    mesh a.y b.y
-    escape b.x
-    drive a clockwise 1 turn per hour
-    want 60 beats per hour
-
-    """
 }
 
 test "a range may be in a ring's way too" with scenarios {
