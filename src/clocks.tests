@@ -51,6 +51,20 @@ pub fn wanting_3630(pinion: Str, wheel: Str, last: Str) -> Text {
     .replace("3600", "3630")
 }
 
+// Three arbors and no hands, with this count for the escape pinion. With 8, it beats seconds.
+pub fn handless(pinion: Str) -> Text {
+  """
+    arbor centre: wheel 64
+    arbor third: pinion 8, wheel 60
+    arbor scape: pinion {pinion}, wheel 30
+    mesh centre.wheel third.pinion
+    mesh third.wheel scape.pinion
+    escape scape.wheel
+    drive centre clockwise 1 turn per hour
+
+    """
+}
+
 pub const watch = """
   arbor centre: wheel 80
   arbor third: pinion 10, wheel 75

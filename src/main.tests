@@ -1,8 +1,8 @@
 // These tests run the real main on a simulated machine.
 import server/scenarios { CommandResult, run_command }
 import ./clocks {
-  bypass, longcase, longcase_report, losing, lost_arbor, lost_escape_arbor, lost_wheel, ring_of_two,
-  two_handed, wanting_3630, watch,
+  bypass, handless, longcase, longcase_report, losing, lost_arbor, lost_escape_arbor, lost_wheel,
+  ring_of_two, two_handed, wanting_3630, watch,
 }
 
 fn with_tool(scene: fn()) {
@@ -69,6 +69,13 @@ test "a rate may have mixed numbers, as the report prints them" with scenarios {
   })
 }
 
+test "a mistake in a rate's second number is named, after a mixed number too" with scenarios {
+  with_tool(() => {
+    expect run_on(handless("8") + "want 1 1/2 beats per 0 seconds\n")
+      == stopped(2, "line 8: expected a number above zero, such as 12, 1/12 or 29.5, but found '0'")
+  })
+}
+
 test "input that can't be read" with scenarios {
   with_tool(() => {
     expect run_command("x") == stopped(2, `"x": no such file or folder`)
@@ -105,6 +112,35 @@ test "rates that aren't whole are exact fractions" with scenarios {
     """
   input = longcase().replace("pinion 7", "pinion 13").replace("clockwise", "anticlockwise")
   with_tool(() => { expect run_on(input) == CommandResult { stdout: expected } })
+}
+
+test "a drive may be counterclockwise at a mixed rate, with CR LF endings" with scenarios {
+  input = """
+    # No rate is wanted.
+    arbor centre: wheel 84
+    arbor third: pinion 8, wheel 70
+    arbor scape: pinion 9, wheel 31
+    mesh centre.wheel third.pinion
+    mesh third.wheel scape.pinion
+    escape scape.wheel
+    hand slow on centre
+    hand middle on third
+    hand fast on scape
+    drive centre counterclockwise 2 1/2 turns per 1 1/4 hours
+
+    """
+  expected = """
+    Beats per hour: 30380/3 (10126 2/3)
+
+    Hand    Direction      Turns per hour  One turn takes
+    slow    anticlockwise  2               30 minutes
+    middle  clockwise      21              2 6/7 minutes
+    fast    anticlockwise  490/3           22 2/49 seconds
+
+    """
+  with_tool(() => {
+    expect run_on(input.replace("\n", "\r\n")) == CommandResult { stdout: expected }
+  })
 }
 
 test "a train needs no hands, and no meshes" with scenarios {
@@ -149,6 +185,14 @@ test "a lost wheel, pinion or escape wheel is solved" with scenarios {
   with_tool(() => {
     expect run_on(losing(gear, "3600 beats per hour"))
       == CommandResult { stdout: "Solved: {solved} teeth.\n\n{longcase_report}" }
+  })
+}
+
+test "a count is solved in a train with no hands" with scenarios {
+  expected = "Solved: scape.pinion needs 8 teeth.\n\nBeats per hour: 3600\n"
+  with_tool(() => {
+    expect run_command("-", input: handless("?") + "want 1 beat per second\n")
+      == CommandResult { stdout: expected }
   })
 }
 
@@ -513,6 +557,28 @@ test "exactly one second is singular" with scenarios {
   })
 }
 
+test "the clock's daily rate is a fraction if its decimal would never end" with scenarios {
+  input = """
+    arbor centre: wheel 60
+    arbor third: pinion 8, wheel 56
+    arbor scape: pinion 7, wheel 35
+    mesh centre.wheel third.pinion
+    mesh third.wheel scape.pinion
+    escape scape.wheel
+    drive centre clockwise 1 turn per hour
+    want 4201 beats per hour
+
+    """
+  expected = """
+    The beat rate is 4200 per hour, and not the 4201 wanted.
+    At the beat wanted, the clock gains 144/7 (20 4/7) seconds a day, timed at the centre arbor.
+
+    Beats per hour: 4200
+
+    """
+  with_tool(() => { expect run_on(input) == CommandResult { stdout: expected } })
+}
+
 test "a daily rate is never rounded, however large or small it is" with scenarios {
   zeros = "0".repeat(30)
   (wanted, daily) = each(
@@ -540,6 +606,18 @@ test "a train that can't turn is refused" with scenarios {
       "the train jams: motion.pinion and pipe.wheel close a ring of gears that can't all turn",
     )
   })
+}
+
+test "a ring of three arbors jams, and a barrel that meshes with nothing is named" with scenarios {
+  (line, message) = each(
+    (
+      "mesh centre.wheel scape.pinion",
+      "the train jams: third.wheel and scape.pinion close a ring of gears that can't all turn",
+    ),
+    ("arbor barrel: wheel 96", "no meshes join the arbor barrel to the driven one"),
+  )
+  input = handless("8").replace("drive", "{line}\ndrive")
+  with_tool(() => { expect run_on(input) == stopped(1, message) })
 }
 
 test "a train with ranges is still refused if it's unjoined, or if no counts at all would turn it"
@@ -601,6 +679,13 @@ test "a count that isn't whole is refused, however close it comes" with scenario
     expect run_on(losing("wheel 60", "30 beats per hour"))
       == nothing_fits("centre.wheel would need 1/2 teeth")
     expect run_on(losing("wheel 60", "3600.00000000000000000006 beats per hour")).exit_code == 1
+  })
+}
+
+test "a lost pinion's fraction is shown the right way up" with scenarios {
+  with_tool(() => {
+    expect run_on(handless("?") + "want 3500 beats per hour\n")
+      == nothing_fits("scape.pinion would need 288/35 (8 8/35) teeth")
   })
 }
 
@@ -740,6 +825,14 @@ test "each set lets a ring turn" with scenarios {
 
     """
   with_tool(() => { expect run_on(input) == CommandResult { stdout: expected } })
+}
+
+test "a ring's whole count is refused if a rate that it can't change is missed" with scenarios {
+  with_tool(() => {
+    expect run_on(ring_of_two("21", "?").replace("60 beats", "61 beats")) == nothing_fits(
+      "b.y is in a ring that needs it to have 14 teeth, which doesn't give the rate wanted"
+    )
+  })
 }
 
 test "a fraction that a ring needs says so, whatever rate is wanted" with scenarios {
