@@ -42,7 +42,6 @@ These are the ones that neither SPEC.md nor README.md gives.
 - Every range counts toward the limit of 1,000,000, even that of a gear with no effect.
 - The escape wheel may be a lost gear, and may mesh like any other.
 - Two gears on one arbor can't mesh. Writing a mesh twice changes nothing.
-- Meshes may form a ring, if it can turn.
 
 ### The report
 - The time for one turn is given in the longest unit that it fills, from seconds to days.
@@ -54,7 +53,6 @@ These are the ones that neither SPEC.md nor README.md gives.
 - If some lost gear has an effect, a missed rate that no lost gear could change rules out every set.
 - If a lone `?` is in a ring and one rate is wanted, a refusal shows only the count that the ring
   needs. If that's a fraction, the ring is blamed even if the rate needs the same one.
-- Any other refusal of counts is one line, with a clause for each rate wanted and then any for the
-  rings. Counts that only divide a rate are shown multiplied, as in `third.pinion * scape.pinion`.
+- Counts that only divide a rate are shown multiplied, as in `third.pinion * scape.pinion`.
 - If a ring gives two ways to a rate, a refusal follows one, and shows what the lost counts on that
   way would have to make.

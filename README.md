@@ -1,11 +1,27 @@
 # geartrain
 
-Write out a clock's gearing, and geartrain prints its beats per hour and how each hand turns, as
-exact fractions. Mark a lost gear's count with `?` and state the rate wanted, and it finds the count.
-If several gears are lost, give their rough sizes, and it lists every set of counts that fits.
-If a rate isn't the one wanted, it says how many seconds the clock or the hand gains or loses in a day.
+geartrain is a terminal command for clock repairers. You write out a clock's gearing, and it tells you
+how many times the clock beats, or ticks, in an hour, and how each hand turns. If gears are lost, it
+finds how many teeth they need. Every rate is an exact fraction, since a little rounding makes a clock
+drift.
 
-Build it with `stet build`, which writes `tmp/main`. Give it a file, or use standard input.
+## The words that it uses
+
+- A **wheel** is a large gear, and a **pinion** is a small one. A gear's **count** is its number of
+  teeth.
+- An **arbor** is a shaft. The gears that are fixed to one arbor turn together.
+- Two gears **mesh** when their teeth engage. They turn opposite ways, and the one with fewer teeth
+  turns faster.
+- A **train** is all of a clock's arbors and meshes. Its **driven arbor** is the one whose speed and
+  direction you give.
+- The **escape wheel** is the wheel that makes the clock beat, twice for each tooth that passes.
+- A **ring** is a chain of meshes that leads from an arbor back to itself, so that motion can go two
+  ways round. The train **jams** unless both ways give the same speed and direction.
+
+## Finding a lost gear's count
+
+Build the program with `stet build`, which writes `tmp/main`. Give it a file that describes a train,
+or send one to its standard input. Write `?` for the count that's lost, and say what rate you want.
 
 ```
 $ cat examples/lost-wheel.train
@@ -29,12 +45,39 @@ Beats per hour: 3600
 Hand    Direction  Turns per hour  One turn takes
 minute  clockwise  1               1 hour
 second  clockwise  60              1 minute
-
-$ sed s/3600/3630/ examples/lost-wheel.train | tmp/main
-geartrain: no whole number fits: third.wheel would need 121/2 (60 1/2) teeth
 ```
 
-In `examples/lost-arbor.train` the third arbor is `pinion 6..12, wheel 40..80`.
+If no gear is lost, you don't need a `want` line. `examples/longcase.train` is such a clock, complete
+with its hour hand.
+
+## The notation
+
+Each line is one statement, and may only name what's above it. `#` begins a comment.
+
+| Line | Meaning |
+|-|-|
+| `arbor third: pinion 8, wheel 60` | This names an arbor, and gives the name and count of each gear that's fixed to it. |
+| `arbor third: pinion 6..12, wheel ?` | These gears are lost. Any number may have a range, ends included, and one may be `?`, which has no bounds. |
+| `mesh centre.wheel third.pinion` | Two gears mesh. Their order doesn't matter, a gear may mesh with several, and meshes may form a ring. |
+| `escape scape.wheel` | This names the escape wheel. There has to be one. |
+| `hand minute on centre` | This names a hand, and the arbor that carries it. |
+| `drive centre clockwise 1 turn per hour` | This says how the one driven arbor turns. It may be `anticlockwise`. |
+| `want 3600 beats per hour` | This is a rate that you want. If a gear is lost, there has to be at least one. |
+| `want hour hand 1 turn per 12 hours` | You may want one rate for the beats, and one for each hand, even if hands share an arbor. |
+
+The names are yours to choose, from letters, digits, `_` and `-`. A rate is per `second`, `minute`,
+`hour` or `day`, or some number of them, and its numbers are written as `12`, `1/12`, `29.5` or
+`12 3/14`. A mixed number is a whole number above zero and then a fraction between zero and one, ends
+excluded, and means their sum. Tooth counts are always whole.
+
+All directions are as seen from the same side, such as the dial's. A pipe that turns around another
+arbor, as the hour hand's does, is an arbor of its own. A hand's rate wanted has no direction, so a
+hand that turns backwards can still meet it. Only the table of hands shows that it turns backwards.
+
+## When several gears are lost
+
+Give each lost gear a range, and the program lists every set of counts that fits. In
+`examples/lost-arbor.train` the third arbor is `pinion 6..12, wheel 40..80`.
 
 ```
 $ tmp/main examples/lost-arbor.train
@@ -53,19 +96,20 @@ Beats per hour: 3600
 Hand    Direction  Turns per hour  One turn takes
 minute  clockwise  1               1 hour
 second  clockwise  60              1 minute
-
-$ sed s/3600/3630/ examples/lost-arbor.train | tmp/main
-geartrain: no whole number fits: third.wheel / third.pinion would need to be 847/120 for the beat rate
-
-$ sed s/40..80/90..100/ examples/lost-arbor.train | tmp/main
-geartrain: no whole number fits: third.wheel / third.pinion would need to be 7 for the beat rate, but the ranges allow no less than 15/2
 ```
 
-A clause of a refusal ends with such a limit if it needs more than the most that its gears' ranges
-could make, or less than the least. Each clause is judged alone, and one that names the `?` has none.
+A set of whole counts fits if each is within its range, the train turns with them, and every rate
+wanted is met exactly. The ranges' sizes, multiplied together, may come to 1,000,000 at most.
 
-`examples/longcase.train` is a whole clock, with its barrel and hour hand. Here it misses three
-rates wanted.
+A lost gear has no effect if it could neither change a rate wanted nor jam the train, as when it only
+passes motion from one gear to another. Such a gear is reported as `Unsolved`, and is left out of the
+sets. A figure is `unknown` if it depends on such a gear, or differs between the sets.
+
+## When a rate isn't the one wanted
+
+If no gear is lost, or no lost gear has an effect, the report says whether each rate wanted is met.
+For each that's missed, it gives the daily rate, which is how many seconds the clock or the hand gains
+or loses in a day.
 
 ```
 $ printf 'want %s\n' '3601 beats per hour' 'hour hand 1 turn per 11.9 hours' 'second hand 63 turns per hour' |
@@ -83,49 +127,46 @@ hand can differ, and may even lose while the clock gains. A `want` for that hand
 daily rate supposes that the driven arbor turns as you said, whatever the beats do. The seconds are a
 decimal, such as `43.2`, or an exact fraction if the decimal would never end.
 
-## The notation
+## When a train is refused
 
-Each line is one statement, and may only name what's above it. `#` begins a comment.
+If no whole number of teeth fits, the program refuses the train, and shows the fraction that it
+reached.
 
-| Line | Meaning |
-|-|-|
-| `arbor third: pinion 8, wheel 60` | An arbor, and the name and count of each gear that's fixed to it. |
-| `arbor third: pinion 6..12, wheel ?` | Lost gears. Any number may have a range, ends included, and one may be `?`, which has no bounds. |
-| `mesh centre.wheel third.pinion` | Two gears mesh. Their order doesn't matter, and a gear may mesh with several. |
-| `escape scape.wheel` | The escape wheel. There has to be one. |
-| `hand minute on centre` | A hand, and the arbor that carries it. |
-| `drive centre clockwise 1 turn per hour` | The one arbor whose motion you know. It may be `anticlockwise`. |
-| `want 3600 beats per hour` | A rate wanted. A lost gear needs one. If no lost gear has an effect, the report says whether it's met. |
-| `want hour hand 1 turn per 12 hours` | There may be one for the beats, and one for each hand. |
+```
+$ sed s/3600/3630/ examples/lost-wheel.train | tmp/main
+geartrain: no whole number fits: third.wheel would need 121/2 (60 1/2) teeth
+```
 
-The names are yours to choose, from letters, digits, `_` and `-`. A rate is per `second`, `minute`,
-`hour` or `day`, or some number of them, and its numbers are written as `12`, `1/12`, `29.5` or
-`12 3/14`. A mixed number is a whole number above zero and then a fraction between zero and one, ends
-excluded, and means their sum. Tooth counts are always whole.
+With ranges or several rates wanted, the refusal says what the counts would have to make. It has a
+clause for each rate wanted, and then any for the rings, all on one line.
 
-All directions are as seen from the same side, such as the dial's. A pipe that turns around another
-arbor, as the hour hand's does, is an arbor of its own. A hand's rate wanted has no direction, so a
-hand that turns backwards can still meet it. Only the table of hands shows that it turns backwards.
+```
+$ sed s/3600/3630/ examples/lost-arbor.train | tmp/main
+geartrain: no whole number fits: third.wheel / third.pinion would need to be 847/120 for the beat rate
 
-A set of whole counts fits if each is within its range, the train turns with them, and every rate
-wanted is met exactly. The ranges' sizes, multiplied together, may come to 1,000,000 at most. A lost
-gear that could neither change a rate wanted nor jam the train, such as an idler, is reported as
-`Unsolved` and left out of the sets. A figure is `unknown` if it depends on such a gear, or differs
-between the sets.
+$ sed s/40..80/90..100/ examples/lost-arbor.train | tmp/main
+geartrain: no whole number fits: third.wheel / third.pinion would need to be 7 for the beat rate, but the ranges allow no less than 15/2
+```
 
-| Exit code | Meaning |
+A clause of a refusal ends with such a limit if it needs more than the most that its gears' ranges
+could make, or less than the least. Each clause is judged alone, and one that names the `?` has none.
+
+## Exit codes
+
+| Code | Meaning |
 |-|-|
 | 0 | The report was printed, even if it says `Unsolved` or that a rate isn't the one wanted. |
-| 1 | Refused: no whole number fits, the train jams, or an arbor isn't joined to the driven one. |
+| 1 | The train was refused: no whole number fits, it jams, or an arbor isn't joined to the driven one. |
 | 2 | The input can't be read, or has a mistake in its notation. |
 | 3 | The report couldn't be written. |
 
 ## What's proved
 
-These hold for every train that's been read, with or without rings, and for numbers of any size.
-src/running.stet says what it means for a train to run: the driven arbor turns as you said, meshing
-gears turn opposite ways and pass the same number of teeth in an hour, and the clock beats twice for
-each tooth of the escape wheel. The claims of `evaluate`, in src/reading.stet, hold the program to it.
+`stet prove --thorough` proves these for every train that's been read, with or without rings, and for
+numbers of any size. src/running.stet says what it means for a train to run: the driven arbor turns as
+you said, meshing gears turn opposite ways and pass the same number of teeth in an hour, and the clock
+beats twice for each tooth of the escape wheel. The claims of `evaluate`, in src/evaluation.stet, hold
+the program to it.
 
 - **Rates.** With each set of counts, the train can run with the directions, speeds and beat rate
   that are found, and with no others. Nothing is rounded.
@@ -160,33 +201,35 @@ each tooth of the escape wheel. The claims of `evaluate`, in src/reading.stet, h
   that it can't handle, apart from the two checks below. That doesn't cover its libraries, or running
   out of memory or stack.
 
-**Checked on every run,** and not proved. If either check failed, the program would stop, and give no
-answer.
+Two things aren't proved, but are **checked on every run.** If either check failed, the program would
+stop, and give no answer.
 
 - Cancelling a fraction leaves no remainder, so a fault in the arithmetic library's greatest common
   divisor couldn't round a rate.
 - Where rings share a lost gear, what they need never has a count multiplied by itself.
 
-**Only tested:**
+## What's only tested
 
-- That the train that's read is the one that you wrote: no line is missed, the drive turns the way
-  you said, and each word and number goes to the right arbor, gear or hand.
-- That valid notation is accepted, that mistakes are refused, and the messages about them. That
-  includes the limit on the ranges' sizes, and that a rate can be written back as it was printed.
-- That a train with no lost gears still gets its report, and so its daily rates, when it misses a
-  rate wanted.
-- That the sets are in rising order.
-- That a train whose rings conflict is called jammed, and not said to have no counts that fit.
-- That fractions are in lowest terms, which unit a time is given in, and how a library lays out the
-  table's cells.
-- The wording of three refusals, with the names and the count in them: an unjoined arbor, a jam, and
-  a lone `?` whose ring needs a count that misses the rate wanted.
-- The exit codes, and that a refusal's message reaches standard error.
-- That the program finishes, and how fast.
+`stet test --thorough --scripts` tests these, and no proof covers them.
 
-The tests compare the whole report, and each refusal, with a plain model on generated trains of six
-arbors. For several lost gears, the model tries every count, and only says whether a train is refused,
-and what limit each clause has. They also run a train of 100,000 arbors, 100,000 daily rates, rates
-and limits with thousands of digits, and searches of a million sets. The slowest of those lists a
-million sets of 19 counts, in 5 to 7 seconds and 2 GB. The limit on the ranges doesn't bound time or
-memory, so a train with far more lost gears or far larger counts than any clock's can take longer.
+- The train that's read is the one that you wrote: no line is missed, the drive turns the way you
+  said, and each word and number goes to the right arbor, gear or hand.
+- Valid notation is accepted, and each mistake is refused with the right message. That includes the
+  limit on the ranges' sizes, and that a rate can be written back as it was printed.
+- A train with no lost gears still gets its report, and so its daily rates, when it misses a rate
+  wanted.
+- The sets are in rising order.
+- A train whose rings conflict is called jammed, and not said to have no counts that fit.
+- Fractions are in lowest terms, a time is given in the right unit, and a table's cells line up.
+- Three refusals have the right words, names and count: those for an unjoined arbor, for a jam, and
+  for a lone `?` whose ring needs a count that misses the rate wanted.
+- The exit codes are as above, and a refusal's message reaches standard error.
+- The program finishes, and does so quickly.
+
+The tests compare the whole report, and each refusal, with the plain model in src/model.tests, on
+generated trains of six arbors. For several lost gears, the model tries every count, and of a refusal
+it only says whether there is one, and what limit each clause has. The tests also run a train of
+100,000 arbors, 100,000 daily rates, rates and limits with thousands of digits, and searches of a
+million sets. The slowest of those lists a million sets of 19 counts, in 5 to 7 seconds and 2 GB. The
+limit on the ranges doesn't bound time or memory, so a train with far more lost gears or far larger
+counts than any clock's can take longer.
