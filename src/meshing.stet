@@ -19,6 +19,7 @@ pub fn needs_of_rings(train: Train, motions: [Motion]) -> List<Need> {
 
   var needs = List<Need>()
   for done, mesh in train.meshes {
+    // A need is only kept if some count is left in it once the earlier ones are met.
     invariant are_ring_needs(needs, train.lost_gears.size)
 
     // The needs hold just when the meshes so far all turn.

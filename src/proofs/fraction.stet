@@ -6,17 +6,11 @@ proof fn Fraction.ends_if_remainder_does(self, bits: Size) {
   claim @has_decimal() == ends_within(@top.value() % @bottom.value(), @bottom.value(), bits)
 
   Ratio { top, bottom } = @exact()
-  ignores_whole_part(top, bottom, power(10, bits))
   prove every places: Size {
     if ends_within(top, bottom, places) { ends_within(top, bottom, bits) }
   } by {
     ends_within_bits(top, bottom, places, bits)
   }
-}
-
-proof fn ignores_whole_part(top: Int, bottom: Int, factor: Int) {
-  require top >= 0, bottom > 0, factor > 0
-  claim top * factor % bottom == (top % bottom) * factor % bottom
 }
 
 proof fn Fraction.has_places(self, text: [u8], digits: Text) {

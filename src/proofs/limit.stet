@@ -31,12 +31,6 @@ proof fn settles_limit(set: [Positive?], need: Need, gears: [LostGear], extreme:
   } by {
     goes_no_further(counts, set, need.product, gears, extreme, gears.size)
   }
-
-  prove every counts: Counts {
-    if are_in_range(gears, counts) and extreme.is_further(need.value.exact(), furthest) {
-      extreme.is_further(need.value.exact(), need.product.at(counts))
-    }
-  }
 }
 
 proof fn goes_no_further(
